@@ -1,0 +1,22 @@
+# Notes
+
+## Open questions about the spec
+- **What seals a void?** Rooms are measured inside, so the gaps between them are walls. We take any
+  gap up to the stated thickness as solid. Air is wherever a cube 1 cm wider than that fits, and it
+  is outdoors only if the cube can slide there from the sky.
+- **Is a shaft with no room above it sealed?** A plan has no roofs, so it can't be told from a light
+  well. It counts as outdoors.
+- **Is a gap between basement rooms a void?** If the cube can get into it from below or from the
+  side, it can't be told from ground that was never dug, and counts as soil. If rooms close it on
+  all six sides, it's a void.
+- **What does a wall face where a partition meets it end on?** That strip has no room, air or soil
+  within the stated thickness. Giving it to a room would make two rooms disagree, so it has an
+  exposure of its own, "junction".
+
+## Rules that must always hold
+1. A room's classified pieces add up to its whole surface: no part is left out or counted twice.
+2. Two rooms always agree on the area between them, and on how much of it is window.
+3. A sealed void is never counted as outdoors, and it is always pointed out.
+4. A window is subtracted from its wall only once, however often it's listed and by whichever room.
+5. Areas are exact. Nothing is rounded.
+6. A plan that can't be built is refused with the line at fault, and gives no areas.
