@@ -1,0 +1,53 @@
+// Shapes with whole-centimeter corners and edges along the axes.
+//
+// A shape is a set of 1 cm cells, each named by its lowest corner. So the span 0..3 has the cells
+// 0, 1 and 2, and shapes that only touch don't overlap.
+
+// In square centimeters. A single rectangle fits in an Int, but a total might not.
+pub type Area = i128
+
+pub data Span { low: Int, high: Int } where low < high
+
+// None if there are no cells from `low` up to `high`.
+pub fn Span.between(low: Int, high: Int) -> Span? {
+  if low < high { Span { low, high } } else { none }
+}
+
+pub fn Span.has(self, cell: Int) -> Bool { @low <= cell < @high }
+
+pub fn Span.contains(self, other: Span) -> Bool { @low <= other.low and other.high <= @high }
+
+pub fn Span.meets(self, other: Span) -> Bool { @low < other.high and other.low < @high }
+
+pub fn Span.overlap(self, other: Span) -> Span? {
+  Span.between(max(@low, other.low), min(@high, other.high))
+}
+
+// One square centimeter of a plane.
+pub data Spot { u: Int, v: Int }
+
+pub data Rect { u: Span, v: Span }
+
+pub spec fn Rect.exact_area(self) -> Int { (@u.high - @u.low) * (@v.high - @v.low) }
+
+pub fn Rect.area(self) -> Area {
+  claim result == @exact_area()
+
+  i128(@u.high - @u.low) * i128(@v.high - @v.low)
+}
+
+pub fn Rect.has(self, spot: Spot) -> Bool { @u.has(spot.u) and @v.has(spot.v) }
+
+pub fn Rect.contains(self, other: Rect) -> Bool { @u.contains(other.u) and @v.contains(other.v) }
+
+pub fn Rect.meets(self, other: Rect) -> Bool { @u.meets(other.u) and @v.meets(other.v) }
+
+pub fn Rect.overlap(self, other: Rect) -> Rect? {
+  Rect { u: try @u.overlap(other.u), v: try @v.overlap(other.v) }
+}
+
+test "rectangles that only touch don't overlap" {
+  square = Rect { u: Span { low: 0, high: 3 }, v: Span { low: 0, high: 3 } }
+  expect square.overlap(Rect { ..square, u: Span { low: 3, high: 5 } }) is none
+  expect square.overlap(Rect { ..square, u: Span { low: 2, high: 5 } })?.area() == 3
+}
