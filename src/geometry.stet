@@ -46,6 +46,15 @@ pub fn Rect.overlap(self, other: Rect) -> Rect? {
   Rect { u: try @u.overlap(other.u), v: try @v.overlap(other.v) }
 }
 
+// x runs east, y north and z up.
+pub type Axis = x | y | z
+
+pub data Cuboid { x: Span, y: Span, z: Span }
+
+// A rectangle in space, at `plane` on its axis. The rectangle's u and v are the other two axes, in
+// alphabetical order.
+pub data Panel { axis: Axis, plane: Int, rect: Rect }
+
 test "rectangles that only touch don't overlap" {
   square = Rect { u: Span { low: 0, high: 3 }, v: Span { low: 0, high: 3 } }
   expect square.overlap(Rect { ..square, u: Span { low: 3, high: 5 } }) is none

@@ -1,0 +1,137 @@
+// Reads a plan's text. README.md describes the format.
+import unicode
+import ./geometry { Cuboid, Panel, Rect, Span }
+import ./plan { Mistake, Plan, Room, RoomBox, Terrace, Thickness, Window, max_length }
+
+type Statement =
+  | thickness(Thickness)
+  | ground(Int)
+  | terrace(Terrace)
+  | room(name: Text, is_heated: Bool)
+  | box(Cuboid)
+  | window(Panel)
+
+data BadLine { message: Text }
+
+// The lines that have been read so far.
+type Draft {
+  thickness: Thickness? = none,
+  ground: Int? = none,
+  terraces: List<Terrace> = [],
+  rooms: List<Room> = [],
+  lines_by_name: Map<Text, Int> = Map(),
+}
+
+pub fn parse(source: [u8]) -> Plan {
+  var draft = Draft {}, line = 0
+  for bytes in (source.strip_prefix("\u{feff}") else source).split('\n') {
+    line += 1
+    trimmed = bytes.trim()
+    if trimmed.is_empty() or trimmed.starts_with("#") { continue }
+    draft.add(parse_statement(trimmed), line) catch e { fail Mistake { line, message: e.message } }
+  }
+
+  draft.finish()
+}
+
+fn Draft.add(edit self, take statement: Statement, line: Int) {
+  match take statement {
+    :thickness(thickness) => {
+      if @thickness is not none { refuse("the thickness is already given") }
+      @thickness = thickness
+    }
+    :ground(level) => {
+      if @ground is not none { refuse("the whole site's ground level is already given") }
+      @ground = level
+    }
+    :terrace(terrace) => @terraces.push(terrace)
+    :room(name, is_heated) => {
+      if @lines_by_name.put(unicode.name_key(name), line) is some(earlier) {
+        refuse("the room on line {earlier} has the same name")
+      }
+
+      @rooms.push(Room { name, is_heated, line })
+    }
+    :box(cuboid) => {
+      edit room = @rooms.last() else refuse("a box has to come after its room")
+      room.boxes.push(RoomBox { cuboid, line })
+    }
+    :window(panel) => {
+      edit room = @rooms.last() else refuse("a window has to come after its room")
+      room.windows.push(Window { panel, line })
+    }
+  }
+}
+
+fn Draft.finish(take self) -> Plan {
+  thickness = @thickness else fail missing("thickness 40")
+  ground = @ground else fail missing("ground 0")
+  if @rooms.is_empty() { fail missing("room heated Office") }
+  if @rooms.first_where(room => room.boxes.is_empty()) is some(room) {
+    fail Mistake { line: room.line, message: "{room.name} has no box" }
+  }
+
+  Plan { thickness, ground, terraces: @terraces, rooms: @rooms }
+}
+
+fn missing(example: Str) -> Mistake {
+  Mistake { line: none, message: "the plan needs a line such as '{example}'" }
+}
+
+fn refuse(message: Str) -> never { fail BadLine { message } }
+
+fn parse_statement(bytes: [u8]) -> Statement {
+  text = bytes.utf8() else refuse("the line isn't UTF-8")
+  words = text.words().list()
+  match words {
+    ["thickness", length] =>
+      :thickness(Thickness.of(parse_length(length)) else refuse("the thickness can't be negative"))
+    ["ground", level] => :ground(parse_length(level))
+    ["ground", level, "x", x, "y", y] =>
+      :terrace(Terrace { rect: parse_rect(x, y), level: parse_length(level) })
+    ["room", "heated", _, ..] => :room(parse_name(words[2..]), true)
+    ["room", "unheated", _, ..] => :room(parse_name(words[2..]), false)
+    ["box", "x", x, "y", y, "z", z] =>
+      :box(Cuboid { x: parse_span(x), y: parse_span(y), z: parse_span(z) })
+    ["window", "x", x, "y", y, "z", z] => :window(parse_panel(x, y, z))
+    else => refuse("expected {usage(words[0])}")
+  }
+}
+
+table usage(keyword: Str) -> Str {
+  "thickness" => "a line such as 'thickness 40'"
+  "ground"    => "a line such as 'ground 0' or 'ground -150 x 0..900 y 0..600'"
+  "room"      => "a line such as 'room heated Office' or 'room unheated Store'"
+  "box"       => "a line such as 'box x 0..500 y 0..400 z 0..280'"
+  "window"    => "a line such as 'window x 100..220 y 0 z 90..210'"
+  else        => "thickness, ground, room, box or window"
+}
+
+fn parse_name(words: [Str]) -> Text {
+  name = words.join(" ")
+  if name.chars.any(c => c.is_unsafe_to_print()) { refuse("the name has a control character") }
+  name
+}
+
+fn parse_panel(x: Str, y: Str, z: Str) -> Panel {
+  match (x.contains(".."), y.contains(".."), z.contains("..")) {
+    (false, true, true) => Panel { axis: :x, plane: parse_length(x), rect: parse_rect(y, z) }
+    (true, false, true) => Panel { axis: :y, plane: parse_length(y), rect: parse_rect(x, z) }
+    (true, true, false) => Panel { axis: :z, plane: parse_length(z), rect: parse_rect(x, y) }
+    else => refuse("a window is flat, so it has two ranges and one single number")
+  }
+}
+
+fn parse_rect(u: Str, v: Str) -> Rect { Rect { u: parse_span(u), v: parse_span(v) } }
+
+fn parse_span(word: Str) -> Span {
+  (low, some(high)) = word.cut_text("..") else refuse("'{word}' isn't a range such as 0..500")
+  Span.between(parse_length(low), parse_length(high))
+    else refuse("the range {word} has to go from a lower number to a higher one")
+}
+
+fn parse_length(word: Str) -> Int {
+  if word.to_int() is some(length) and -max_length <= length <= max_length { return length }
+  limit = max_length.with_commas()
+  refuse("'{word}' isn't a whole number of centimeters from -{limit} to {limit}")
+}

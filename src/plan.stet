@@ -1,0 +1,32 @@
+// A site as its plan describes it. All lengths are in centimeters.
+import ./geometry { Cuboid, Panel, Rect }
+
+// 10,000 km, which leaves room for map coordinates and keeps all arithmetic far from overflow.
+pub const max_length = 1_000_000_000
+
+pub type Thickness = Int where 0 <= it <= max_length
+
+pub data Plan {
+  thickness: Thickness,     // of the thickest wall, floor or ceiling
+  ground: Int,              // the ground's level wherever there's no terrace
+  terraces: List<Terrace>,  // where they overlap, the last one wins
+  rooms: List<Room>,
+}
+
+// A part of the site, seen from above, with a ground level of its own.
+pub data Terrace { rect: Rect, level: Int }
+
+// A room is the union of its boxes, which may overlap each other.
+pub data Room {
+  name: Text,
+  is_heated: Bool,
+  line: Int,
+  boxes: List<RoomBox> = [],
+  windows: List<Window> = [],
+}
+
+pub data RoomBox { cuboid: Cuboid, line: Int }
+pub data Window { panel: Panel, line: Int }
+
+// Why a plan is refused. There's no line if the fault is that one is missing.
+pub data Mistake { line: Int?, message: Text }
