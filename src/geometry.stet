@@ -23,6 +23,10 @@ pub fn Span.overlap(self, other: Span) -> Span? {
   Span.between(max(@low, other.low), min(@high, other.high))
 }
 
+pub fn Span.hull(self, other: Span) -> Span {
+  Span { low: min(@low, other.low), high: max(@high, other.high) }
+}
+
 // One square centimeter of a plane.
 pub data Spot { u: Int, v: Int }
 
@@ -50,6 +54,30 @@ pub fn Rect.overlap(self, other: Rect) -> Rect? {
 pub type Axis = x | y | z
 
 pub data Cuboid { x: Span, y: Span, z: Span }
+
+pub fn Cuboid.along(self, axis: Axis) -> Span {
+  match axis {
+    :x => @x
+    :y => @y
+    :z => @z
+  }
+}
+
+pub fn Cuboid.meets(self, other: Cuboid) -> Bool {
+  @x.meets(other.x) and @y.meets(other.y) and @z.meets(other.z)
+}
+
+// The smallest cuboid that contains them all.
+pub fn hull(cuboids: [Cuboid]) -> Cuboid {
+  require not cuboids.is_empty()
+
+  var all = cuboids[0]
+  for next in cuboids {
+    all = Cuboid { x: all.x.hull(next.x), y: all.y.hull(next.y), z: all.z.hull(next.z) }
+  }
+
+  all
+}
 
 // A rectangle in space, at `plane` on its axis. The rectangle's u and v are the other two axes, in
 // alphabetical order.
