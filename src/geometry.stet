@@ -63,6 +63,26 @@ pub fn Cuboid.along(self, axis: Axis) -> Span {
   }
 }
 
+// The cuboid's outline, as seen along the axis.
+pub fn Cuboid.across(self, axis: Axis) -> Rect {
+  match axis {
+    :x => Rect { u: @y, v: @z }
+    :y => Rect { u: @x, v: @z }
+    :z => Rect { u: @x, v: @y }
+  }
+}
+
+// The cuboid that has this outline, and this span along the axis.
+pub fn Rect.extruded(self, axis: Axis, span: Span) -> Cuboid {
+  claim result.across(axis) == self and result.along(axis) == span
+
+  match axis {
+    :x => Cuboid { x: span, y: @u, z: @v }
+    :y => Cuboid { x: @u, y: span, z: @v }
+    :z => Cuboid { x: @u, y: @v, z: span }
+  }
+}
+
 pub fn Cuboid.meets(self, other: Cuboid) -> Bool {
   @x.meets(other.x) and @y.meets(other.y) and @z.meets(other.z)
 }
