@@ -1,0 +1,80 @@
+// Checks that a plan could be built, and works out its rooms' shapes.
+import graph
+import ./geometry { Cuboid, Panel }
+import ./index { Index }
+import ./plan { Mistake, Plan, Room }
+import ./surface { Face, Side }
+import ./tiling
+
+// A plan in which no two rooms overlap, each room is in one piece, and each window is on its
+// room's surface.
+pub type Layout {
+  pub readonly plan: Plan,
+  pub readonly surfaces: List<List<Face>>,  // for each room
+  pub readonly boxes: Index,                // of all the rooms
+  pub readonly owners: List<Size>,          // for each of those boxes, its room
+}
+
+pub fn Layout.of(take plan: Plan) -> Layout {
+  var surfaces = List<List<Face>>(), owners = List<Size>()
+  for number, room in plan.rooms {
+    own_boxes = Index(room.boxes.map(box => box.cuboid))
+    check_joined(room, own_boxes)
+    faces = surface.faces(own_boxes)
+    check_windows(room, faces)
+    surfaces.push(faces)
+    owners.grow_by(room.boxes.size, number)
+  }
+
+  all_boxes = plan.rooms.flat_map(room => room.boxes)
+  boxes = Index(all_boxes.map(box => box.cuboid))
+  for position, box in all_boxes {
+    owner = owners[position]
+    other = boxes.meeting(box.cuboid).first_where(found => owners[found] < owner) else continue
+    fail Mistake {
+      line: box.line,
+      message: "{plan.rooms[owner].name} overlaps {plan.rooms[owners[other]].name}, "
+        + "whose box is on line {all_boxes[other].line}",
+    }
+  }
+
+  Layout { plan, surfaces, boxes, owners }
+}
+
+// A gap between a room's boxes is most likely a typing slip, which would add two false walls.
+fn check_joined(room: Room, boxes: Index) {
+  var groups = graph.UnionFind.new()
+  for position, cuboid in boxes.cuboids {
+    for other in joined_to(cuboid, boxes) { _ = groups.union(position, other) }
+  }
+
+  for position, box in room.boxes {
+    if groups.find(position) != groups.find(0) {
+      fail Mistake {
+        line: box.line,
+        message: "this box isn't joined to the first box of {room.name}",
+      }
+    }
+  }
+}
+
+// Boxes are joined if they overlap or share part of a face. An edge isn't enough.
+fn joined_to(cuboid: Cuboid, boxes: Index) -> List<Size> {
+  boxes.meeting(cuboid) + Side.all.flat_map(side => boxes.meeting(Face.of(cuboid, side).beyond(1)))
+}
+
+fn check_windows(room: Room, faces: [Face]) {
+  for window in room.windows {
+    if not is_on_surface(window.panel, faces) {
+      fail Mistake {
+        line: window.line,
+        message: "this window isn't wholly on a wall, floor or ceiling of {room.name}",
+      }
+    }
+  }
+}
+
+fn is_on_surface(panel: Panel, faces: [Face]) -> Bool {
+  in_plane = faces.filter(face => face.side.axis == panel.axis and face.plane == panel.plane)
+  tiling.split(panel.rect, in_plane.map(face => face.rect)).all(tile => tile.cover is not none)
+}
