@@ -23,6 +23,8 @@ pub fn Span.overlap(self, other: Span) -> Span? {
   Span.between(max(@low, other.low), min(@high, other.high))
 }
 
+fn Span.grown(self, down: Size, up: Size) -> Span { Span { low: @low - down, high: @high + up } }
+
 pub fn Span.hull(self, other: Span) -> Span {
   Span { low: min(@low, other.low), high: max(@high, other.high) }
 }
@@ -52,6 +54,9 @@ pub fn Rect.overlap(self, other: Rect) -> Rect? {
 
 // x runs east, y north and z up.
 pub type Axis = x | y | z
+
+// One cubic centimeter.
+pub data Cell { x: Int, y: Int, z: Int }
 
 pub data Cuboid { x: Span, y: Span, z: Span }
 
@@ -83,8 +88,19 @@ pub fn Rect.extruded(self, axis: Axis, span: Span) -> Cuboid {
   }
 }
 
+pub fn Cuboid.has(self, cell: Cell) -> Bool { @x.has(cell.x) and @y.has(cell.y) and @z.has(cell.z) }
+
+pub fn Cuboid.contains(self, other: Cuboid) -> Bool {
+  @x.contains(other.x) and @y.contains(other.y) and @z.contains(other.z)
+}
+
 pub fn Cuboid.meets(self, other: Cuboid) -> Bool {
   @x.meets(other.x) and @y.meets(other.y) and @z.meets(other.z)
+}
+
+// Moves the low end of each span down, and the high end up.
+pub fn Cuboid.grown(self, down: Size, up: Size) -> Cuboid {
+  Cuboid { x: @x.grown(down, up), y: @y.grown(down, up), z: @z.grown(down, up) }
 }
 
 // The smallest cuboid that contains them all.

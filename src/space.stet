@@ -1,0 +1,98 @@
+// Finds the open spaces between obstacles.
+//
+// Rooms are measured inside, so a flood of single cells would leak through every wall. Instead we
+// slide a probe around: a cube that's 1 cm too wide for the thickest wall. What it can't cover is
+// solid, and two spaces are separate if it can't slide from one to the other. A probe's position
+// is its lowest cell.
+import graph
+import ./geometry { Axis, Cell, Cuboid, Span }
+import ./index { Index }
+import ./plan { Thickness }
+import ./surface { Face, Side }
+
+// Each space is the cells that the probe can cover there, as cuboids that may overlap. Two spaces
+// may overlap too, at a corner that the probe can reach from both sides but can't pass.
+pub data Spaces {
+  outside: List<Cuboid>,
+  enclosed: List<List<Cuboid>>,  // from west to east, then south to north, then upward
+}
+
+// Tries the probe at each position in `site`, whose highest corner has to be in the open.
+pub fn explore(site: Cuboid, obstacles: [Cuboid], thickness: Thickness) -> Spaces {
+  blocked = obstacles.map(obstacle => obstacle.grown(thickness, 0))
+  free = uncovered(site, blocked).sorted_by(part => (part.x.low, part.y.low, part.z.low))
+  sky = Cell { x: site.x.high - 1, y: site.y.high - 1, z: site.z.high - 1 }
+
+  var outside = List<Cuboid>(), enclosed = List<List<Cuboid>>()
+  for group in connected_groups(Index(free)) {
+    covered = group.map(part => part.grown(0, thickness))
+    if group.any(part => part.has(sky)) { outside = covered } else { enclosed.push(covered) }
+  }
+
+  if outside.is_empty() { panic("the site's highest corner is blocked") }
+  Spaces { outside, enclosed }
+}
+
+// Groups cuboids that share part of a face. The groups are in the order of their first members.
+fn connected_groups(parts: Index) -> List<List<Cuboid>> {
+  var sets = graph.UnionFind.new()
+  for position, part in parts.cuboids {
+    for side in [Side.east, :north, :ceiling] {
+      for next in parts.meeting(Face.of(part, side).beyond(1)) { _ = sets.union(position, next) }
+    }
+  }
+
+  var groups = Map<Size, List<Cuboid>>()
+  for position, part in parts.cuboids { groups.get_or_insert(sets.find(position), []).push(part) }
+  groups.values()
+}
+
+// The cells of `region` that are in none of `blocks`. It halves the region until each part is all
+// clear or all blocked, so its work depends on the number of blocks and not on their sizes.
+fn uncovered(region: Cuboid, blocks: [Cuboid]) -> List<Cuboid> {
+  claim every cell: Cell {
+    result.any(part => part.has(cell))
+      == (region.has(cell) and not blocks.any(block => block.has(cell)))
+  }
+
+  near = blocks.filter(block => block.meets(region))
+  if near.is_empty() { return [region] }
+  if near.any(block => block.contains(region)) { return [] }
+  (axis, at) = choose_cut(region, near)
+  (first, second) = cut(region, axis, at)
+  uncovered(first, near) + uncovered(second, near)
+}
+
+fn cut(region: Cuboid, axis: Axis, at: Int) -> (Cuboid, Cuboid) {
+  require region.along(axis).low < at < region.along(axis).high
+  claim every cell: Cell {
+    region.has(cell) == (result.0.has(cell) or result.1.has(cell))
+  }
+
+  span = region.along(axis)
+  outline = region.across(axis)
+  (
+    outline.extruded(axis, Span { ..span, high: at }),
+    outline.extruded(axis, Span { ..span, low: at }),
+  )
+}
+
+// The median of the blocks' ends, on the axis that has the most of them inside the region. There is
+// one, since a block that meets the region without containing it has to end inside it.
+fn choose_cut(region: Cuboid, blocks: [Cuboid]) -> (Axis, Int) {
+  var best_axis = Axis.x, best_ends = List<Int>()
+  for axis in Axis.all {
+    span = region.along(axis)
+    var ends = List<Int>()
+    for block in blocks {
+      for end in [block.along(axis).low, block.along(axis).high] {
+        if span.low < end < span.high { ends.push(end) }
+      }
+    }
+
+    if ends.size > best_ends.size { (best_axis, best_ends) = (axis, ends) }
+  }
+
+  best_ends.sort()
+  (best_axis, best_ends[best_ends.size / 2])
+}

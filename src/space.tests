@@ -1,0 +1,29 @@
+import ./geometry { hull }
+
+fn cube(low: Int, high: Int) -> Cuboid {
+  span = Span { low, high }
+  Cuboid { x: span, y: span, z: span }
+}
+
+// Six slabs around the cube 0..100, each of which stands 20 cm back from it, so that no two touch.
+fn slabs() -> List<Cuboid> {
+  Side.all.map(side => {
+    face = Face.of(cube(0, 100), side)
+    Face { ..face, plane: if side.is_high { 120 } else { -20 } }.beyond(50)
+  })
+}
+
+test "gaps up to the thickness seal a space, and wider ones don't" {
+  sealed = explore(cube(-200, 200), slabs(), 20)
+  expect sealed.enclosed.map(parts => hull(parts)) == [cube(-20, 120)]
+  expect not sealed.outside.any(part => part.meets(cube(0, 100)))
+
+  leaky = explore(cube(-200, 200), slabs(), 19)
+  expect leaky.enclosed.is_empty()
+  expect leaky.outside.any(part => part.meets(cube(0, 100)))
+}
+
+test "a space that's no wider than the thickness is solid" {
+  expect explore(cube(-400, 400), slabs(), 139).enclosed.size == 1
+  expect explore(cube(-400, 400), slabs(), 140).enclosed.is_empty()
+}
