@@ -98,6 +98,10 @@ pub fn Cuboid.meets(self, other: Cuboid) -> Bool {
   @x.meets(other.x) and @y.meets(other.y) and @z.meets(other.z)
 }
 
+pub fn Cuboid.overlap(self, other: Cuboid) -> Cuboid? {
+  Cuboid { x: try @x.overlap(other.x), y: try @y.overlap(other.y), z: try @z.overlap(other.z) }
+}
+
 // Moves the low end of each span down, and the high end up.
 pub fn Cuboid.grown(self, down: Size, up: Size) -> Cuboid {
   Cuboid { x: @x.grown(down, up), y: @y.grown(down, up), z: @z.grown(down, up) }

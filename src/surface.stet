@@ -32,6 +32,12 @@ pub fn Face.beyond(self, depth: Int) -> Cuboid {
   @rect.extruded(@side.axis, Span { low, high: low + depth })
 }
 
+// How far out from the face a cuboid begins, given that it reaches beyond the face.
+pub fn Face.gap_to(self, cuboid: Cuboid) -> Int {
+  span = cuboid.along(@side.axis)
+  max(if @side.is_high { span.low - @plane } else { @plane - span.high }, 0)
+}
+
 // The surface of the boxes' union, as faces that don't overlap.
 pub fn faces(boxes: Index) -> List<Face> {
   var surface = List<Face>()
