@@ -1,11 +1,12 @@
-// Cuts each room's surface into pieces, by what they face.
+// Cuts each room's surface into pieces, by what they face and whether they are windows.
 import ./geometry { Cuboid }
 import ./layout { Layout }
 import ./surface { Face }
 import ./surroundings { Exposure, Neighbor, Surroundings }
 import ./tiling
+import ./windows { Windows }
 
-pub data Piece { face: Face, exposure: Exposure }
+pub data Piece { face: Face, exposure: Exposure, is_window: Bool }
 
 pub data Survey {
   pieces: List<List<Piece>>,  // for each room
@@ -26,26 +27,50 @@ pub fn Survey.of(layout: Layout) -> Survey {
   }
 
   surroundings = Surroundings.of(layout)
+  glazing = Windows.of(layout.plan.rooms)
   var pieces = List<List<Piece>>()
-  for faces in layout.surfaces { pieces.push(survey_room(faces, surroundings)) }
+  for room, faces in layout.surfaces {
+    pieces.push(survey_room(room, faces, surroundings, glazing))
+  }
+
   Survey { pieces, voids: surroundings.voids }
 }
 
-fn survey_room(faces: [Face], surroundings: Surroundings) -> List<Piece> {
+fn survey_room(
+  room: Size,
+  faces: [Face],
+  surroundings: Surroundings,
+  glazing: Windows,
+) -> List<Piece> {
   claim area_of_pieces(result) == area_of_faces(faces)
 
   var pieces = List<Piece>()
-  for face in faces { pieces.append(classify(face, surroundings.neighbors(face))) }
+  for face in faces {
+    pieces.append(classify(room, face, surroundings.neighbors(face), glazing))
+  }
+
   pieces
 }
 
-// Gives each part of a face to the first neighbor that's opposite it.
-fn classify(face: Face, neighbors: [Neighbor]) -> List<Piece> {
+// Gives each part of a face to the first neighbor that's opposite it, and cuts out its windows.
+fn classify(room: Size, face: Face, neighbors: [Neighbor], glazing: Windows) -> List<Piece> {
   claim area_of_pieces(result) == face.rect.exact_area()
 
   outlines = neighbors.map(neighbor => neighbor.cuboid.across(face.side.axis))
-  tiling.split(face.rect, outlines).map(tile => Piece {
-    face: Face { ..face, rect: tile.rect },
-    exposure: if tile.cover is some(at) { neighbors[at].exposure } else { :junction },
-  })
+  var pieces = List<Piece>()
+  for tile in tiling.split(face.rect, outlines) {
+    var exposure = Exposure.junction, panes = glazing.listed(room, face, 0)
+    if tile.cover is some(at) {
+      exposure = neighbors[at].exposure
+
+      // A window goes through its wall, so it counts whichever room lists it.
+      if exposure is :room(other) { panes += glazing.listed(other, face, neighbors[at].gap) }
+    }
+
+    pieces += windows.cut_out(tile.rect, panes).map(part => {
+      Piece { face: Face { ..face, rect: part.rect }, exposure, is_window: part.is_window }
+    })
+  }
+
+  pieces
 }

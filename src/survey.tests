@@ -68,3 +68,35 @@ test "a gap between four rooms is a void under a roof, and a light well without 
   expect open.voids.is_empty()
   expect open.area(2, :east, :outdoors) == 100 * 300
 }
+
+fn Survey.window_area(self, room: Size, exposure: Exposure) -> Area {
+  @pieces[room]
+    .filter(piece => piece.is_window and piece.exposure == exposure)
+    .sum(piece => piece.face.rect.area())
+}
+
+test "windows that repeat or overlap are subtracted once" {
+  window = "window x 100..200 y 0 z 100..200"
+  survey = survey_of([site, hall, window, window, "window x 150..250 y 0 z 100..200"])
+  expect survey.window_area(0, :outdoors) == 150 * 100
+  expect survey.area(0, :south, :outdoors) == 500 * 300
+}
+
+test "a window between rooms is the same for both, whichever of them lists it" {
+  (in_hall, in_lab) = each((true, false), (false, true), (true, true))
+  survey = survey_of([
+    site,
+    hall,
+    if in_hall { "window x 500 y 100..200 z 100..150" } else { "" },
+    "room heated Lab\nbox x 520..900 y 0..400 z 0..300",
+    if in_lab { "window x 520 y 100..200 z 100..150" } else { "" },
+  ])
+  expect survey.window_area(0, :room(1)) == 100 * 50
+  expect survey.window_area(1, :room(0)) == 100 * 50
+}
+
+test "a window is split where its neighbor changes" {
+  survey = survey_of(["thickness 30\nground 120", hall, "window x 0..100 y 0 z 100..200"])
+  expect survey.window_area(0, :soil) == 100 * 20
+  expect survey.window_area(0, :outdoors) == 100 * 80
+}
