@@ -1,5 +1,7 @@
-import ./geometry { Area }
+import ./geometry { Area, Panel }
+import ./model
 import ./parser
+import ./random_plans { random_plan }
 import ./surface { Side }
 
 fn survey_of(lines: [Str]) -> Survey { Survey.of(Layout.of(parser.parse(lines.join("\n")))) }
@@ -99,4 +101,56 @@ test "a window is split where its neighbor changes" {
   survey = survey_of(["thickness 30\nground 120", hall, "window x 0..100 y 0 z 100..200"])
   expect survey.window_area(0, :soil) == 100 * 20
   expect survey.window_area(0, :outdoors) == 100 * 80
+}
+
+// Compares every square centimeter of every room with the model.
+fn checked_survey(seed: u64) -> Survey {
+  plan = random_plan(seed)
+  survey = Survey.of(Layout.of(plan))
+  (expected, void_count) = model.survey(plan)
+  var found = model.Findings()
+  for room, pieces in survey.pieces {
+    for piece in pieces {
+      face = piece.face
+      step = model.steps[Int(face.side)]
+      for cell in model.cells_behind(
+        Panel { axis: face.side.axis, plane: face.plane, rect: face.rect },
+        step,
+      ) {
+        expect found.put((cell, step), (room, piece.exposure, piece.is_window)) is none
+        expect found.get((cell, step)) == expected.get((cell, step))
+      }
+    }
+  }
+
+  expect found.size == expected.size
+  expect survey.voids.size == void_count
+  survey
+}
+
+test "matches the model on random plans" (seed: u64) {
+  set_time_limit(120s)
+  _ = checked_survey(seed)
+}
+
+test "the random plans have each exposure, with and without windows, and several voids" {
+  set_time_limit(120s)
+  var kinds = Set<(Text, Bool)>()
+  for seed in 0..40 {
+    for room, pieces in checked_survey(u64(seed)).pieces {
+      for piece in pieces {
+        kind = match piece.exposure {
+          :room(other) => if other == room { "itself" } else { "room" }
+          :void(number) => if number == 0 { "first void" } else { "later void" }
+          :outdoors => "outdoors"
+          :soil => "soil"
+          :junction => "junction"
+        }
+
+        kinds.add((kind, piece.is_window))
+      }
+    }
+  }
+
+  expect kinds.size == 7 * 2
 }

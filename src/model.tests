@@ -1,0 +1,128 @@
+// A slow model of the survey, which looks at one cubic centimeter at a time. It shares only types
+// with the real code, and is for plans within 0..12 whose thickness is at most 2.
+import ./geometry { Cuboid, Panel }
+import ./plan { Plan }
+import ./surroundings { Exposure }
+
+pub type Point = [Int; 3]
+
+// For each cell of a room and each step that leaves the room: the room, what it faces there, and
+// whether that's a window.
+pub type Findings = Map<(Point, Point), (Size, Exposure, Bool)>
+
+// In the order of the sides: west, east, south, north, floor and ceiling.
+pub const steps: [Point; 6] = [[-1, 0, 0], [1, 0, 0], [0, -1, 0], [0, 1, 0], [0, 0, -1], [0, 0, 1]]
+
+const first = -6
+const last = 16
+
+// Returns the findings and the number of voids.
+pub fn survey(plan: Plan) -> (Findings, Int) {
+  var contents = Map<Point, Exposure>()
+  for number, room in plan.rooms {
+    for box in room.boxes {
+      for cell in cells_of(box.cuboid) { contents[cell] = :room(number) }
+    }
+  }
+
+  for cell in flood(contents, plan.thickness)[0] {
+    if cell[2] < ground_at(plan, cell) { contents[cell] = :soil }
+  }
+
+  spaces = flood(contents, plan.thickness)
+  for cell in spaces[0] { contents[cell] = :outdoors }
+  for number, void in reverse spaces[1..] {
+    for cell in void { contents[cell] = :void(number) }
+  }
+
+  var findings = Findings()
+  for cell, content in contents {
+    :room(room) = content else continue
+    for step in steps {
+      if contents.get(moved(cell, step, 1)) == content { continue }
+      var exposure = Exposure.junction, is_window = has_window(plan, room, cell, step)
+      for distance in 1..=plan.thickness + 1 {
+        far = moved(cell, step, distance)
+        exposure = contents.get(far) else continue
+        if exposure is :room(other) and has_window(plan, other, far, moved([0, 0, 0], step, -1)) {
+          is_window = true
+        }
+
+        break
+      }
+
+      findings[(cell, step)] = (room, exposure, is_window)
+    }
+  }
+
+  (findings, spaces.size - 1)
+}
+
+// The cells of each space that a cube wider than a wall can slide around in, the sky's first.
+fn flood(contents: Map<Point, Exposure>, thickness: Int) -> List<Set<Point>> {
+  cube = points([0, 0, 0], [thickness + 1; 3])
+  positions = points([first; 3], [last + 1; 3])
+  var unvisited =
+    Set.of(positions.filter(at => cube.all(part => not contents.has(moved(at, part, 1)))))
+  var spaces = List<Set<Point>>()
+  for start in [[last; 3]] + positions {
+    if not unvisited.swap_remove(start) { continue }
+    var waiting: List<Point> = [start], covered = Set<Point>()
+    while waiting.pop() is some(at) {
+      for part in cube { covered.add(moved(at, part, 1)) }
+      for step in steps {
+        if unvisited.swap_remove(moved(at, step, 1)) { waiting.push(moved(at, step, 1)) }
+      }
+    }
+
+    spaces.push(covered)
+  }
+
+  spaces
+}
+
+fn ground_at(plan: Plan, cell: Point) -> Int {
+  var level = plan.ground
+  for terrace in plan.terraces {
+    (u, v) = (terrace.rect.u, terrace.rect.v)
+    if u.low <= cell[0] < u.high and v.low <= cell[1] < v.high { level = terrace.level }
+  }
+
+  level
+}
+
+fn has_window(plan: Plan, room: Size, cell: Point, step: Point) -> Bool {
+  plan.rooms[room].windows.any(window => cells_behind(window.panel, step).has(cell))
+}
+
+// The cells from which this step crosses the panel.
+pub fn cells_behind(panel: Panel, step: Point) -> List<Point> {
+  axis = Int(panel.axis)
+  if step[axis] == 0 { return [] }
+  depth = if step[axis] > 0 { panel.plane - 1 } else { panel.plane }
+  (u, v) = (panel.rect.u, panel.rect.v)
+  match panel.axis {
+    :x => points([depth, u.low, v.low], [depth + 1, u.high, v.high])
+    :y => points([u.low, depth, v.low], [u.high, depth + 1, v.high])
+    :z => points([u.low, v.low, depth], [u.high, v.high, depth + 1])
+  }
+}
+
+fn cells_of(box: Cuboid) -> List<Point> {
+  points([box.x.low, box.y.low, box.z.low], [box.x.high, box.y.high, box.z.high])
+}
+
+fn points(low: Point, high: Point) -> List<Point> {
+  var all = List<Point>()
+  for x in low[0]..high[0] {
+    for y in low[1]..high[1] {
+      for z in low[2]..high[2] { all.push([x, y, z]) }
+    }
+  }
+
+  all
+}
+
+fn moved(from: Point, step: Point, times: Int) -> Point {
+  [from[0] + step[0] * times, from[1] + step[1] * times, from[2] + step[2] * times]
+}

@@ -1,0 +1,83 @@
+// Small, crowded plans for the model. Purely random boxes hardly ever enclose anything, so these
+// start from a block of 27 rooms, with some left out and the others' sides moved in a little.
+import random { Rng }
+import ./geometry { Cuboid, Panel, Rect, Span }
+import ./plan { Plan, Room, RoomBox, Terrace, Window }
+import ./surface { Face, Side }
+
+pub fn random_plan(seed: u64) -> Plan {
+  var rng = random.new(seed), rooms = List<Room>()
+  thickness = rng.below(3)
+  missing_percent = [0, 10, 50][rng.below(3)]
+  for slot in 0..27 {
+    if slot == 13 or rng.below(100) < missing_percent { continue }
+    x = slot_span(edit rng, slot % 3, thickness)
+    y = slot_span(edit rng, slot / 3 % 3, thickness)
+    z = slot_span(edit rng, slot / 9, thickness)
+    add_box(edit rooms, Cuboid { x, y, z })
+  }
+
+  for _ in 0..1 + rng.below(30) {
+    add_box(edit rooms, Cuboid {
+      x: any_span(edit rng, 4),
+      y: any_span(edit rng, 4),
+      z: any_span(edit rng, 4),
+    })
+  }
+
+  for edit room in rooms {
+    for _ in 0..rng.below(5) { add_window(edit rng, edit room) }
+  }
+
+  var terraces = List<Terrace>()
+  for _ in 0..rng.below(4) {
+    rect = Rect { u: widened(any_span(edit rng, 12)), v: widened(any_span(edit rng, 12)) }
+    terraces.push(Terrace { rect, level: rng.below(19) - 4 })
+  }
+
+  Plan { thickness, ground: rng.below(19) - 4, terraces, rooms }
+}
+
+// A box joins the room that it overlaps, and is dropped if there are two.
+fn add_box(edit rooms: List<Room>, cuboid: Cuboid) {
+  box = RoomBox { cuboid, line: 0 }
+  if rooms.count(room => overlaps(room, cuboid)) > 1 { return }
+  if rooms.find_where(room => overlaps(room, cuboid)) is some(at) {
+    rooms[at].boxes.push(box)
+  } else {
+    rooms.push(Room { name: "R{rooms.size}", is_heated: rooms.size % 3 > 0, line: 0, boxes: [box] })
+  }
+}
+
+fn add_window(edit rng: Rng, edit room: Room) {
+  whole = Face.of(room.boxes[rng.below(room.boxes.size)].cuboid, Side.all[rng.below(6)])
+  rect = Rect { u: span_in(edit rng, whole.rect.u), v: span_in(edit rng, whole.rect.v) }
+  if overlaps(room, Face { ..whole, rect }.beyond(1)) { return }
+  room.windows.push(Window {
+    panel: Panel { axis: whole.side.axis, plane: whole.plane, rect },
+    line: 0,
+  })
+}
+
+fn overlaps(room: Room, cuboid: Cuboid) -> Bool { room.boxes.any(box => box.cuboid.meets(cuboid)) }
+
+// The gap to the next slot is now and then too wide for a wall.
+fn slot_span(edit rng: Rng, slot: Int, thickness: Int) -> Span {
+  gap = if rng.below(20) == 0 { thickness + 1 } else { rng.below(thickness + 1) }
+  Span { low: 4 * slot, high: 4 * slot + 4 - gap }
+}
+
+fn any_span(edit rng: Rng, max_length: Int) -> Span {
+  low = rng.below(12)
+  Span { low, high: min(low + 1 + rng.below(max_length), 12) }
+}
+
+fn span_in(edit rng: Rng, whole: Span) -> Span {
+  low = whole.low + rng.below(whole.high - whole.low)
+  Span { low, high: low + 1 + rng.below(whole.high - low) }
+}
+
+// Lets a terrace stick out past the rooms.
+fn widened(span: Span) -> Span {
+  Span { low: span.low * 3 / 2 - 3, high: span.high * 3 / 2 - 3 }
+}
