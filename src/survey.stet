@@ -1,5 +1,5 @@
 // Cuts each room's surface into pieces, by what they face and whether they are windows.
-import ./geometry { Cuboid }
+import ./geometry { Area, Cuboid }
 import ./layout { Layout }
 import ./surface { Face }
 import ./surroundings { Exposure, Neighbor, Surroundings }
@@ -33,7 +33,22 @@ pub fn Survey.of(layout: Layout) -> Survey {
     pieces.push(survey_room(room, faces, surroundings, glazing))
   }
 
+  if not rooms_agree(pieces) { panic("two rooms disagree on the area between them") }
   Survey { pieces, voids: surroundings.voids }
+}
+
+// Each room is surveyed by itself, so a wall between two is measured twice, and the answers have to
+// match. They do because the nearest room opposite a spot has that spot's room nearest in turn.
+fn rooms_agree(pieces: [List<Piece>]) -> Bool {
+  var shared = Map<(Int, Int, Bool), Area>()
+  for room, own_pieces in pieces {
+    for piece in own_pieces {
+      :room(other) = piece.exposure else continue
+      shared.get_or_insert((room, other, piece.is_window), 0) += piece.face.rect.area()
+    }
+  }
+
+  shared.all(((room, other, is_window), area) => shared.get((other, room, is_window)) == area)
 }
 
 fn survey_room(

@@ -103,6 +103,14 @@ test "a window is split where its neighbor changes" {
   expect survey.window_area(0, :outdoors) == 100 * 80
 }
 
+test "a disagreement between two rooms is noticed" {
+  pieces = survey_of([site, hall, "room heated Lab\nbox x 520..900 y 0..400 z 0..300"]).pieces
+  expect rooms_agree(pieces)
+  expect not rooms_agree([pieces[0], []])
+  expect not rooms_agree([pieces[0], pieces[1] + pieces[1]])
+  expect not rooms_agree([pieces[0], pieces[1].map(piece => Piece { ..piece, is_window: true })])
+}
+
 // Compares every square centimeter of every room with the model.
 fn checked_survey(seed: u64) -> Survey {
   plan = random_plan(seed)
