@@ -1,0 +1,33 @@
+// How areas and exposures are written.
+import ./geometry { Area }
+import ./plan { Room }
+import ./surroundings { Exposure }
+
+// Four places show every square centimeter, so nothing is rounded.
+pub fn square_meters(area: Area) -> Text {
+  require area >= 0
+
+  "{area / 10_000}.{Int(area % 10_000).zero_pad(4)}"
+}
+
+expect square_meters(1) == "0.0001"
+expect square_meters(1_234_500) == "123.4500"
+expect square_meters(24_000_000_000_000_000_000) == "2400000000000000.0000"
+
+pub fn heating(room: Room) -> Str {
+  if room.is_heated { "heated" } else { "unheated" }
+}
+
+// What the room at position `from` faces.
+pub fn exposure(faced: Exposure, from: Size, rooms: [Room]) -> Text {
+  match faced {
+    :outdoors => "outdoors"
+    :soil => "soil"
+    :void(number) => void(number)
+    :room(other) if other == from => "itself"
+    :room(other) => "{heating(rooms[other])} room {rooms[other].name}"
+    :junction => "junction"
+  }
+}
+
+pub fn void(position: Size) -> Text { "void {position + 1}" }
