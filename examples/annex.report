@@ -35,3 +35,12 @@ Attic (unheated)         walls    floor  ceiling  windows     total
   unheated room Store        -  11.4000        -        -   11.4000
   junction                   -   1.8800        -        -    1.8800
   whole surface        46.4000  63.0000  63.0000        -  172.4000
+
+All heated rooms         walls    floor  ceiling  windows     total
+  outdoors             59.0800        -        -   4.8000   63.8800
+  soil                  5.0000  47.7600        -        -   52.7600
+  voids                10.6400        -        -        -   10.6400
+  unheated rooms       15.6800        -  47.7600        -   63.4400
+
+Enclosed voids, which may be forgotten shafts:
+  void 1 lies within x 380..520 y 380..520 z -15..305, next to Lab, Office, Store, Attic

@@ -1,5 +1,5 @@
-// How areas and exposures are written.
-import ./geometry { Area }
+// How areas, places and exposures are written.
+import ./geometry { Area, Cuboid, Span }
 import ./plan { Room }
 import ./surroundings { Exposure }
 
@@ -31,3 +31,8 @@ pub fn exposure(faced: Exposure, from: Size, rooms: [Room]) -> Text {
 }
 
 pub fn void(position: Size) -> Text { "void {position + 1}" }
+
+// As a plan would give it.
+pub fn cuboid(box: Cuboid) -> Text { "x {range(box.x)} y {range(box.y)} z {range(box.z)}" }
+
+fn range(span: Span) -> Text { "{span.low}..{span.high}" }

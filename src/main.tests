@@ -17,6 +17,26 @@ test "the example's report" with scenarios {
   })
 }
 
+test "a U-shaped room faces itself, and loses no heat there" {
+  output = output_for(hut + "box x 0..140 y 200..500 z 0..250\nbox x 160..300 y 200..500 z 0..250")
+  expect output.lines().map(line => line.words().list().join(" ")).last_items(14) == [
+    "Hut (heated) walls floor ceiling windows total",
+    "outdoors 39.5000 - 14.4000 - 53.9000",
+    "soil - 14.4000 - - 14.4000",
+    "itself 15.0000 - - - 15.0000",
+    "junction 0.5000 - - - 0.5000",
+    "whole surface 55.0000 14.4000 14.4000 - 83.8000",
+    "",
+    "All heated rooms walls floor ceiling windows total",
+    "outdoors 39.5000 - 14.4000 - 53.9000",
+    "soil - 14.4000 - - 14.4000",
+    "voids - - - - -",
+    "unheated rooms - - - - -",
+    "",
+    "No enclosed voids.",
+  ]
+}
+
 test "a refused plan gives no areas" with scenarios {
   with_tool(() => {
     expect run_command("-", input: hut + "room heated Den\nbox x 0..1 y 0..1 z 0..1")

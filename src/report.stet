@@ -1,8 +1,9 @@
-// The report for people: areas by room and exposure.
+// The report for people: areas by room and exposure, the heated rooms' totals, and the voids.
 import unicode
 import ./labels
 import ./plan { Room }
-import ./survey { Survey }
+import ./surroundings { Exposure }
+import ./survey { Piece, Survey }
 import ./totals { Areas }
 
 pub fn render(rooms: [Room], survey: Survey) -> Text {
@@ -17,8 +18,62 @@ pub fn render(rooms: [Room], survey: Survey) -> Text {
     rows.push(cells("whole surface", Areas.of(pieces)))
   }
 
+  rows += heading("All heated rooms")
+  for loss in Loss.all { rows.push(cells(loss.label, heat_loss(loss, rooms, survey))) }
+
   "Areas in square meters. Walls, floor and ceiling are net of windows.\n"
     + unicode.format_table(rows, [:left, :right, :right, :right, :right, :right])
+    + "\n"
+    + void_notes(rooms, survey)
+}
+
+// What a heated room can lose heat to.
+table Loss       | label: Str {
+  outdoors       | "outdoors"
+  soil           | "soil"
+  voids          | "voids"
+  unheated_rooms | "unheated rooms"
+}
+
+fn loss_to(exposure: Exposure, rooms: [Room]) -> Loss? {
+  match exposure {
+    :outdoors => :outdoors
+    :soil => :soil
+    :void(_) => :voids
+    :room(other) => if rooms[other].is_heated { none } else { :unheated_rooms }
+    :junction => none
+  }
+}
+
+fn heat_loss(loss: Loss, rooms: [Room], survey: Survey) -> Areas {
+  var pieces = List<Piece>()
+  for number, room in rooms {
+    if not room.is_heated { continue }
+    pieces += survey.pieces[number].filter(piece => loss_to(piece.exposure, rooms) == loss)
+  }
+
+  Areas.of(pieces)
+}
+
+// Says where each void is, and which rooms face it.
+fn void_notes(rooms: [Room], survey: Survey) -> Text {
+  if survey.voids.is_empty() { return "No enclosed voids.\n" }
+
+  var names = List.filled(survey.voids.size, Set<Text>())
+  for number, room in rooms {
+    for piece in survey.pieces[number] {
+      if piece.exposure is :void(void) { names[void].add(room.name) }
+    }
+  }
+
+  var notes = "Enclosed voids, which may be forgotten shafts:\n"
+  for void, bounds in survey.voids {
+    notes += "  {labels.void(void)} lies within {labels.cuboid(bounds)}"
+    if not names[void].is_empty() { notes += ", next to {names[void].keys().join(", ")}" }
+    notes += "\n"
+  }
+
+  notes
 }
 
 // A blank row, and then the names of the columns.
