@@ -1,4 +1,4 @@
-// walls PLAN
+// walls [--pieces] PLAN
 //
 // Exits with 1 for a mistake in the plan, 2 for a bad command line or a plan that can't be read,
 // and 3 if output was lost.
@@ -6,6 +6,7 @@ import cli
 import io
 import system
 import ./layout { Layout }
+import ./listing
 import ./parser
 import ./report
 import ./survey { Survey }
@@ -13,13 +14,16 @@ import ./survey { Survey }
 // Works out how much of each room's walls, floor and ceiling faces outdoors, soil or another room.
 data Options {
   plan: cli.FileOrDash,  // the site's rooms, or - for standard input
+  pieces: Bool,          // list every piece and its place as CSV, in place of the report
 }
 
 Options is cli.Cli { plan as "PLAN" }
 
-fn output_for(source: [u8]) -> Text {
+fn output_for(source: [u8], lists_pieces: Bool = false) -> Text {
   layout = Layout.of(parser.parse(source))
-  report.render(layout.plan.rooms, Survey.of(layout))
+  survey = Survey.of(layout)
+  rooms = layout.plan.rooms
+  if lists_pieces { listing.render(rooms, survey) } else { report.render(rooms, survey) }
 }
 
 fn complain(exit_code: u8, message: Str) -> u8 {
@@ -29,7 +33,7 @@ fn complain(exit_code: u8, message: Str) -> u8 {
 fn main() -> u8 {
   options = cli.read<Options>("walls") catch e { return cli.report(e) }
   source = io.reader_or_stdin(options.plan.path()).read_all() catch e { return complain(2, "{e}") }
-  output = output_for(source) catch e {
+  output = output_for(source, options.pieces) catch e {
     return complain(1, if e.line is some(line) { "line {line}: {e.message}" } else { e.message })
   }
 
