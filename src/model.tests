@@ -1,6 +1,7 @@
 // A slow model of the survey, which looks at one cubic centimeter at a time. It shares only types
-// with the real code, and is for plans within 0..12 whose thickness is at most 2.
-import ./geometry { Cuboid, Panel }
+// with the real code, and is for rooms within 0..12, ground levels from -5 to 15 and a thickness of
+// at most 2.
+import ./geometry { Cuboid, Panel, Span }
 import ./plan { Plan }
 import ./surroundings { Exposure }
 
@@ -16,8 +17,8 @@ pub const steps: [Point; 6] = [[-1, 0, 0], [1, 0, 0], [0, -1, 0], [0, 1, 0], [0,
 const first = -6
 const last = 16
 
-// Returns the findings and the number of voids.
-pub fn survey(plan: Plan) -> (Findings, Int) {
+// Returns the findings and the bounds of each void.
+pub fn survey(plan: Plan) -> (Findings, List<Cuboid>) {
   var contents = Map<Point, Exposure>()
   for number, room in plan.rooms {
     for box in room.boxes {
@@ -55,7 +56,16 @@ pub fn survey(plan: Plan) -> (Findings, Int) {
     }
   }
 
-  (findings, spaces.size - 1)
+  (findings, spaces[1..].map(void => bounds_of(void)))
+}
+
+fn bounds_of(cells: Set<Point>) -> Cuboid {
+  spans = [0, 1, 2].map(axis => {
+    places = cells.map(cell => cell[axis]).sorted()
+    Span { low: places[0], high: places[places.size - 1] + 1 }
+  })
+
+  Cuboid { x: spans[0], y: spans[1], z: spans[2] }
 }
 
 // The cells of each space that a cube wider than a wall can slide around in, the sky's first.

@@ -35,7 +35,13 @@ pub fn random_plan(seed: u64) -> Plan {
     terraces.push(Terrace { rect, level: rng.below(19) - 4 })
   }
 
-  Plan { thickness, ground: rng.below(19) - 4, terraces, rooms }
+  ground = rng.below(19) - 4
+  if rng.below(3) == 0 {
+    pit = Rect { u: any_span(edit rng, 6), v: any_span(edit rng, 6) }
+    terraces.push(Terrace { rect: pit, level: -5 })
+  }
+
+  Plan { thickness, ground, terraces, rooms }
 }
 
 // A box joins the room that it overlaps, and is dropped if there are two.

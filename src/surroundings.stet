@@ -59,14 +59,18 @@ pub fn Surroundings.neighbors(self, face: Face) -> List<Neighbor> {
   found
 }
 
-// Reaches the sky, and leaves room for a whole probe past the farthest cell that a face can see.
+// Reaches from under the deepest pit up to the sky, and leaves room for a whole probe past the
+// farthest cell that a face can see.
 fn site_around(rooms: [Cuboid], plan: Plan) -> Cuboid {
   margin = 2 * (plan.thickness + 1)
   site = hull(rooms).grown(margin, margin)
-  var top = max(site.z.high, plan.ground + 1)
-  for terrace in plan.terraces { top = max(top, terrace.level + 1) }
-  Cuboid { ..site, z: Span { ..site.z, high: top } }
+  var z = site.z.hull(around_level(plan.ground))
+  for terrace in plan.terraces { z = z.hull(around_level(terrace.level)) }
+  Cuboid { ..site, z }
 }
+
+// The soil's top layer of cells, and the air's lowest.
+fn around_level(level: Int) -> Span { Span { low: level - 1, high: level + 1 } }
 
 // The parts of `cuboids` that are under the ground.
 fn below_ground(cuboids: [Cuboid], plan: Plan) -> List<Cuboid> {

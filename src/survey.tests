@@ -1,4 +1,5 @@
 import ./geometry { Area, Panel }
+import ./labels
 import ./model
 import ./parser
 import ./random_plans { random_plan }
@@ -71,6 +72,16 @@ test "a gap between four rooms is a void under a roof, and a light well without 
   expect open.area(2, :east, :outdoors) == 100 * 300
 }
 
+test "a pit's bounds reach its bottom, whatever else is on the site" {
+  depth = each(-51, -62, -63, -200, -1_000_000_000)
+  survey = survey_of([
+    "thickness 30\nground -20\nground {depth} x 100..300 y 100..300",
+    "room heated Hut\nbox x 0..400 y 0..400 z 0..280",
+    each("", "room unheated Mine\nbox x 9000..9400 y 0..400 z -900..-600"),
+  ])
+  expect survey.voids.map(void => labels.cuboid(void)) == ["x 100..300 y 100..300 z {depth}..0"]
+}
+
 fn Survey.window_area(self, room: Size, exposure: Exposure) -> Area {
   @pieces[room]
     .filter(piece => piece.is_window and piece.exposure == exposure)
@@ -115,7 +126,7 @@ test "a disagreement between two rooms is noticed" {
 fn checked_survey(seed: u64) -> Survey {
   plan = random_plan(seed)
   survey = Survey.of(Layout.of(plan))
-  (expected, void_count) = model.survey(plan)
+  (expected, voids) = model.survey(plan)
   var found = model.Findings()
   for room, pieces in survey.pieces {
     for piece in pieces {
@@ -132,7 +143,7 @@ fn checked_survey(seed: u64) -> Survey {
   }
 
   expect found.size == expected.size
-  expect survey.voids.size == void_count
+  expect survey.voids == voids
   survey
 }
 
