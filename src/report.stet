@@ -45,9 +45,36 @@ fn loss_to(exposure: Exposure, rooms: [Room]) -> Loss? {
   }
 }
 
+// The pieces of the first `count` rooms that belong in this row of the heated rooms' totals.
+spec fn losing(loss: Loss, rooms: [Room], survey: Survey, count: Int) -> [Piece] {
+  range_list(0, count).flat_map(number => {
+    if rooms.get(number) is some(room)
+        and room.is_heated
+        and survey.pieces.get(number) is some(own) {
+      own.filter(piece => is_loss(loss, piece.exposure, rooms))
+    } else {
+      []
+    }
+  })
+}
+
+spec fn is_loss(loss: Loss, exposure: Exposure, rooms: [Room]) -> Bool {
+  match loss {
+    :outdoors => exposure is :outdoors
+    :soil => exposure is :soil
+    :voids => exposure is :void(_)
+    :unheated_rooms =>
+      exposure is :room(other) and rooms.get(other) is some(room) and not room.is_heated
+  }
+}
+
 fn heat_loss(loss: Loss, rooms: [Room], survey: Survey) -> Areas {
+  claim result.tallies(losing(loss, rooms, survey, rooms.size))
+
   var pieces = List<Piece>()
   for number, room in rooms {
+    invariant pieces == losing(loss, rooms, survey, number)
+
     if not room.is_heated { continue }
     pieces += survey.pieces[number].filter(piece => loss_to(piece.exposure, rooms) == loss)
   }

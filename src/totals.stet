@@ -14,10 +14,22 @@ pub fn Areas.total(self) -> Area {
   @walls + @floor + @ceiling + @windows
 }
 
+// Each column has the area of the pieces of its kind, and nothing else.
+pub spec fn Areas.tallies(self, pieces: [Piece]) -> Bool {
+  @windows == area_of_pieces(pieces.filter(piece => piece.is_window))
+    and @walls
+      == area_of_pieces(pieces.filter(piece => not piece.is_window and piece.face.side.axis != :z))
+    and @floor
+      == area_of_pieces(pieces.filter(piece => not piece.is_window and piece.face.side == :floor))
+    and @ceiling
+      == area_of_pieces(pieces.filter(piece => not piece.is_window and piece.face.side == :ceiling))
+}
+
 pub fn Areas.of(pieces: [Piece]) -> Areas {
-  // Each piece is in just one column, and the windows' column has the windows and nothing else.
+  claim result.tallies(pieces)
+
+  // Each piece is in just one column.
   claim result.exact_total() == area_of_pieces(pieces)
-  claim result.windows == area_of_pieces(pieces.filter(piece => piece.is_window))
 
   var areas = Areas {}
   for piece in pieces {
@@ -38,6 +50,16 @@ pub data Row { exposure: Exposure, areas: Areas }
 // One row for each exposure.
 pub fn by_exposure(pieces: [Piece]) -> List<Row> {
   claim result.sum(row => row.areas.exact_total()) == area_of_pieces(pieces)
+
+  // A row has the pieces that face what it names, and each piece has exactly one row.
+  claim every row in result {
+    row.areas.tallies(pieces.filter(piece => piece.exposure == row.exposure))
+  }
+
+  claim every piece in pieces { result.any(row => row.exposure == piece.exposure) }
+  claim every i, row in result {
+    every j in 0..i { result[j].exposure != row.exposure }
+  }
 
   groups = pieces.group_by(piece => piece.exposure)
   proof sum_by_groups(
