@@ -2,6 +2,10 @@
 import csv
 import tasks
 import server/scenarios { CommandResult, run_command, start_command }
+import ./model { Findings, Point }
+import ./model_output { Placing }
+import ./plan { Plan }
+import ./random_plans { random_plan }
 
 const annex: [u8] = embed "../examples/annex.plan"
 const annex_report: [u8] = embed "../examples/annex.report"
@@ -128,4 +132,55 @@ test "a damaged plan is surveyed or refused, with no panic or hang" (position: u
   })
 
   expect not output.is_empty()
+}
+
+const placings = [
+  Placing { scale: 1, origin: [0, 0, 0] },
+  Placing { scale: 37, origin: [-200, 600_000_001, -111] },
+  Placing { scale: 49_999_999, origin: [-700_000_000, 3, -500_000_000] },
+]
+
+test "the report and the CSV match the model on random plans, at any size and place" (seed: u64) {
+  set_time_limit(120s)
+  plan = random_plan(seed)
+  (findings, voids) = model.survey(plan)
+  placing = placings[Int(seed % 3)]
+  source = model_output.source(plan, placing)
+  expect output_for(source).lines().map(line => line.words().list().join(" "))
+    == model_output.report(plan, findings, voids, placing)
+
+  check_listing(output_for(source, lists_pieces: true), plan, findings, placing)
+}
+
+// The rows have each square that the model found, once, and describe it as the model does.
+fn check_listing(listing: Str, plan: Plan, findings: Findings, placing: Placing) {
+  var listed = Set<(Point, Point)>()
+  for row in csv.rows(listing, ',')[1..] {
+    side = ["west", "east", "south", "north", "floor", "ceiling"].find(row[2]) else panic("no side")
+    step = model.steps[side]
+    var low: Point = [0; 3], high: Point = [0; 3]
+    for axis in 0..3 {
+      // The cells behind a face are on the room's side of its plane.
+      low[axis] = unplaced(row[5 + 2 * axis], axis, placing) - max(step[axis], 0)
+      high[axis] = unplaced(row[6 + 2 * axis], axis, placing) - min(step[axis], 0)
+    }
+
+    cells = model.points(low, high)
+    expect not cells.is_empty() and row[11] == placing.area(cells.size)
+    for cell in cells {
+      (room, exposure, is_window) = findings.get((cell, step)) else panic("not on a surface")
+      expect listed.add((cell, step))
+      expect row[0] == plan.rooms[room].name and row[1] == model_output.heating(plan, room)
+      expect row[3] == model_output.label(plan, room, exposure)
+      expect row[4] == if is_window { "window" } else { "opaque" }
+    }
+  }
+
+  expect listed.size == findings.size
+}
+
+fn unplaced(number: Str, axis: Int, placing: Placing) -> Int {
+  offset = (number.to_int() else panic("not a number")) - placing.origin[axis]
+  expect offset % placing.scale == 0
+  offset / placing.scale
 }

@@ -122,7 +122,7 @@ fn cells_of(box: Cuboid) -> List<Point> {
   points([box.x.low, box.y.low, box.z.low], [box.x.high, box.y.high, box.z.high])
 }
 
-fn points(low: Point, high: Point) -> List<Point> {
+pub fn points(low: Point, high: Point) -> List<Point> {
   var all = List<Point>()
   for x in low[0]..high[0] {
     for y in low[1]..high[1] {

@@ -1,0 +1,126 @@
+// What the command should print for a plan, worked out from the model's findings alone.
+import ./geometry { Cuboid, Panel, Span }
+import ./model { Findings, Point }
+import ./plan { Plan }
+import ./surroundings { Exposure }
+
+// Enlarges and moves a small plan, so that the model also covers real sizes and map coordinates.
+pub data Placing { scale: Int, origin: Point }
+
+fn Placing.at(self, axis: Int, place: Int) -> Int { @origin[axis] + @scale * place }
+
+fn Placing.range(self, axis: Int, span: Span) -> Text {
+  "{@at(axis, span.low)}..{@at(axis, span.high)}"
+}
+
+fn Placing.cuboid(self, box: Cuboid) -> Text {
+  "x {@range(0, box.x)} y {@range(1, box.y)} z {@range(2, box.z)}"
+}
+
+fn Placing.panel(self, panel: Panel) -> Text {
+  (u, v) = (panel.rect.u, panel.rect.v)
+  match panel.axis {
+    :x => "x {@at(0, panel.plane)} y {@range(1, u)} z {@range(2, v)}"
+    :y => "x {@range(0, u)} y {@at(1, panel.plane)} z {@range(2, v)}"
+    :z => "x {@range(0, u)} y {@range(1, v)} z {@at(2, panel.plane)}"
+  }
+}
+
+// In square meters.
+pub fn Placing.area(self, count: Int) -> Text {
+  digits = (count * @scale * @scale).zero_pad(5)
+  "{digits[..digits.size - 4]}.{digits[digits.size - 4..]}"
+}
+
+// The plan as a user would write it.
+pub fn source(plan: Plan, placing: Placing) -> Text {
+  var text = "thickness {plan.thickness * placing.scale}\nground {placing.at(2, plan.ground)}\n"
+  for terrace in plan.terraces {
+    text += "ground {placing.at(2, terrace.level)} "
+    text += "x {placing.range(0, terrace.rect.u)} y {placing.range(1, terrace.rect.v)}\n"
+  }
+
+  for number, room in plan.rooms {
+    text += "room {heating(plan, number)} {room.name}\n"
+    for box in room.boxes { text += "box {placing.cuboid(box.cuboid)}\n" }
+    for window in room.windows { text += "window {placing.panel(window.panel)}\n" }
+  }
+
+  text
+}
+
+pub fn heating(plan: Plan, room: Int) -> Text {
+  if plan.rooms[room].is_heated { "heated" } else { "unheated" }
+}
+
+pub fn label(plan: Plan, room: Int, exposure: Exposure) -> Text {
+  match exposure {
+    :outdoors => "outdoors"
+    :soil => "soil"
+    :void(number) => "void {number + 1}"
+    :room(other) if other == room => "itself"
+    :room(other) => "{heating(plan, other)} room {plan.rooms[other].name}"
+    :junction => "junction"
+  }
+}
+
+// One square centimeter. The columns are walls, floor, ceiling and windows.
+data Square { room: Size, exposure: Exposure, column: Int }
+
+// The report's lines, with one space between words.
+pub fn report(plan: Plan, findings: Findings, voids: [Cuboid], placing: Placing) -> List<Text> {
+  squares = findings.map(((_, step), (room, exposure, is_window)) => {
+    column = if is_window { 3 } else { [1, 0, 2][step[2] + 1] }
+    Square { room, exposure, column }
+  })
+
+  var exposures: List<Exposure> = [:outdoors, :soil]
+  for number in 0..voids.size { exposures.push(:void(number)) }
+  for number in 0..plan.rooms.size { exposures.push(:room(number)) }
+  exposures.push(:junction)
+
+  columns = "walls floor ceiling windows total"
+  var lines: List<Text> = ["Areas in square meters. Walls, floor and ceiling are net of windows."]
+  for number, room in plan.rooms {
+    own = squares.filter(square => square.room == number)
+    lines += ["", "{room.name} ({heating(plan, number)}) {columns}"]
+    for exposure in exposures {
+      facing = own.filter(square => square.exposure == exposure)
+      if not facing.is_empty() {
+        lines.push(row(label(plan, number, exposure), facing, placing))
+      }
+    }
+
+    lines.push(row("whole surface", own, placing))
+  }
+
+  heated = squares.filter(square => plan.rooms[square.room].is_heated)
+  lines += ["", "All heated rooms {columns}"]
+  for (title, start) in [
+    ("outdoors", "outdoors"),
+    ("soil", "soil"),
+    ("voids", "void"),
+    ("unheated rooms", "unheated"),
+  ] {
+    facing = heated.filter(square => label(plan, square.room, square.exposure).starts_with(start))
+    lines.push(row(title, facing, placing))
+  }
+
+  if voids.is_empty() { return lines + ["", "No enclosed voids."] }
+  lines += ["", "Enclosed voids, which may be forgotten shafts:"]
+  for number, bounds in voids {
+    rooms =
+      Set.of(squares.filter(square => square.exposure == :void(number)).map(square => square.room))
+    names = rooms.keys().sorted().map(room => plan.rooms[room].name)
+    next_to = if names.is_empty() { "" } else { ", next to {names.join(", ")}" }
+    lines.push("void {number + 1} lies within {placing.cuboid(bounds)}{next_to}")
+  }
+
+  lines
+}
+
+fn row(title: Str, squares: [Square], placing: Placing) -> Text {
+  counts = [0, 1, 2, 3].map(column => squares.count(square => square.column == column))
+  cells = (counts + [squares.size]).map(count => if count == 0 { "-" } else { placing.area(count) })
+  "{title} {cells.join(" ")}"
+}
