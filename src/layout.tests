@@ -1,3 +1,5 @@
+import random { Rng }
+import ./model
 import ./parser
 
 // These lines follow a hall, so the first of them is line 5.
@@ -31,4 +33,48 @@ test "a window has to be on its room's surface, and may span its boxes" {
   expect verdict(["window x 400..600 y 0 z 90..210"]) == refused
   expect verdict(["window x 100..200 y -1 z 90..210"]) == refused
   expect verdict(["window x 500 y 100..200 z 90..210", wing]) == refused
+}
+
+// A few rooms in a space so tight that any kind of fault is likely.
+fn careless_plan(edit rng: Rng) -> Plan {
+  var text = "thickness 1\nground 0\n"
+  for room in 0..1 + rng.below(3) {
+    text += "room heated R{room}\n"
+    for _ in 0..[1, 1, 2, 3][rng.below(4)] {
+      text += "box x {any_range(edit rng)} y {any_range(edit rng)} z {any_range(edit rng)}\n"
+    }
+
+    if rng.below(3) > 0 { continue }
+    var places = List.filled_by(3, _ => any_range(edit rng))
+    places[rng.below(3)] = "{rng.below(5)}"
+    text += "window x {places[0]} y {places[1]} z {places[2]}\n"
+  }
+
+  parser.parse(text)
+}
+
+fn any_range(edit rng: Rng) -> Text {
+  low = rng.below(3)
+  "{low}..{low + 1 + rng.below(2)}"
+}
+
+test "a plan is refused just when the model finds a fault, and at the same line" (seed: u64) {
+  var rng = random.new(seed)
+  for _ in 0..20 {
+    plan = careless_plan(edit rng)
+    expect mistake_in(plan)?.line == model.faulty_line(plan)
+  }
+}
+
+test "the careless plans have each kind of fault, and some have none" {
+  var rng = random.new(1)
+  messages = List.filled_by(200, _ => mistake_in(careless_plan(edit rng))?.message else "accepted")
+  for word in ["accepted", "overlaps", "joined", "window"] {
+    expect messages.count(message => message.contains(word)) >= 10
+  }
+}
+
+fn mistake_in(plan: Plan) -> Mistake? {
+  _ = Layout.of(plan) catch e { return e }
+  none
 }

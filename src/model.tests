@@ -91,6 +91,44 @@ fn flood(contents: Map<Point, Exposure>, thickness: Int) -> List<Set<Point>> {
   spaces
 }
 
+// The line of the first fault that keeps the plan from being built.
+pub fn faulty_line(plan: Plan) -> Int? {
+  shapes = plan.rooms.map(room => Set.of(room.boxes.flat_map(box => cells_of(box.cuboid))))
+  for number, room in plan.rooms {
+    shape = shapes[number]
+    joined = reachable(shape, cells_of(room.boxes[0].cuboid)[0])
+    for box in room.boxes {
+      if not cells_of(box.cuboid).all(cell => joined.has(cell)) { return box.line }
+    }
+
+    for window in room.windows {
+      step = steps[2 * Int(window.panel.axis)]
+      for cell in cells_behind(window.panel, step) {
+        if shape.has(cell) == shape.has(moved(cell, step, 1)) { return window.line }
+      }
+    }
+  }
+
+  for number, room in plan.rooms {
+    for box in room.boxes {
+      if shapes[..number].any(shape => shape.has_any(Set.of(cells_of(box.cuboid)))) {
+        return box.line
+      }
+    }
+  }
+
+  none
+}
+
+fn reachable(shape: Set<Point>, start: Point) -> Set<Point> {
+  var reached = Set<Point>(), waiting: List<Point> = [start]
+  while waiting.pop() is some(at) {
+    if shape.has(at) and reached.add(at) { waiting += steps.map(step => moved(at, step, 1)) }
+  }
+
+  reached
+}
+
 fn ground_at(plan: Plan, cell: Point) -> Int {
   var level = plan.ground
   for terrace in plan.terraces {
