@@ -110,9 +110,18 @@ pub fn Cuboid.grown(self, down: Size, up: Size) -> Cuboid {
 // The smallest cuboid that contains them all.
 pub fn hull(cuboids: [Cuboid]) -> Cuboid {
   require not cuboids.is_empty()
+  claim every cuboid in cuboids { result.contains(cuboid) }
+  claim every other: Cuboid {
+    if cuboids.all(cuboid => other.contains(cuboid)) { other.contains(result) }
+  }
 
   var all = cuboids[0]
-  for next in cuboids {
+  for at, next in cuboids {
+    invariant every cuboid in cuboids[..at] { all.contains(cuboid) }
+    invariant every other: Cuboid {
+      if cuboids.all(cuboid => other.contains(cuboid)) { other.contains(all) }
+    }
+
     all = Cuboid { x: all.x.hull(next.x), y: all.y.hull(next.y), z: all.z.hull(next.z) }
   }
 

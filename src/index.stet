@@ -3,10 +3,24 @@ import ./geometry { Axis, Cuboid, hull }
 
 // A bounding volume hierarchy.
 pub type Index { pub readonly cuboids: List<Cuboid>, root: Node? }
+  claim every position in 0..@cuboids.size {
+    @root is some(root) and leads_to(root, position, @cuboids[position])
+  }
 
 type Node = leaf(position: Size) | fork(bounds: Cuboid, Node, Node)
 
+// The cuboid has a leaf under this node, and is inside all the bounds on the way there.
+spec fn leads_to(node: Node, position: Int, cuboid: Cuboid) -> Bool {
+  match node {
+    :leaf(own) => own == position
+    :fork(bounds, first, second) => bounds.contains(cuboid)
+      and (leads_to(first, position, cuboid) or leads_to(second, position, cuboid))
+  }
+}
+
 pub fn Index.new(take cuboids: List<Cuboid>) -> Index {
+  claim result.cuboids == cuboids
+
   if cuboids.is_empty() { return Index { cuboids, root: none } }
   var positions = List.filled_by(cuboids.size, position => Size(position))
   root = build(cuboids, edit positions)
@@ -14,6 +28,10 @@ pub fn Index.new(take cuboids: List<Cuboid>) -> Index {
 }
 
 fn build(cuboids: [Cuboid], edit positions: [Size]) -> Node {
+  claim every position in old positions {
+    if position < cuboids.size { leads_to(result, position, cuboids[position]) }
+  }
+
   if positions is [only] { return :leaf(only) }
   members = positions.map(position => cuboids[position])
   axis = Axis.all.max_by(axis => spread(members, axis)) else panic("there are three axes")
@@ -39,6 +57,16 @@ fn spread(cuboids: [Cuboid], axis: Axis) -> Int {
 
 // The positions of the cuboids that overlap `region`, in rising order.
 pub fn Index.meeting(self, region: Cuboid) -> List<Size> {
+  claim every position in result {
+    position < @cuboids.size and @cuboids[position].meets(region)
+  }
+
+  claim every position, cuboid in @cuboids {
+    if cuboid.meets(region) { result.has(position) }
+  }
+
+  claim result.is_sorted()
+
   var found = List<Size>()
   if @root is some(root) { @collect(root, region, edit found) }
   found.sort()
@@ -46,6 +74,15 @@ pub fn Index.meeting(self, region: Cuboid) -> List<Size> {
 }
 
 fn Index.collect(self, node: Node, region: Cuboid, edit found: List<Size>) {
+  claim every position in old found { found.has(position) }
+  claim every position in found {
+    (old found).has(position) or position < @cuboids.size and @cuboids[position].meets(region)
+  }
+
+  claim every position, cuboid in @cuboids {
+    if leads_to(node, position, cuboid) and cuboid.meets(region) { found.has(position) }
+  }
+
   match node {
     :leaf(position) => if @cuboids[position].meets(region) { found.push(position) }
     :fork(bounds, first, second) => if bounds.meets(region) {
