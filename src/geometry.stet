@@ -56,7 +56,7 @@ pub fn Rect.overlap(self, other: Rect) -> Rect? {
 pub type Axis = x | y | z
 
 // One cubic centimeter.
-pub data Cell { x: Int, y: Int, z: Int }
+pub spec data Cell { x: Int, y: Int, z: Int }
 
 pub data Cuboid { x: Span, y: Span, z: Span }
 
@@ -88,7 +88,13 @@ pub fn Rect.extruded(self, axis: Axis, span: Span) -> Cuboid {
   }
 }
 
-pub fn Cuboid.has(self, cell: Cell) -> Bool { @x.has(cell.x) and @y.has(cell.y) and @z.has(cell.z) }
+pub spec fn Cuboid.has(self, cell: Cell) -> Bool {
+  @x.low <= cell.x < @x.high and @y.low <= cell.y < @y.high and @z.low <= cell.z < @z.high
+}
+
+pub spec fn is_in(cell: Cell, cuboids: [Cuboid]) -> Bool {
+  any cuboid in cuboids { cuboid.has(cell) }
+}
 
 pub fn Cuboid.contains(self, other: Cuboid) -> Bool {
   @x.contains(other.x) and @y.contains(other.y) and @z.contains(other.z)
@@ -116,12 +122,7 @@ pub fn hull(cuboids: [Cuboid]) -> Cuboid {
   }
 
   var all = cuboids[0]
-  for at, next in cuboids {
-    invariant every cuboid in cuboids[..at] { all.contains(cuboid) }
-    invariant every other: Cuboid {
-      if cuboids.all(cuboid => other.contains(cuboid)) { other.contains(all) }
-    }
-
+  for next in cuboids {
     all = Cuboid { x: all.x.hull(next.x), y: all.y.hull(next.y), z: all.z.hull(next.z) }
   }
 

@@ -21,16 +21,23 @@ pub data Spaces {
 pub fn explore(site: Cuboid, obstacles: [Cuboid], thickness: Thickness) -> Spaces {
   blocked = obstacles.map(obstacle => obstacle.grown(thickness, 0))
   free = uncovered(site, blocked).sorted_by(part => (part.x.low, part.y.low, part.z.low))
-  sky = Cell { x: site.x.high - 1, y: site.y.high - 1, z: site.z.high - 1 }
 
   var outside = List<Cuboid>(), enclosed = List<List<Cuboid>>()
   for group in connected_groups(Index(free)) {
     covered = group.map(part => part.grown(0, thickness))
-    if group.any(part => part.has(sky)) { outside = covered } else { enclosed.push(covered) }
+    if group.any(part => reaches_sky(part, site)) {
+      outside = covered
+    } else {
+      enclosed.push(covered)
+    }
   }
 
   if outside.is_empty() { panic("the site's highest corner is blocked") }
   Spaces { outside, enclosed }
+}
+
+fn reaches_sky(part: Cuboid, site: Cuboid) -> Bool {
+  part.x.high == site.x.high and part.y.high == site.y.high and part.z.high == site.z.high
 }
 
 // Groups cuboids that share part of a face. The groups are in the order of their first members.

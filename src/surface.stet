@@ -1,5 +1,5 @@
 // The faces of a room that's made of several boxes.
-import ./geometry { Axis, Cuboid, Rect, Span }
+import ./geometry { Axis, Cell, Cuboid, Rect, Span, Spot, is_in }
 import ./index { Index }
 import ./tiling
 
@@ -14,6 +14,38 @@ pub table Side | axis: Axis | is_high: Bool {
 
 // A flat part of a room's surface, at `plane` on its side's axis.
 pub data Face { side: Side, plane: Int, rect: Rect }
+
+// One square centimeter of a face.
+pub spec data Patch { side: Side, plane: Int, spot: Spot }
+
+pub spec fn Face.has(self, patch: Patch) -> Bool {
+  @side == patch.side and @plane == patch.plane and @rect.has(patch.spot)
+}
+
+// The cell straight out from the patch, with `gap` cells in between. At -1, it's the one behind it.
+pub spec fn Patch.cell(self, gap: Int) -> Cell {
+  (u, v) = (@spot.u, @spot.v)
+  match @side {
+    :west => Cell { x: @plane - 1 - gap, y: u, z: v }
+    :east => Cell { x: @plane + gap, y: u, z: v }
+    :south => Cell { x: u, y: @plane - 1 - gap, z: v }
+    :north => Cell { x: u, y: @plane + gap, z: v }
+    :floor => Cell { x: u, y: v, z: @plane - 1 - gap }
+    :ceiling => Cell { x: u, y: v, z: @plane + gap }
+  }
+}
+
+// A room's surface is wherever one of its cells is next to one that isn't.
+pub spec fn Patch.bounds(self, boxes: [Cuboid]) -> Bool {
+  is_in(@cell(-1), boxes) and not is_in(@cell(0), boxes)
+}
+
+// The faces have each patch of the boxes' surface once, and nothing else.
+pub spec fn is_surface_of(faces: [Face], boxes: [Cuboid]) -> Bool {
+  every patch: Patch {
+    faces.count(face => face.has(patch)) == if patch.bounds(boxes) { 1 } else { 0 }
+  }
+}
 
 pub fn Face.of(cuboid: Cuboid, side: Side) -> Face {
   span = cuboid.along(side.axis)
@@ -40,22 +72,78 @@ pub fn Face.gap_to(self, cuboid: Cuboid) -> Int {
 
 // The surface of the boxes' union, as faces that don't overlap.
 pub fn faces(boxes: Index) -> List<Face> {
-  var surface = List<Face>()
-  for position, cuboid in boxes.cuboids {
-    earlier = boxes.meeting(cuboid).filter(other => other < position)
-    for side in Side.all {
-      face = Face.of(cuboid, side)
+  claim is_surface_of(result, boxes.cuboids)
 
-      // There's no surface where the room carries on, and a face that two boxes have in common
-      // belongs to the first.
-      openings = boxes.meeting(face.beyond(1))
-      flush = earlier.filter(other => Face.of(boxes.cuboids[other], side).plane == face.plane)
-      covers = (openings + flush).map(other => boxes.cuboids[other].across(side.axis))
-      for tile in tiling.split(face.rect, covers) {
-        if tile.cover is none { surface.push(Face { ..face, rect: tile.rect }) }
-      }
+  var surface = List<Face>()
+  for position in 0..boxes.cuboids.size {
+    invariant every patch: Patch {
+      surface.count(face => face.has(patch))
+        == Int(is_in(patch.cell(-1), boxes.cuboids[..position]) and patch.bounds(boxes.cuboids))
     }
+
+    surface += own_faces(boxes, position)
   }
 
   surface
+}
+
+// A patch of the surface belongs to the first box that's behind it.
+spec fn belongs_to(patch: Patch, boxes: [Cuboid], position: Size) -> Bool {
+  position < boxes.size
+    and boxes[position].has(patch.cell(-1))
+    and not is_in(patch.cell(-1), boxes[..position])
+    and not is_in(patch.cell(0), boxes)
+}
+
+fn own_faces(boxes: Index, position: Size) -> List<Face> {
+  claim every patch: Patch {
+    result.count(face => face.has(patch)) == Int(belongs_to(patch, boxes.cuboids, position))
+  }
+
+  cuboid = boxes.cuboids[position]
+  earlier = boxes.meeting(cuboid).filter(other => other < position)
+  var surface = List<Face>()
+  for at, side in Side.all {
+    invariant every patch: Patch {
+      surface.count(face => face.has(patch))
+        == Int(Int(patch.side) < at and belongs_to(patch, boxes.cuboids, position))
+    }
+
+    face = Face.of(cuboid, side)
+
+    // There's no surface where the room carries on, and a face that two boxes have in common
+    // belongs to the first.
+    openings = boxes.meeting(face.beyond(1))
+    flush = earlier.filter(other => Face.of(boxes.cuboids[other], side).plane == face.plane)
+    prove every patch: Patch {
+      if face.has(patch) {
+        is_in(patch.cell(0), boxes.cuboids)
+          == openings.any(other => boxes.cuboids[other].across(side.axis).has(patch.spot))
+      }
+    }
+
+    prove every patch: Patch {
+      if face.has(patch) and not is_in(patch.cell(0), boxes.cuboids) {
+        is_in(patch.cell(-1), boxes.cuboids[..position])
+          == flush.any(other => boxes.cuboids[other].across(side.axis).has(patch.spot))
+      }
+    }
+
+    covers = (openings + flush).map(other => boxes.cuboids[other].across(side.axis))
+
+    surface += bare_parts(face, covers)
+  }
+
+  surface
+}
+
+fn bare_parts(face: Face, covers: [Rect]) -> List<Face> {
+  claim every patch: Patch {
+    result.count(part => part.has(patch))
+      == Int(face.has(patch) and not covers.any(cover => cover.has(patch.spot)))
+  }
+
+  tiling.split(face.rect, covers)
+    .filter(tile => tile.cover is none)
+    .map(tile => Face { ..face, rect: tile.rect })
 }
