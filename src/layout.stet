@@ -1,9 +1,9 @@
 // Checks that a plan could be built, and works out its rooms' shapes.
 import graph
-import ./geometry { Cuboid, Panel }
+import ./geometry { Cell, Cuboid, Panel, is_in }
 import ./index { Index }
-import ./plan { Mistake, Plan, Room }
-import ./surface { Face, Side }
+import ./plan { Mistake, Plan, Room, RoomBox }
+import ./surface { Face, Side, is_surface_of }
 import ./tiling
 
 // A plan in which no two rooms overlap, each room is in one piece, and each window is on its
@@ -14,21 +14,58 @@ pub type Layout {
   pub readonly boxes: Index,                // of all the rooms
   pub readonly owners: List<Size>,          // for each of those boxes, its room
 }
+  claim @surfaces.size == @plan.rooms.size
+  claim every number, room in @plan.rooms { is_surface_of(@surfaces[number], room.shape()) }
+  claim are_boxes_of(@plan.rooms, @boxes.cuboids, @owners)
+  claim are_apart(@plan.rooms)
+
+// The boxes, each with its owner, make up just these rooms.
+pub spec fn are_boxes_of(rooms: [Room], boxes: [Cuboid], owners: [Size]) -> Bool {
+  owners.size == boxes.size
+    and (every at, owner in owners { owner < rooms.size and rooms[owner].shape().has(boxes[at]) })
+    and every number, room in rooms {
+      every cuboid in room.shape() {
+        any at, owner in owners { owner == number and boxes[at] == cuboid }
+      }
+    }
+}
+
+// No cell is in two rooms.
+pub spec fn are_apart(rooms: [Room]) -> Bool {
+  every a, first in rooms {
+    every b, second in rooms {
+      every cell: Cell {
+        if is_in(cell, first.shape()) and is_in(cell, second.shape()) { a == b }
+      }
+    }
+  }
+}
 
 pub fn Layout.of(take plan: Plan) -> Layout {
-  var surfaces = List<List<Face>>(), owners = List<Size>()
+  claim if succeeds { result.plan == plan }
+
+  var surfaces = List<List<Face>>(), all_boxes = List<RoomBox>(), owners = List<Size>()
   for number, room in plan.rooms {
+    invariant surfaces.size == number
+    invariant are_boxes_of(plan.rooms[..number], all_boxes.map(box => box.cuboid), owners)
+
     own_boxes = Index(room.boxes.map(box => box.cuboid))
     check_joined(room, own_boxes)
     faces = surface.faces(own_boxes)
     check_windows(room, faces)
     surfaces.push(faces)
+    all_boxes.extend(room.boxes)
     owners.grow_by(room.boxes.size, number)
   }
 
-  all_boxes = plan.rooms.flat_map(room => room.boxes)
   boxes = Index(all_boxes.map(box => box.cuboid))
   for position, box in all_boxes {
+    invariant every done in 0..position {
+      every at, cuboid in boxes.cuboids {
+        if cuboid.meets(boxes.cuboids[done]) { owners[at] >= owners[done] }
+      }
+    }
+
     owner = owners[position]
     other = boxes.meeting(box.cuboid).first_where(found => owners[found] < owner) else continue
     fail Mistake {

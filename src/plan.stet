@@ -25,6 +25,8 @@ pub data Room {
   windows: List<Window> = [],
 }
 
+pub spec fn Room.shape(self) -> [Cuboid] { @boxes.map(box => box.cuboid) }
+
 pub data RoomBox { cuboid: Cuboid, line: Int }
 pub data Window { panel: Panel, line: Int }
 
