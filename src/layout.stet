@@ -60,12 +60,6 @@ pub fn Layout.of(take plan: Plan) -> Layout {
 
   boxes = Index(all_boxes.map(box => box.cuboid))
   for position, box in all_boxes {
-    invariant every done in 0..position {
-      every at, cuboid in boxes.cuboids {
-        if cuboid.meets(boxes.cuboids[done]) { owners[at] >= owners[done] }
-      }
-    }
-
     owner = owners[position]
     other = boxes.meeting(box.cuboid).first_where(found => owners[found] < owner) else continue
     fail Mistake {

@@ -1,10 +1,12 @@
 // Maps the site: where its rooms, soil, voids and outdoor air are. All the rest is solid.
-import ./geometry { Cuboid, Span, hull }
+part proofs/surroundings
+
+import ./geometry { Cell, Cuboid, Span, hull }
 import ./index { Index }
 import ./layout { Layout }
 import ./plan { Plan }
 import ./space
-import ./surface { Face }
+import ./surface { Face, Patch }
 import ./tiling
 
 // What a part of a room's surface faces. Rooms and voids are given by position. A junction is solid
@@ -15,10 +17,44 @@ pub type Surroundings {
   pub readonly voids: List<Cuboid>,  // the bounds of each
   zones: Index,
   exposures: List<Exposure>,  // for each zone
-  thickness: Size,
+  pub readonly thickness: Size,
+}
+  claim @exposures.size == @zones.cuboids.size
+
+// What fills a cell, or none if it's solid. Where zones overlap, the first one wins.
+pub spec fn Surroundings.at(self, cell: Cell) -> Exposure? {
+  @exposures.get(try @zones.cuboids.find_where(zone => zone.has(cell)))
 }
 
-pub data Neighbor { cuboid: Cuboid, exposure: Exposure, gap: Int }
+// How much solid lies straight out from a patch, or none if it's more than the thickness.
+pub spec fn Surroundings.gap(self, patch: Patch) -> Int? {
+  claim if result is some(gap) { 0 <= gap <= @thickness and @at(patch.cell(gap)) is not none }
+
+  claim every step in 0..(result else @thickness + 1) { @at(patch.cell(step)) is none }
+
+  range_list(0, @thickness + 1).find_where(step => @at(patch.cell(step)) is not none)
+}
+
+// The nearest thing that's straight out from a patch, within the thickness.
+pub spec fn Surroundings.faced_by(self, patch: Patch) -> Exposure {
+  gap = @gap(patch) else return :junction
+  @at(patch.cell(gap)) else :junction
+}
+
+pub data Neighbor { zone: Size, cuboid: Cuboid, exposure: Exposure, gap: Int }
+
+pub spec fn Neighbor.is_opposite(self, patch: Patch) -> Bool {
+  @cuboid.across(patch.side.axis).has(patch.spot)
+}
+
+// The first of the neighbors that's opposite the patch is the nearest thing to it.
+pub spec fn Surroundings.is_first_of(self, neighbors: [Neighbor], patch: Patch) -> Bool {
+  if neighbors.find_where(neighbor => neighbor.is_opposite(patch)) is some(first) {
+    @gap(patch) == neighbors[first].gap and @faced_by(patch) == neighbors[first].exposure
+  } else {
+    @gap(patch) is none
+  }
+}
 
 pub fn Surroundings.of(layout: Layout) -> Surroundings {
   plan = layout.plan
@@ -50,12 +86,24 @@ pub fn Surroundings.of(layout: Layout) -> Surroundings {
 
 // All that lies straight out from a face, across no more than the thickness, nearest first.
 pub fn Surroundings.neighbors(self, face: Face) -> List<Neighbor> {
+  claim every patch: Patch {
+    if face.has(patch) { @is_first_of(result, patch) }
+  }
+
   var found = @zones.meeting(face.beyond(@thickness + 1)).map(position => {
     cuboid = @zones.cuboids[position]
-    Neighbor { cuboid, exposure: @exposures[position], gap: face.gap_to(cuboid) }
+    Neighbor { zone: position, cuboid, exposure: @exposures[position], gap: face.gap_to(cuboid) }
   })
 
   found.sort_by_int(neighbor => neighbor.gap)  // Ties keep the zones' order.
+  prove @has_only_neighbors(face, found)
+  prove is_nearest_first(found)
+  prove every patch: Patch {
+    if face.has(patch) { @is_first_of(found, patch) }
+  } by {
+    first_is_nearest(self, face, found, patch)
+  }
+
   found
 }
 
