@@ -35,6 +35,18 @@ pub spec fn Patch.cell(self, gap: Int) -> Cell {
   }
 }
 
+// The patch that looks back at this one, from the other side of a gap.
+pub spec fn Patch.across(self, gap: Int) -> Patch {
+  match @side {
+    :west => Patch { ..self, side: :east, plane: @plane - gap }
+    :east => Patch { ..self, side: :west, plane: @plane + gap }
+    :south => Patch { ..self, side: :north, plane: @plane - gap }
+    :north => Patch { ..self, side: :south, plane: @plane + gap }
+    :floor => Patch { ..self, side: :ceiling, plane: @plane - gap }
+    :ceiling => Patch { ..self, side: :floor, plane: @plane + gap }
+  }
+}
+
 // A room's surface is wherever one of its cells is next to one that isn't.
 pub spec fn Patch.bounds(self, boxes: [Cuboid]) -> Bool {
   is_in(@cell(-1), boxes) and not is_in(@cell(0), boxes)

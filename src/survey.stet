@@ -1,10 +1,11 @@
 // Cuts each room's surface into pieces, by what they face and whether they are windows.
-import ./geometry { Area, Cuboid }
+import ./geometry { Area, Cuboid, Rect }
 import ./layout { Layout }
-import ./surface { Face }
-import ./surroundings { Exposure, Neighbor, Surroundings }
+import ./plan { Room }
+import ./surface { Face, Patch }
+import ./surroundings { Exposure, Surroundings }
 import ./tiling
-import ./windows { Windows }
+import ./windows { Windows, is_glazed }
 
 pub data Piece { face: Face, exposure: Exposure, is_window: Bool }
 
@@ -19,11 +20,46 @@ pub spec fn area_of_pieces(pieces: [Piece]) -> Int {
 
 pub spec fn area_of_faces(faces: [Face]) -> Int { faces.sum(face => face.rect.exact_area()) }
 
+// How many of the pieces have this patch.
+pub spec fn depth(pieces: [Piece], patch: Patch) -> Int {
+  pieces.count(piece => piece.face.has(patch))
+}
+
+// A patch is window if its room lists one there, or if the room opposite lists one on its own side.
+pub spec fn is_window_at(patch: Patch, room: Int, rooms: [Room], map: Surroundings) -> Bool {
+  is_glazed(rooms, room, patch)
+    or map.faced_by(patch) is :room(other)
+      and map.gap(patch) is some(gap)
+      and is_glazed(rooms, other, patch.across(gap))
+}
+
+// What the piece says is true of every square centimeter of it.
+pub spec fn Piece.is_right(self, room: Int, rooms: [Room], map: Surroundings) -> Bool {
+  every patch: Patch {
+    if @face.has(patch) {
+      @exposure == map.faced_by(patch) and @is_window == is_window_at(patch, room, rooms, map)
+    }
+  }
+}
+
+// The pieces have each patch of the room's surface once, and nothing else, and describe it rightly.
+pub spec fn is_survey_of(pieces: [Piece], room: Int, rooms: [Room], map: Surroundings) -> Bool {
+  0 <= room < rooms.size
+    and (every patch: Patch {
+      depth(pieces, patch) == Int(patch.bounds(rooms[room].shape()))
+    })
+    and every piece in pieces { piece.is_right(room, rooms, map) }
+}
+
 pub fn Survey.of(layout: Layout) -> Survey {
   // Each room's pieces add up to its whole surface.
   claim result.pieces.size == layout.surfaces.size
   claim every room, faces in layout.surfaces {
     area_of_pieces(result.pieces[room]) == area_of_faces(faces)
+  }
+
+  claim every room, pieces in result.pieces {
+    is_survey_of(pieces, room, layout.plan.rooms, Surroundings.of(layout))
   }
 
   surroundings = Surroundings.of(layout)
@@ -58,22 +94,35 @@ fn survey_room(
   glazing: Windows,
 ) -> List<Piece> {
   claim area_of_pieces(result) == area_of_faces(faces)
+  claim every patch: Patch { depth(result, patch) == faces.count(face => face.has(patch)) }
+  claim every piece in result { piece.is_right(room, glazing.rooms, surroundings) }
 
   var pieces = List<Piece>()
-  for face in faces {
-    pieces.append(classify(room, face, surroundings.neighbors(face), glazing))
-  }
+  for face in faces { pieces.append(classify(room, face, surroundings, glazing)) }
 
   pieces
 }
 
 // Gives each part of a face to the first neighbor that's opposite it, and cuts out its windows.
-fn classify(room: Size, face: Face, neighbors: [Neighbor], glazing: Windows) -> List<Piece> {
+fn classify(room: Size, face: Face, surroundings: Surroundings, glazing: Windows) -> List<Piece> {
   claim area_of_pieces(result) == face.rect.exact_area()
+  claim every patch: Patch { depth(result, patch) == Int(face.has(patch)) }
+  claim every piece in result { piece.is_right(room, glazing.rooms, surroundings) }
 
+  neighbors = surroundings.neighbors(face)
   outlines = neighbors.map(neighbor => neighbor.cuboid.across(face.side.axis))
   var pieces = List<Piece>()
-  for tile in tiling.split(face.rect, outlines) {
+  tiles = tiling.split(face.rect, outlines)
+  for done, tile in tiles {
+    invariant every patch: Patch {
+      depth(pieces, patch)
+        == if patch.side == face.side and patch.plane == face.plane {
+          tiles[..done].count(other => other.rect.has(patch.spot))
+        } else {
+          0
+        }
+    }
+
     var exposure = Exposure.junction, panes = glazing.listed(room, face, 0)
     if tile.cover is some(at) {
       exposure = neighbors[at].exposure
@@ -82,10 +131,46 @@ fn classify(room: Size, face: Face, neighbors: [Neighbor], glazing: Windows) -> 
       if exposure is :room(other) { panes += glazing.listed(other, face, neighbors[at].gap) }
     }
 
-    pieces += windows.cut_out(tile.rect, panes).map(part => {
-      Piece { face: Face { ..face, rect: part.rect }, exposure, is_window: part.is_window }
-    })
+    spec part = Face { ..face, rect: tile.rect }
+    prove every patch: Patch {
+      if part.has(patch) { face.has(patch) }
+    }
+
+    prove every patch: Patch {
+      if part.has(patch) {
+        neighbors.find_where(neighbor => neighbor.is_opposite(patch)) == tile.cover
+      }
+    }
+
+    prove every patch: Patch {
+      if part.has(patch) { surroundings.faced_by(patch) == exposure }
+    }
+
+    prove every patch: Patch {
+      if part.has(patch) {
+        panes.any(pane => pane.has(patch.spot))
+          == is_window_at(patch, room, glazing.rooms, surroundings)
+      }
+    }
+
+    pieces += glazed(Face { ..face, rect: tile.rect }, exposure, panes)
   }
 
   pieces
+}
+
+fn glazed(face: Face, exposure: Exposure, panes: [Rect]) -> List<Piece> {
+  claim area_of_pieces(result) == face.rect.exact_area()
+  claim every patch: Patch { depth(result, patch) == Int(face.has(patch)) }
+  claim every piece in result {
+    piece.exposure == exposure and every patch: Patch {
+      if piece.face.has(patch) {
+        face.has(patch) and piece.is_window == panes.any(pane => pane.has(patch.spot))
+      }
+    }
+  }
+
+  windows.cut_out(face.rect, panes).map(part => {
+    Piece { face: Face { ..face, rect: part.rect }, exposure, is_window: part.is_window }
+  })
 }

@@ -1,28 +1,78 @@
 // Separates a face's windows from the rest of it.
 import ./geometry { Axis, Rect, Spot }
-import ./plan { Room }
-import ./surface { Face }
+import ./plan { Room, Window }
+import ./surface { Face, Patch }
 import ./tiling
 
-// The plan's windows, by room, axis and plane.
-pub type Windows { panes: Map<(Size, Axis, Int), List<Rect>> }
+// A room, an axis and a plane.
+type Place = (Size, Axis, Int)
+
+// The windows of these rooms, by their place.
+pub type Windows { pub readonly rooms: ProofOnly<List<Room>>, panes: Map<Place, List<Rect>> }
+  claim every place: Place {
+    every rect: Rect {
+      has_pane(@panes, place, rect) == is_listed(@rooms, place, rect)
+    }
+  }
+
+spec fn has_pane(panes: Map<Place, List<Rect>>, place: Place, rect: Rect) -> Bool {
+  panes.get(place) is some(rects) and rects.has(rect)
+}
+
+spec fn is_listed(rooms: [Room], place: Place, rect: Rect) -> Bool {
+  place.0 < rooms.size and is_among(rooms[place.0].windows, place, rect)
+}
+
+spec fn is_among(windows: [Window], place: Place, rect: Rect) -> Bool {
+  any window in windows {
+    window.panel.axis == place.1 and window.panel.plane == place.2 and window.panel.rect == rect
+  }
+}
+
+// The room at this position lists a window over the patch.
+pub spec fn is_glazed(rooms: [Room], room: Int, patch: Patch) -> Bool {
+  0 <= room < rooms.size and any window in rooms[room].windows {
+    window.panel.axis == patch.side.axis
+      and window.panel.plane == patch.plane
+      and window.panel.rect.has(patch.spot)
+  }
+}
 
 pub fn Windows.of(rooms: [Room]) -> Windows {
-  var panes = Map<(Size, Axis, Int), List<Rect>>()
+  claim result.rooms == rooms
+
+  var panes = Map<Place, List<Rect>>()
   for number, room in rooms {
-    for window in room.windows {
+    for at, window in room.windows {
+      invariant every place: Place {
+        every rect: Rect {
+          has_pane(panes, place, rect)
+            == (is_listed(rooms[..number], place, rect)
+              or place.0 == number and is_among(room.windows[..at], place, rect))
+        }
+      }
+
       panel = window.panel
       panes.get_or_insert((number, panel.axis, panel.plane), []).push(panel.rect)
     }
   }
 
-  Windows { panes }
+  Windows { rooms: proof_only(rooms), panes }
 }
 
 // The windows that a room lists in the plane that's `gap` out from a face.
 pub fn Windows.listed(self, room: Size, face: Face, gap: Int) -> List<Rect> {
+  claim every patch: Patch {
+    if face.has(patch) {
+      result.any(pane => pane.has(patch.spot)) == is_glazed(@rooms, room, patch.across(gap))
+    }
+  }
+
   plane = if face.side.is_high { face.plane + gap } else { face.plane - gap }
-  @panes.get((room, face.side.axis, plane)) else []
+  place = (room, face.side.axis, plane)
+  panes: List<Rect> = @panes.get(place) else []
+
+  panes
 }
 
 pub data Part { rect: Rect, is_window: Bool }
