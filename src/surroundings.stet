@@ -1,11 +1,11 @@
 // Maps the site: where its rooms, soil, voids and outdoor air are. All the rest is solid.
 part proofs/surroundings
 
-import ./geometry { Cell, Cuboid, Span, hull }
+import ./geometry { Cell, Cuboid, Span, hull, is_in }
 import ./index { Index }
 import ./layout { Layout }
-import ./plan { Plan }
-import ./space
+import ./plan { Plan, Room }
+import ./space { Spaces }
 import ./surface { Face, Patch }
 import ./tiling
 
@@ -56,7 +56,24 @@ pub spec fn Surroundings.is_first_of(self, neighbors: [Neighbor], patch: Patch) 
   }
 }
 
+// A cell is mapped as a room exactly when it's in that room.
+pub spec fn Surroundings.has_rooms(self, rooms: [Room]) -> Bool {
+  (every cell: Cell {
+    if @at(cell) is some(:room(number)) {
+      number < rooms.size and is_in(cell, rooms[number].shape())
+    }
+  })
+    and every number, room in rooms {
+      every cell: Cell {
+        if is_in(cell, room.shape()) { @at(cell) is some(:room(found)) and found == number }
+      }
+    }
+}
+
 pub fn Surroundings.of(layout: Layout) -> Surroundings {
+  claim result.thickness == layout.plan.thickness
+  claim result.has_rooms(layout.plan.rooms)
+
   plan = layout.plan
   rooms = layout.boxes.cuboids
   site = site_around(rooms, plan)
@@ -66,22 +83,64 @@ pub fn Surroundings.of(layout: Layout) -> Surroundings {
   soil = below_ground(unbuilt, plan)
   air = space.explore(site, rooms + soil, plan.thickness)
 
-  // Voids come before the outdoors, so that they win the corners where the two overlap.
-  var zones = List<(Cuboid, Exposure)>()
-  for position, cuboid in rooms { zones.push((cuboid, :room(layout.owners[position]))) }
-  for cuboid in soil { zones.push((cuboid, :soil)) }
-  for number, void in air.enclosed {
-    for cuboid in void { zones.push((cuboid, :void(number))) }
-  }
-
-  for cuboid in air.outside { zones.push((cuboid, :outdoors)) }
-
-  Surroundings {
+  zones = zones_of(layout, soil, air)
+  map = Surroundings {
     voids: air.enclosed.map(void => hull(void)),
-    zones: Index(zones.map(zone => zone.0)),
-    exposures: zones.map(zone => zone.1),
+    zones: Index(zones.map(zone => zone.cuboid)),
+    exposures: zones.map(zone => zone.exposure),
     thickness: plan.thickness,
   }
+
+  prove every cell: Cell { map.at(cell) == first_at(zones, cell) }
+  map
+}
+
+data Zone { cuboid: Cuboid, exposure: Exposure }
+
+spec fn first_at(zones: [Zone], cell: Cell) -> Exposure? {
+  zones[try zones.find_where(zone => zone.cuboid.has(cell))].exposure
+}
+
+// Voids come before the outdoors, so that they win the corners where the two overlap.
+fn zones_of(layout: Layout, soil: [Cuboid], air: Spaces) -> List<Zone> {
+  claim every cell: Cell {
+    if layout.boxes.cuboids.find_where(box => box.has(cell)) is some(box) {
+      first_at(result, cell) == :room(layout.owners[box])
+    } else if is_in(cell, soil) {
+      first_at(result, cell) == :soil
+    } else if any void in air.enclosed { is_in(cell, void) } {
+      first_at(result, cell) is some(:void(number))
+        and number < air.enclosed.size
+        and is_in(cell, air.enclosed[number])
+    } else if is_in(cell, air.outside) {
+      first_at(result, cell) == :outdoors
+    } else {
+      first_at(result, cell) is none
+    }
+  }
+
+  boxes = layout.boxes.cuboids
+  rooms =
+    List.filled_by(boxes.size, at => Zone { cuboid: boxes[at], exposure: :room(layout.owners[at]) })
+  var voids = List<Zone>()
+  for number, void in air.enclosed {
+    invariant every zone in voids {
+      zone.exposure is :void(done) and done < number and air.enclosed[done].has(zone.cuboid)
+    }
+
+    invariant every cell: Cell {
+      voids.any(zone => zone.cuboid.has(cell))
+        == air.enclosed[..number].any(done => is_in(cell, done))
+    }
+
+    voids += filled(void, :void(number))
+  }
+
+  rooms + filled(soil, :soil) + voids + filled(air.outside, :outdoors)
+}
+
+fn filled(cuboids: [Cuboid], exposure: Exposure) -> List<Zone> {
+  cuboids.map(cuboid => Zone { cuboid, exposure })
 }
 
 // All that lies straight out from a face, across no more than the thickness, nearest first.

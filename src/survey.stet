@@ -1,4 +1,6 @@
 // Cuts each room's surface into pieces, by what they face and whether they are windows.
+part proofs/survey
+
 import ./geometry { Area, Cuboid, Rect }
 import ./layout { Layout }
 import ./plan { Room }
@@ -51,6 +53,35 @@ pub spec fn is_survey_of(pieces: [Piece], room: Int, rooms: [Room], map: Surroun
     and every piece in pieces { piece.is_right(room, rooms, map) }
 }
 
+// Wherever a room faces another, that one faces it back from straight opposite, and both or neither
+// call it a window. The two patches are each other's partners, so the areas are equal.
+pub spec fn is_mutual(pieces: [List<Piece>], map: Surroundings) -> Bool {
+  every room, own in pieces {
+    every piece in own {
+      every patch: Patch {
+        if piece.face.has(patch) { is_faced_back(piece, patch, room, pieces, map) }
+      }
+    }
+  }
+}
+
+spec fn is_faced_back(
+  piece: Piece,
+  patch: Patch,
+  room: Int,
+  pieces: [List<Piece>],
+  map: Surroundings,
+) -> Bool {
+  :room(other) = piece.exposure else return true
+  gap = map.gap(patch) else return false
+  other < pieces.size and map.gap(patch.across(gap)) == gap and any partner in pieces[other] {
+    partner.face.has(patch.across(gap))
+      and partner.exposure is :room(back)
+      and back == room
+      and partner.is_window == piece.is_window
+  }
+}
+
 pub fn Survey.of(layout: Layout) -> Survey {
   // Each room's pieces add up to its whole surface.
   claim result.pieces.size == layout.surfaces.size
@@ -62,6 +93,8 @@ pub fn Survey.of(layout: Layout) -> Survey {
     is_survey_of(pieces, room, layout.plan.rooms, Surroundings.of(layout))
   }
 
+  claim is_mutual(result.pieces, Surroundings.of(layout))
+
   surroundings = Surroundings.of(layout)
   glazing = Windows.of(layout.plan.rooms)
   var pieces = List<List<Piece>>()
@@ -69,6 +102,7 @@ pub fn Survey.of(layout: Layout) -> Survey {
     pieces.push(survey_room(room, faces, surroundings, glazing))
   }
 
+  proof surveys_are_mutual(pieces, layout.plan.rooms, surroundings)
   if not rooms_agree(pieces) { panic("two rooms disagree on the area between them") }
   Survey { pieces, voids: surroundings.voids }
 }
