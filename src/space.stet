@@ -4,11 +4,13 @@
 // slide a probe around: a cube that's 1 cm too wide for the thickest wall. What it can't cover is
 // solid, and two spaces are separate if it can't slide from one to the other. A probe's position
 // is its lowest cell.
+part proofs/space
+
 import graph
-import ./geometry { Axis, Cell, Cuboid, Span }
+import ./geometry { Axis, Cell, Cuboid, Span, is_in }
 import ./index { Index }
 import ./plan { Thickness }
-import ./surface { Face, Side }
+import ./surface { Face }
 
 // Each space is the cells that the probe can cover there, as cuboids that may overlap. Two spaces
 // may overlap too, at a corner that the probe can reach from both sides but can't pass.
@@ -42,16 +44,79 @@ fn reaches_sky(part: Cuboid, site: Cuboid) -> Bool {
 
 // Groups cuboids that share part of a face. The groups are in the order of their first members.
 fn connected_groups(parts: Index) -> List<List<Cuboid>> {
-  var sets = graph.UnionFind.new()
+  claim every part in parts.cuboids {
+    any group in result { group.has(part) }
+  }
+
+  claim every group in result { is_group_of(group, parts.cuboids) }
+
+  labels = group_labels(parts)
+  var groups = Map<Size, List<Cuboid>>()
   for position, part in parts.cuboids {
-    for side in [Side.east, :north, :ceiling] {
-      for next in parts.meeting(Face.of(part, side).beyond(1)) { _ = sets.union(position, next) }
+    invariant every at in 0..position {
+      groups.get(labels[at]) is some(group) and group.has(parts.cuboids[at])
+    }
+
+    invariant every label, group in groups {
+      group.size > 0 and every member in group {
+        any at in 0..position { labels[at] == label and parts.cuboids[at] == member }
+      }
+    }
+
+    groups.get_or_insert(labels[position], []).push(part)
+  }
+
+  groups.values()
+}
+
+// For each part, a number that it shares with the rest of its group.
+fn group_labels(parts: Index) -> List<Size> {
+  claim result.size == parts.cuboids.size
+  claim every i, part in parts.cuboids {
+    every j, next in parts.cuboids {
+      if leads_into(part, next) { result[i] == result[j] }
     }
   }
 
-  var groups = Map<Size, List<Cuboid>>()
-  for position, part in parts.cuboids { groups.get_or_insert(sets.find(position), []).push(part) }
-  groups.values()
+  claim every region: List<Cuboid> {
+    if cuts_no_link(region, parts.cuboids) {
+      every i, part in parts.cuboids {
+        result[i] < parts.cuboids.size
+          and starts_in(part, region) == starts_in(parts.cuboids[result[i]], region)
+      }
+    }
+  }
+
+  var sets = graph.UnionFind.new()
+  for position, part in parts.cuboids {
+    ahead = parts_ahead(part, parts)
+    for done, next in ahead {
+      invariant has_only_links(sets, parts.cuboids)
+      invariant has_links_before(sets, parts.cuboids, position)
+      invariant every other in ahead[..done] {
+        sets.smallest_in_set(position) == sets.smallest_in_set(other)
+      }
+
+      _ = sets.union(position, next)
+    }
+  }
+
+  sets.labels(parts.cuboids.size)
+}
+
+// The parts that lie against this one's east, north or top face.
+fn parts_ahead(part: Cuboid, parts: Index) -> List<Size> {
+  claim every at in result {
+    at < parts.cuboids.size and leads_into(part, parts.cuboids[at])
+  }
+
+  claim every at, next in parts.cuboids {
+    if leads_into(part, next) { result.has(at) }
+  }
+
+  parts.meeting(Face.of(part, :east).beyond(1))
+    + parts.meeting(Face.of(part, :north).beyond(1))
+    + parts.meeting(Face.of(part, :ceiling).beyond(1))
 }
 
 // The cells of `region` that are in none of `blocks`. It halves the region until each part is all

@@ -1,4 +1,5 @@
 import ./geometry { hull }
+import ./surface { Side }
 
 fn cube(low: Int, high: Int) -> Cuboid {
   span = Span { low, high }
