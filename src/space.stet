@@ -19,14 +19,102 @@ pub data Spaces {
   enclosed: List<List<Cuboid>>,  // from west to east, then south to north, then upward
 }
 
+// Where the probe may be. The sky is the site's highest corner.
+pub spec data Course { site: Cuboid, obstacles: List<Cuboid>, thickness: Int }
+
+pub spec fn Course.sky(self) -> Cell {
+  Cell { x: @site.x.high - 1, y: @site.y.high - 1, z: @site.z.high - 1 }
+}
+
+// The probe at this position covers the cell.
+pub spec fn Course.covers(self, position: Cell, cell: Cell) -> Bool {
+  0 <= cell.x - position.x <= @thickness
+    and 0 <= cell.y - position.y <= @thickness
+    and 0 <= cell.z - position.z <= @thickness
+}
+
+pub spec fn Course.fits(self, position: Cell) -> Bool {
+  @site.has(position)
+    and every obstacle in @obstacles { not is_hit(obstacle, position, @thickness) }
+}
+
+pub spec fn is_hit(obstacle: Cuboid, position: Cell, thickness: Int) -> Bool {
+  obstacle.x.low - thickness <= position.x < obstacle.x.high
+    and obstacle.y.low - thickness <= position.y < obstacle.y.high
+    and obstacle.z.low - thickness <= position.z < obstacle.z.high
+}
+
+// `to` is 1 cm east of, north of or above `from`.
+pub spec fn is_step(from: Cell, to: Cell) -> Bool {
+  to == Cell { ..from, x: from.x + 1 }
+    or to == Cell { ..from, y: from.y + 1 }
+    or to == Cell { ..from, z: from.z + 1 }
+}
+
+// The probe can't slide into or out of these positions.
+pub spec fn Course.is_closed(self, region: [Cuboid]) -> Bool {
+  every from: Cell {
+    every to: Cell {
+      if is_step(from, to) and @fits(from) and @fits(to) {
+        is_in(from, region) == is_in(to, region)
+      }
+    }
+  }
+}
+
+// The probe can't slide here from the sky: some closed region has just one of the two.
+pub spec fn Course.is_sealed_off(self, position: Cell) -> Bool {
+  any region: List<Cuboid> {
+    @is_closed(region) and is_in(position, region) != is_in(@sky(), region)
+  }
+}
+
+pub spec fn Course.is_in_void(self, cell: Cell) -> Bool {
+  any position: Cell {
+    @fits(position) and @covers(position, cell) and @is_sealed_off(position)
+  }
+}
+
+pub spec fn Course.is_in_open(self, cell: Cell) -> Bool {
+  any position: Cell {
+    @fits(position) and @covers(position, cell) and not @is_sealed_off(position)
+  }
+}
+
 // Tries the probe at each position in `site`, whose highest corner has to be in the open.
 pub fn explore(site: Cuboid, obstacles: [Cuboid], thickness: Thickness) -> Spaces {
-  blocked = obstacles.map(obstacle => obstacle.grown(thickness, 0))
-  free = uncovered(site, blocked).sorted_by(part => (part.x.low, part.y.low, part.z.low))
+  spec course = Course { site, obstacles, thickness }
+  claim every cell: Cell { is_in(cell, result.outside) == course.is_in_open(cell) }
+  claim every cell: Cell {
+    result.enclosed.any(void => is_in(cell, void)) == course.is_in_void(cell)
+  }
+
+  free = Index(free_positions(site, obstacles, thickness))
+  groups = connected_groups(free)
+  prove every group in groups { is_space(group, course) } by {
+    group_is_space(group, free.cuboids, course)
+  }
 
   var outside = List<Cuboid>(), enclosed = List<List<Cuboid>>()
-  for group in connected_groups(Index(free)) {
+  for at, group in groups {
+    invariant every cell: Cell {
+      if is_in(cell, outside) { course.is_in_open(cell) }
+    }
+
+    invariant outside.is_empty() or every cell: Cell {
+      if course.is_in_open(cell) { is_in(cell, outside) }
+    }
+
+    invariant every cell: Cell {
+      enclosed.any(void => is_in(cell, void)) == groups[..at].any(
+        done => not is_in(course.sky(), done) and is_swept(cell, done, thickness)
+      )
+    }
+
     covered = group.map(part => part.grown(0, thickness))
+    prove every cell: Cell { is_in(cell, covered) == is_swept(cell, group, thickness) }
+    prove group.any(part => reaches_sky(part, site)) == is_in(course.sky(), group)
+    proof space_is_open_or_void(group, course)
     if group.any(part => reaches_sky(part, site)) {
       outside = covered
     } else {
@@ -35,7 +123,20 @@ pub fn explore(site: Cuboid, obstacles: [Cuboid], thickness: Thickness) -> Space
   }
 
   if outside.is_empty() { panic("the site's highest corner is blocked") }
+  proof spaces_have_every_void(groups, course)
   Spaces { outside, enclosed }
+}
+
+// Where the probe fits, from west to east, then south to north, then upward.
+fn free_positions(site: Cuboid, obstacles: [Cuboid], thickness: Thickness) -> List<Cuboid> {
+  claim every position: Cell {
+    is_in(position, result) == Course { site, obstacles, thickness }.fits(position)
+  }
+
+  claim are_disjoint(result)
+
+  blocked = obstacles.map(obstacle => obstacle.grown(thickness, 0))
+  uncovered(site, blocked).sorted_by(part => (part.x.low, part.y.low, part.z.low))
 }
 
 fn reaches_sky(part: Cuboid, site: Cuboid) -> Bool {
@@ -127,6 +228,8 @@ fn uncovered(region: Cuboid, blocks: [Cuboid]) -> List<Cuboid> {
       == (region.has(cell) and not blocks.any(block => block.has(cell)))
   }
 
+  claim are_disjoint(result) and every part in result { region.contains(part) }
+
   near = blocks.filter(block => block.meets(region))
   if near.is_empty() { return [region] }
   if near.any(block => block.contains(region)) { return [] }
@@ -140,6 +243,8 @@ fn cut(region: Cuboid, axis: Axis, at: Int) -> (Cuboid, Cuboid) {
   claim every cell: Cell {
     region.has(cell) == (result.0.has(cell) or result.1.has(cell))
   }
+
+  claim region.contains(result.0) and region.contains(result.1) and not result.0.meets(result.1)
 
   span = region.along(axis)
   outline = region.across(axis)

@@ -54,3 +54,172 @@ spec fn has_links_before(sets: graph.UnionFind, parts: [Cuboid], count: Int) -> 
     }
   }
 }
+
+spec fn are_disjoint(parts: [Cuboid]) -> Bool {
+  every part in parts {
+    every other in parts { part == other or not part.meets(other) }
+  }
+}
+
+// The probe fits at each of these positions, and can slide to all the others and nowhere else.
+spec fn is_space(group: [Cuboid], course: Course) -> Bool {
+  group.size <= Size.max_items()
+    and (every part in group { course.site.contains(part) })
+    and (every position: Cell {
+      if is_in(position, group) { course.fits(position) }
+    })
+    and course.is_closed(group)
+    and every region: List<Cuboid> {
+      every a: Cell {
+        every b: Cell {
+          if course.is_closed(region) and is_in(a, group) and is_in(b, group) {
+            is_in(a, region) == is_in(b, region)
+          }
+        }
+      }
+    }
+}
+
+// The probe covers the cell from one of these positions.
+spec fn is_swept(cell: Cell, group: [Cuboid], thickness: Int) -> Bool {
+  any part in group {
+    part.x.low <= cell.x < part.x.high + thickness
+      and part.y.low <= cell.y < part.y.high + thickness
+      and part.z.low <= cell.z < part.z.high + thickness
+  }
+}
+
+// The probe can slide from anywhere in a free part to its lowest corner.
+proof fn slides_to_corner(part: Cuboid, position: Cell, region: [Cuboid], course: Course) {
+  require part.has(position), course.is_closed(region)
+  require every cell: Cell {
+    if part.has(cell) { course.fits(cell) }
+  }
+
+  claim is_in(position, region) == starts_in(part, region)
+  decreases position.x - part.x.low + position.y - part.y.low + position.z - part.z.low
+
+  if position == lowest_cell(part) { return }
+  back = if position.x > part.x.low {
+    Cell { ..position, x: position.x - 1 }
+  } else if position.y > part.y.low {
+    Cell { ..position, y: position.y - 1 }
+  } else {
+    Cell { ..position, z: position.z - 1 }
+  }
+
+  slides_to_corner(part, back, region, course)
+}
+
+// The cell of `part` that's nearest to this one.
+spec fn nearest_in(part: Cuboid, cell: Cell) -> Cell {
+  Cell {
+    x: max(part.x.low, min(cell.x, part.x.high - 1)),
+    y: max(part.y.low, min(cell.y, part.y.high - 1)),
+    z: max(part.z.low, min(cell.z, part.z.high - 1)),
+  }
+}
+
+proof fn closed_region_cuts_no_link(region: [Cuboid], free: [Cuboid], course: Course) {
+  require course.is_closed(region), are_disjoint(free)
+  require every position: Cell { is_in(position, free) == course.fits(position) }
+  claim cuts_no_link(region, free)
+
+  prove every part in free {
+    every next in free {
+      if leads_into(part, next) { starts_in(part, region) == starts_in(next, region) }
+    }
+  } by {
+    from = nearest_in(part, lowest_cell(next))
+    to = nearest_in(next, from)
+    prove part.has(from) and next.has(to) and is_step(from, to)
+    slides_to_corner(part, from, region, course)
+  }
+}
+
+proof fn group_is_space(group: [Cuboid], free: [Cuboid], course: Course) {
+  require group.size <= Size.max_items(), is_group_of(group, free), are_disjoint(free)
+  require every position: Cell { is_in(position, free) == course.fits(position) }
+  claim is_space(group, course)
+
+  prove every part in group { course.site.contains(part) } by {
+    prove course.fits(lowest_cell(part))
+    prove course.fits(nearest_in(part, Cell { x: part.x.high, y: part.y.high, z: part.z.high }))
+  }
+
+  prove every from: Cell {
+    every to: Cell {
+      if is_step(from, to) and course.fits(from) and course.fits(to) {
+        is_in(from, group) == is_in(to, group)
+      }
+    }
+  }
+
+  prove every region: List<Cuboid> {
+    every position: Cell {
+      if course.is_closed(region) and is_in(position, group) {
+        is_in(position, region) == starts_in(group[0], region)
+      }
+    }
+  } by {
+    closed_region_cuts_no_link(region, free, course)
+    if group.first_where(part => part.has(position)) is some(part) {
+      slides_to_corner(part, position, region, course)
+    }
+  }
+}
+
+proof fn sweep_is_what_is_covered(cell: Cell, group: [Cuboid], course: Course) {
+  require course.thickness >= 0
+  claim is_swept(cell, group, course.thickness)
+    == any position: Cell { is_in(position, group) and course.covers(position, cell) }
+
+  prove every part in group {
+    part.has(nearest_in(part, cell)) and is_in(nearest_in(part, cell), group)
+  }
+}
+
+proof fn space_is_open_or_void(group: List<Cuboid>, course: Course) {
+  require is_space(group, course), course.thickness >= 0
+  claim if is_in(course.sky(), group) {
+    every cell: Cell {
+      is_swept(cell, group, course.thickness) == course.is_in_open(cell)
+    }
+  } else {
+    every cell: Cell {
+      if is_swept(cell, group, course.thickness) { course.is_in_void(cell) }
+    }
+  }
+
+  prove every cell: Cell {
+    is_swept(cell, group, course.thickness)
+      == any position: Cell { is_in(position, group) and course.covers(position, cell) }
+  } by {
+    sweep_is_what_is_covered(cell, group, course)
+  }
+}
+
+proof fn spaces_have_every_void(groups: [List<Cuboid>], course: Course) {
+  require course.thickness >= 0, every group in groups { is_space(group, course) }
+  require every position: Cell {
+    if course.fits(position) {
+      any group in groups { is_in(position, group) }
+    }
+  }
+
+  claim every cell: Cell {
+    course.is_in_void(cell) == groups.any(
+      group => not is_in(course.sky(), group) and is_swept(cell, group, course.thickness)
+    )
+  }
+
+  prove every group in groups {
+    every cell: Cell {
+      if not is_in(course.sky(), group) and is_swept(cell, group, course.thickness) {
+        course.is_in_void(cell)
+      }
+    }
+  } by {
+    space_is_open_or_void(group, course)
+  }
+}
