@@ -1,11 +1,11 @@
 // Maps the site: where its rooms, soil, voids and outdoor air are. All the rest is solid.
 part proofs/surroundings
 
-import ./geometry { Cell, Cuboid, Span, hull, is_in }
+import ./geometry { Axis, Cell, Cuboid, Rect, Span, Spot, hull, is_in }
 import ./index { Index }
 import ./layout { Layout }
 import ./plan { Plan, Room }
-import ./space { Spaces }
+import ./space { Course, Spaces }
 import ./surface { Face, Patch }
 import ./tiling
 
@@ -14,7 +14,8 @@ import ./tiling
 pub type Exposure = outdoors | soil | void(Size) | room(Size) | junction
 
 pub type Surroundings {
-  pub readonly voids: List<Cuboid>,  // the bounds of each
+  pub readonly voids: List<Cuboid>,        // the bounds of each
+  pub readonly course: ProofOnly<Course>,  // where the probe looked for air
   zones: Index,
   exposures: List<Exposure>,  // for each zone
   pub readonly thickness: Size,
@@ -70,9 +71,59 @@ pub spec fn Surroundings.has_rooms(self, rooms: [Room]) -> Bool {
     }
 }
 
+// Soil fills what's under the ground and open to the outside, when only rooms are in the way.
+pub spec fn Surroundings.has_soil(self, layout: Layout) -> Bool {
+  unbuilt = Course { ..@course, obstacles: layout.boxes.cuboids }
+  every cell: Cell {
+    (@at(cell) is some(:soil)) == (unbuilt.is_in_open(cell) and is_underground(cell, layout.plan))
+  }
+}
+
+pub spec fn is_underground(cell: Cell, plan: Plan) -> Bool {
+  if plan.terraces.find_last_where(terrace => is_over(terrace.rect, cell)) is some(last) {
+    cell.z < plan.terraces[last].level
+  } else {
+    cell.z < plan.ground
+  }
+}
+
+spec fn is_over(rect: Rect, cell: Cell) -> Bool {
+  rect.u.low <= cell.x < rect.u.high and rect.v.low <= cell.y < rect.v.high
+}
+
+// Rooms and soil stop the probe. What it covers is a void if it's sealed off from the sky, and is
+// then inside that void's bounds. Only the rest is outdoors.
+pub spec fn Surroundings.has_air(self) -> Bool {
+  every cell: Cell {
+    content = @at(cell)
+    (content is some(:room(_) | :soil)) == is_in(cell, @course.obstacles)
+      and (content is some(:void(_))) == @course.is_in_void(cell)
+      and (content is some(:outdoors))
+        == (@course.is_in_open(cell) and not @course.is_in_void(cell))
+      and content is not some(:junction)
+      and if content is some(:void(number)) { number < @voids.size and @voids[number].has(cell) }
+  }
+}
+
+// The site has room for two probes all around each room, and reaches above and below the ground.
+pub spec fn takes_in(site: Cuboid, rooms: [Cuboid], plan: Plan) -> Bool {
+  margin = 2 * (plan.thickness + 1)
+  site.z.low < plan.ground < site.z.high
+    and (every terrace in plan.terraces { site.z.low < terrace.level < site.z.high })
+    and every room in rooms {
+      every axis: Axis {
+        site.along(axis).low + margin <= room.along(axis).low
+          and room.along(axis).high + margin <= site.along(axis).high
+      }
+    }
+}
+
 pub fn Surroundings.of(layout: Layout) -> Surroundings {
-  claim result.thickness == layout.plan.thickness
+  claim result.thickness == layout.plan.thickness and result.course.thickness == result.thickness
+  claim takes_in(result.course.site, layout.boxes.cuboids, layout.plan)
   claim result.has_rooms(layout.plan.rooms)
+  claim result.has_soil(layout)
+  claim result.has_air()
 
   plan = layout.plan
   rooms = layout.boxes.cuboids
@@ -86,12 +137,14 @@ pub fn Surroundings.of(layout: Layout) -> Surroundings {
   zones = zones_of(layout, soil, air)
   map = Surroundings {
     voids: air.enclosed.map(void => hull(void)),
+    course: proof_only(Course { site, obstacles: rooms + soil, thickness: plan.thickness }),
     zones: Index(zones.map(zone => zone.cuboid)),
     exposures: zones.map(zone => zone.exposure),
     thickness: plan.thickness,
   }
 
   prove every cell: Cell { map.at(cell) == first_at(zones, cell) }
+
   map
 }
 
@@ -169,6 +222,8 @@ pub fn Surroundings.neighbors(self, face: Face) -> List<Neighbor> {
 // Reaches from under the deepest pit up to the sky, and leaves room for a whole probe past the
 // farthest cell that a face can see.
 fn site_around(rooms: [Cuboid], plan: Plan) -> Cuboid {
+  claim takes_in(result, rooms, plan)
+
   margin = 2 * (plan.thickness + 1)
   site = hull(rooms).grown(margin, margin)
   var z = site.z.hull(around_level(plan.ground))
@@ -181,15 +236,50 @@ fn around_level(level: Int) -> Span { Span { low: level - 1, high: level + 1 } }
 
 // The parts of `cuboids` that are under the ground.
 fn below_ground(cuboids: [Cuboid], plan: Plan) -> List<Cuboid> {
-  bounds = hull(cuboids)
+  claim every cell: Cell {
+    is_in(cell, result) == (is_in(cell, cuboids) and is_underground(cell, plan))
+  }
+
+  columns = Index(ground_columns(hull(cuboids), plan))
+  cuboids.flat_map(cuboid => overlaps(cuboid, columns))
+}
+
+fn overlaps(cuboid: Cuboid, others: Index) -> List<Cuboid> {
+  claim every cell: Cell {
+    is_in(cell, result) == (cuboid.has(cell) and is_in(cell, others.cuboids))
+  }
+
+  others.meeting(cuboid).filter_map(position => cuboid.overlap(others.cuboids[position]))
+}
+
+// A column for each part of the site that has one ground level.
+fn ground_columns(bounds: Cuboid, plan: Plan) -> List<Cuboid> {
+  claim every cell: Cell {
+    if bounds.has(cell) { is_in(cell, result) == is_underground(cell, plan) }
+  }
+
   terraces = plan.terraces.reversed()
   tiles = tiling.split(bounds.across(:z), terraces.map(terrace => terrace.rect))
-  columns = Index(tiles.filter_map(tile => {
+  prove every cell: Cell {
+    if bounds.has(cell) {
+      any tile in tiles { is_over(tile.rect, cell) }
+    }
+  } by {
+    spot = Spot { u: cell.x, v: cell.y }
+    prove tiles.count(tile => tile.rect.has(spot)) == 1
+  }
+
+  prove every tile in tiles {
+    every cell: Cell {
+      if is_over(tile.rect, cell) {
+        is_underground(cell, plan)
+          == (cell.z < if tile.cover is some(at) { terraces[at].level } else { plan.ground })
+      }
+    }
+  }
+
+  tiles.filter_map(tile => {
     level = if tile.cover is some(at) { terraces[at].level } else { plan.ground }
     Span.between(bounds.z.low, level).map(depth => tile.rect.extruded(:z, depth))
-  }))
-
-  cuboids.flat_map(cuboid => {
-    columns.meeting(cuboid).filter_map(position => cuboid.overlap(columns.cuboids[position]))
   })
 }

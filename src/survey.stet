@@ -82,6 +82,27 @@ spec fn is_faced_back(
   }
 }
 
+// A patch that looks into a sealed void says so, and that void is listed.
+pub spec fn Piece.shows_voids(self, voids: [Cuboid], map: Surroundings) -> Bool {
+  every patch: Patch {
+    if @face.has(patch) and map.gap(patch) is some(gap) and map.course.is_in_void(patch.cell(gap)) {
+      @exposure is :void(number) and number < voids.size and voids[number].has(patch.cell(gap))
+    }
+  }
+}
+
+// A patch is only outdoors if it looks at air that can be reached from the sky, and not from a
+// void.
+pub spec fn Piece.is_open_to_sky(self, map: Surroundings) -> Bool {
+  every patch: Patch {
+    if @face.has(patch) {
+      map.gap(patch) is some(gap)
+        and map.course.is_in_open(patch.cell(gap))
+        and not map.course.is_in_void(patch.cell(gap))
+    }
+  }
+}
+
 pub fn Survey.of(layout: Layout) -> Survey {
   // Each room's pieces add up to its whole surface.
   claim result.pieces.size == layout.surfaces.size
@@ -94,6 +115,15 @@ pub fn Survey.of(layout: Layout) -> Survey {
   }
 
   claim is_mutual(result.pieces, Surroundings.of(layout))
+
+  // A sealed void is never counted as outdoors, and is always pointed out.
+  claim result.voids == Surroundings.of(layout).voids
+  claim every pieces in result.pieces {
+    every piece in pieces {
+      piece.shows_voids(result.voids, Surroundings.of(layout))
+        and if piece.exposure is :outdoors { piece.is_open_to_sky(Surroundings.of(layout)) }
+    }
+  }
 
   surroundings = Surroundings.of(layout)
   glazing = Windows.of(layout.plan.rooms)
