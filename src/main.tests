@@ -42,6 +42,20 @@ test "a U-shaped room faces itself, and loses no heat there" {
   ]
 }
 
+test "each void is listed from west to east, with the rooms that face it" {
+  lines = """
+    ground -400 x 100..200 y 50..150
+    room unheated Shed
+    box x -900..-600 y 0..200 z 0..250
+    ground -90 x -800..-700 y 50..150
+    """
+  expect output_for(hut + lines).lines().last_items(3) == [
+    "Enclosed voids, which may be forgotten shafts:",
+    "  void 1 lies within x -800..-700 y 50..150 z -90..0, next to Shed",
+    "  void 2 lies within x 100..200 y 50..150 z -400..0, next to Hut",
+  ]
+}
+
 test "--pieces splits a face only where something changes" with scenarios {
   lines = """
     window x 100..200 y 0 z 100..250
@@ -142,6 +156,16 @@ const placings = [
 
 test "the report and the CSV match the model on random plans, at any size and place" (seed: u64) {
   set_time_limit(120s)
+  check_output(seed)
+}
+
+// Few plans have several voids, but survey.tests shows that these have every exposure.
+test "the report and the CSV match the model on plans that have each exposure" {
+  set_time_limit(120s)
+  for seed in 0..40 { check_output(u64(seed)) }
+}
+
+fn check_output(seed: u64) {
   plan = random_plan(seed)
   (findings, voids) = model.survey(plan)
   placing = placings[Int(seed % 3)]

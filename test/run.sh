@@ -23,6 +23,12 @@ printf 'thickness 30\nground 0\nroom heated Hut\nbox x 0..300 y 0..200 z 0..250\
 expect_exit 0 "$PROGRAM" hut
 expect_text out '37.0000'
 
+# Not every system has a device that's always full.
+if [ -c /dev/full ]; then
+  expect_exit 3 sh -c '"$PROGRAM" hut > /dev/full'
+  expect_text err 'the output is incomplete'
+fi
+
 echo 'window x 1 y 0..100 z 0..100' >> hut
 expect_exit 1 "$PROGRAM" - < hut
 expect_text err 'line 5: '
