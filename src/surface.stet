@@ -149,6 +149,7 @@ fn own_faces(boxes: Index, position: Size) -> List<Face> {
   surface
 }
 
+// The parts of a face that none of the covers lies over.
 fn bare_parts(face: Face, covers: [Rect]) -> List<Face> {
   claim every patch: Patch {
     result.count(part => part.has(patch))

@@ -42,6 +42,7 @@ pub spec fn Surroundings.faced_by(self, patch: Patch) -> Exposure {
   @at(patch.cell(gap)) else :junction
 }
 
+// `zone` is its position among the zones, which settles a tie.
 pub data Neighbor { zone: Size, cuboid: Cuboid, exposure: Exposure, gap: Int }
 
 pub spec fn Neighbor.is_opposite(self, patch: Patch) -> Bool {
@@ -244,6 +245,7 @@ fn below_ground(cuboids: [Cuboid], plan: Plan) -> List<Cuboid> {
   cuboids.flat_map(cuboid => overlaps(cuboid, columns))
 }
 
+// The parts of `cuboid` that are in any of the others.
 fn overlaps(cuboid: Cuboid, others: Index) -> List<Cuboid> {
   claim every cell: Cell {
     is_in(cell, result) == (cuboid.has(cell) and is_in(cell, others.cuboids))

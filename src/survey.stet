@@ -110,10 +110,12 @@ pub fn Survey.of(layout: Layout) -> Survey {
     area_of_pieces(result.pieces[room]) == area_of_faces(faces)
   }
 
+  // They cover just that surface, and each is right about what it faces and about being a window.
   claim every room, pieces in result.pieces {
     is_survey_of(pieces, room, layout.plan.rooms, Surroundings.of(layout))
   }
 
+  // Two rooms agree on what lies between them.
   claim is_mutual(result.pieces, Surroundings.of(layout))
 
   // A sealed void is never counted as outdoors, and is always pointed out.
@@ -138,7 +140,7 @@ pub fn Survey.of(layout: Layout) -> Survey {
 }
 
 // Each room is surveyed by itself, so a wall between two is measured twice, and the answers have to
-// match. They do because the nearest room opposite a spot has that spot's room nearest in turn.
+// match. `is_mutual` is proved patch by patch, and this checks the totals that follow from it.
 fn rooms_agree(pieces: [List<Piece>]) -> Bool {
   var shared = Map<(Int, Int, Bool), Area>()
   for room, own_pieces in pieces {
@@ -223,6 +225,7 @@ fn classify(room: Size, face: Face, surroundings: Surroundings, glazing: Windows
   pieces
 }
 
+// Cuts a face that has one exposure into its windows and the rest.
 fn glazed(face: Face, exposure: Exposure, panes: [Rect]) -> List<Piece> {
   claim area_of_pieces(result) == face.rect.exact_area()
   claim every patch: Patch { depth(result, patch) == Int(face.has(patch)) }

@@ -1,3 +1,5 @@
+// Why groups of free cuboids are just the spaces that the probe can slide around in. It can slide
+// anywhere within one cuboid, and from one to another exactly where they lie against each other.
 part of space
 
 // `next` has some of the cells just east of, north of or above `part`.
@@ -36,6 +38,7 @@ spec fn is_group_of(group: [Cuboid], parts: [Cuboid]) -> Bool {
     }
 }
 
+// Parts are only in one set if a chain of links joins them.
 spec fn has_only_links(sets: graph.UnionFind, parts: [Cuboid]) -> Bool {
   (every at in 0..parts.size { 0 <= sets.smallest_in_set(at) < parts.size })
     and every region: List<Cuboid> {
@@ -47,6 +50,7 @@ spec fn has_only_links(sets: graph.UnionFind, parts: [Cuboid]) -> Bool {
     }
 }
 
+// The first `count` parts are in the same set as each part that they lead into.
 spec fn has_links_before(sets: graph.UnionFind, parts: [Cuboid], count: Int) -> Bool {
   every i, part in parts {
     every j, next in parts {
@@ -132,8 +136,10 @@ proof fn closed_region_cuts_no_link(region: [Cuboid], free: [Cuboid], course: Co
   } by {
     from = nearest_in(part, lowest_cell(next))
     to = nearest_in(next, from)
-    prove part.has(from) and next.has(to) and is_step(from, to)
+
+    // The probe slides from one corner to `from`, steps across, and slides on to the other corner.
     slides_to_corner(part, from, region, course)
+    slides_to_corner(next, to, region, course)  // The prover finds this half by itself.
   }
 }
 

@@ -1,3 +1,4 @@
+// Why sorting a face's neighbors by their gaps finds the nearest one for each of its patches.
 part of surroundings
 
 // The cuboid has some of the cells that lie out from the face, up to this depth.

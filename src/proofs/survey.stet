@@ -1,3 +1,4 @@
+// Why two rooms agree: the nearest room opposite a patch has that patch's room nearest in turn.
 part of survey
 
 proof fn surveys_are_mutual(pieces: [List<Piece>], rooms: [Room], map: Surroundings) {
