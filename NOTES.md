@@ -33,6 +33,6 @@
 - A pocket that's no wider than the thickness in some direction is wall, and isn't listed as a void.
 - Where a void and the outdoors both reach into the corner of a wall, that corner counts as void.
 - Voids are numbered from west to east. A void's bounds run to the rooms' inside faces, so they
-  include its walls. Finding one doesn't change the exit code.
+  include its walls, and down to the bottom of any pit. Finding one doesn't change the exit code.
 - The heated rooms' totals leave out junctions, and what faces a heated room.
 - In the CSV, a name that a spreadsheet would run as a formula or change gets a ' in front.

@@ -60,19 +60,44 @@ close off from the sky. Gaps up to the thickness count as closed. A plan has no 
 with no room above it counts as outdoors. To close it, add the roof space as an unheated room.
 
 ## What's proved, and what's tested
-Proved for every input:
-- The areas of a room's pieces add up to the area of its faces, and the report's rows add up to the
-  pieces. Finding the faces of joined boxes is only tested.
-- When a face is cut up, by its neighbors or its windows, each square centimeter lands in exactly
-  one piece.
-- A part of a wall is counted as window, once, exactly when one of the windows that were found for
-  that wall covers it. Finding them, on both sides of the wall, is only tested.
+Proved for every plan that's accepted, starting from its rooms, windows and ground levels as they
+were read:
+- **Pieces add up to the surface.** A room's surface is wherever a cubic centimeter inside its boxes
+  is next to one that isn't. Each square centimeter of it is in exactly one of the room's pieces,
+  and the pieces have nothing else.
+- **Each piece faces what it says.** That's the nearest room, soil, void or outdoor air that's
+  straight out from it, within the thickness. It's a junction only if there's none.
+- **Two rooms agree.** For each square centimeter where one room faces another, that one faces it
+  back from straight opposite, and both or neither count it as window. No two rooms overlap.
+- **A sealed void is never outdoors.** Air is wherever a cube 1 cm wider than the thickness fits
+  between rooms and soil. It's outdoors only if the cube can slide there from the sky, and a void
+  if the cube can't. A piece that looks into a void names one, whose bounds take in the place that
+  it looks at. All of a void is within listed bounds, even if no room faces it.
+- **Soil** is what's under the ground's level, where the cube could get from outside if only rooms
+  were in its way.
+- **A window is subtracted once.** A square centimeter is window exactly when its own room lists a
+  window there, or the room opposite lists one on its side, however many times they do.
+- **Each area is in the right place.** Each of a room's exposures has one row, whose walls, floor,
+  ceiling and windows are the areas of just those pieces. The rows add up to the whole surface. Each
+  of the heated rooms' totals has just the heated rooms' pieces that face what it names.
+
+Where the proofs stop:
+- They begin after the plan's text is read, and end with the figures of each row. Laying those out
+  as text, under the right room and heading, is only tested.
+- They cover runs that finish. That the command never crashes or hangs is only tested.
+- The cube is tried in a box around the site, and the sky is that box's highest corner. The box is
+  proved to reach well past every room, and above and below every ground level. That a larger one
+  would change nothing is only tested.
 
 Checked on every run, before anything is printed:
-- Two rooms agree on the area between them, and on how much of it is window.
+- Two rooms have the same totals for the area between them, and for how much of it is window.
 
-Only tested:
-- What each piece faces, and so that a sealed void is never counted as outdoors. Random plans are
-  compared with a slow model, one square centimeter at a time.
-- Reading and refusing plans, the heated rooms' totals, the list of voids, the CSV and the printed
-  figures. One test runs a campus of 9,840 rooms.
+Only tested, mostly by comparing random plans with a slow model that looks at one cubic centimeter
+at a time:
+- That each void is listed once, from west to east, with bounds that are no larger than it is, and
+  with the rooms next to it.
+- The report's text, with its labels, the order of its rows and columns, and its square meters. The
+  CSV, and the joining of pieces for it. The random plans are also enlarged and moved far from zero.
+- Reading a plan. That one which can be built is accepted, that a room in pieces or a window in
+  midair is refused, and which line is blamed.
+- The exit codes, and a campus of 9,840 rooms.
