@@ -72,6 +72,22 @@ test "a gap between four rooms is a void under a roof, and a light well without 
   expect open.area(2, :east, :outdoors) == 100 * 300
 }
 
+// The four rooms are no wider than the shaft, so the soil outside comes right up to its corners.
+test "a shaft that rooms close on all six sides is one void, above the ground or below it" {
+  survey = survey_of([
+    "thickness 60\nground {each(-2000, 0)}",
+    "room heated W\nbox x -400..-15 y 0..50 z -300..-30",
+    "room heated E\nbox x 65..400 y {each(0, -400)}..50 z -300..-30",
+    "room heated S\nbox x 0..50 y -400..-15 z -300..-30",
+    "room heated N\nbox x {each(0, -400)}..50 y 65..400 z -300..-30",
+    "room heated Hall\nbox x -400..400 y -400..400 z 0..300",
+    "room unheated Cellar\nbox x -400..400 y -400..400 z -600..-330",
+  ])
+  expect survey.voids.map(void => labels.cuboid(void)) == ["x -15..65 y -15..65 z -330..0"]
+  expect survey.area(0, :east, :void(0)) == 50 * 270
+  expect survey.area(4, :floor, :void(0)) == 80 * 80
+}
+
 test "a pit's bounds reach its bottom, whatever else is on the site" {
   depth = each(-51, -62, -63, -200, -1_000_000_000)
   survey = survey_of([
