@@ -72,9 +72,21 @@ pub spec fn Surroundings.has_rooms(self, rooms: [Room]) -> Bool {
     }
 }
 
+// Where the probe could go if only rooms were in its way.
+pub spec fn Surroundings.unbuilt(self, layout: Layout) -> Course {
+  Course { ..@course, obstacles: layout.boxes.cuboids }
+}
+
+// All of a space that rooms alone close off is a void, wherever the ground is.
+pub spec fn Surroundings.keeps_voids(self, layout: Layout) -> Bool {
+  every cell: Cell {
+    if @unbuilt(layout).is_in_void(cell) { @at(cell) is some(:void(_)) }
+  }
+}
+
 // Soil fills what's under the ground and open to the outside, when only rooms are in the way.
 pub spec fn Surroundings.has_soil(self, layout: Layout) -> Bool {
-  unbuilt = Course { ..@course, obstacles: layout.boxes.cuboids }
+  unbuilt = @unbuilt(layout)
   every cell: Cell {
     (@at(cell) is some(:soil)) == (unbuilt.is_in_open(cell) and is_underground(cell, layout.plan))
   }
@@ -125,6 +137,7 @@ pub fn Surroundings.of(layout: Layout) -> Surroundings {
   claim result.has_rooms(layout.plan.rooms)
   claim result.has_soil(layout)
   claim result.has_air()
+  claim result.keeps_voids(layout)
 
   plan = layout.plan
   rooms = layout.boxes.cuboids
