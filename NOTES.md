@@ -32,6 +32,7 @@
 - A floor or wall that's within the thickness of the soil faces the soil, unless a room is nearer.
 - A pocket that's no wider than the thickness in some direction is wall, and isn't listed as a void.
 - Where a void and the outdoors both reach into the corner of a wall, that corner counts as void.
+  Soil gives way there too, if rooms alone close the void off.
 - Voids are numbered from west to east. A void's bounds run to the rooms' inside faces, so they
   include its walls, and down to the bottom of any pit. Finding one doesn't change the exit code.
 - The heated rooms' totals leave out junctions, and what faces a heated room.

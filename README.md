@@ -74,7 +74,8 @@ were read:
   if the cube can't. A piece that looks into a void names one, whose bounds take in the place that
   it looks at. All of a void is within listed bounds, even if no room faces it.
 - **Soil** is what's under the ground's level, where the cube could get from outside if only rooms
-  were in its way.
+  were in its way. It never takes any of a space that rooms close on all sides: that's a void,
+  however deep it lies.
 - **A window is subtracted once.** A square centimeter is window exactly when its own room lists a
   window there, or the room opposite lists one on its side, however many times they do.
 - **Each area is in the right place.** Each of a room's exposures has one row, whose walls, floor,

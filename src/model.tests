@@ -26,8 +26,10 @@ pub fn survey(plan: Plan) -> (Findings, List<Cuboid>) {
     }
   }
 
-  for cell in flood(contents, plan.thickness)[0] {
-    if cell[2] < ground_at(plan, cell) { contents[cell] = :soil }
+  unbuilt = flood(contents, plan.thickness)
+  for cell in unbuilt[0] {
+    is_sealed = unbuilt[1..].any(void => void.has(cell))
+    if cell[2] < ground_at(plan, cell) and not is_sealed { contents[cell] = :soil }
   }
 
   spaces = flood(contents, plan.thickness)

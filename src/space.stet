@@ -19,6 +19,29 @@ pub data Spaces {
   enclosed: List<List<Cuboid>>,  // from west to east, then south to north, then upward
 }
 
+// The outside, without the corners that it shares with an enclosed space.
+pub fn Spaces.only_outside(self) -> List<Cuboid> {
+  claim every cell: Cell {
+    is_in(cell, result) == (is_in(cell, @outside) and not @enclosed.any(void => is_in(cell, void)))
+  }
+
+  voids = Index(@enclosed.flat_map(void => void))
+  prove every cell: Cell {
+    is_in(cell, voids.cuboids) == @enclosed.any(void => is_in(cell, void))
+  }
+
+  @outside.flat_map(part => without(part, voids))
+}
+
+// The parts of `cuboid` that are in none of the others.
+fn without(cuboid: Cuboid, others: Index) -> List<Cuboid> {
+  claim every cell: Cell {
+    is_in(cell, result) == (cuboid.has(cell) and not is_in(cell, others.cuboids))
+  }
+
+  uncovered(cuboid, others.meeting(cuboid).map(position => others.cuboids[position]))
+}
+
 // Where the probe may be. The sky is the site's highest corner.
 pub spec data Course { site: Cuboid, obstacles: List<Cuboid>, thickness: Int }
 

@@ -84,11 +84,15 @@ pub spec fn Surroundings.keeps_voids(self, layout: Layout) -> Bool {
   }
 }
 
-// Soil fills what's under the ground and open to the outside, when only rooms are in the way.
+// Soil fills what's under the ground and open to the outside, when only rooms are in the way. It
+// leaves a void the corners that the two share.
 pub spec fn Surroundings.has_soil(self, layout: Layout) -> Bool {
   unbuilt = @unbuilt(layout)
   every cell: Cell {
-    (@at(cell) is some(:soil)) == (unbuilt.is_in_open(cell) and is_underground(cell, layout.plan))
+    (@at(cell) is some(:soil))
+      == (unbuilt.is_in_open(cell)
+        and not unbuilt.is_in_void(cell)
+        and is_underground(cell, layout.plan))
   }
 }
 
@@ -144,8 +148,8 @@ pub fn Surroundings.of(layout: Layout) -> Surroundings {
   site = site_around(rooms, plan)
 
   // Soil only fills what's open to the outside, so a basement's walls and voids stay what they are.
-  unbuilt = space.explore(site, rooms, plan.thickness).outside
-  soil = below_ground(unbuilt, plan)
+  unbuilt = space.explore(site, rooms, plan.thickness)
+  soil = below_ground(unbuilt.only_outside(), plan)
   air = space.explore(site, rooms + soil, plan.thickness)
 
   zones = zones_of(layout, soil, air)
@@ -158,6 +162,7 @@ pub fn Surroundings.of(layout: Layout) -> Surroundings {
   }
 
   prove every cell: Cell { map.at(cell) == first_at(zones, cell) }
+  proof space.voids_stay_sealed(map.unbuilt(layout), map.course)
 
   map
 }

@@ -229,3 +229,34 @@ proof fn spaces_have_every_void(groups: [List<Cuboid>], course: Course) {
     space_is_open_or_void(group, course)
   }
 }
+
+// More obstacles open no way out, so a void stays one as long as they keep out of it.
+pub proof fn voids_stay_sealed(before: Course, after: Course) {
+  require after.site == before.site, after.thickness == before.thickness, before.thickness >= 0
+  require every obstacle in before.obstacles { after.obstacles.has(obstacle) }
+  require every cell: Cell {
+    if before.is_in_void(cell) { not is_in(cell, after.obstacles) }
+  }
+
+  claim every cell: Cell {
+    if before.is_in_void(cell) { after.is_in_void(cell) }
+  }
+
+  prove every position: Cell {
+    if after.fits(position) { before.fits(position) }
+  }
+
+  prove every region: List<Cuboid> {
+    if before.is_closed(region) { after.is_closed(region) }
+  }
+
+  prove every position: Cell {
+    if before.fits(position) and before.is_sealed_off(position) { after.fits(position) }
+  } by {
+    prove every obstacle in after.obstacles { not is_hit(obstacle, position, after.thickness) } by {
+      cell = nearest_in(obstacle, position)
+      prove is_in(cell, after.obstacles)
+      prove not before.covers(position, cell)
+    }
+  }
+}
