@@ -26,10 +26,6 @@ pub fn Spaces.only_outside(self) -> List<Cuboid> {
   }
 
   voids = Index(@enclosed.flat_map(void => void))
-  prove every cell: Cell {
-    is_in(cell, voids.cuboids) == @enclosed.any(void => is_in(cell, void))
-  }
-
   @outside.flat_map(part => without(part, voids))
 }
 

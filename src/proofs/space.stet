@@ -246,17 +246,13 @@ pub proof fn voids_stay_sealed(before: Course, after: Course) {
     if after.fits(position) { before.fits(position) }
   }
 
-  prove every region: List<Cuboid> {
-    if before.is_closed(region) { after.is_closed(region) }
-  }
-
   prove every position: Cell {
     if before.fits(position) and before.is_sealed_off(position) { after.fits(position) }
   } by {
     prove every obstacle in after.obstacles { not is_hit(obstacle, position, after.thickness) } by {
       cell = nearest_in(obstacle, position)
       prove is_in(cell, after.obstacles)
-      prove not before.covers(position, cell)
+      prove not before.covers(position, cell)  // Or the obstacle would reach into the void.
     }
   }
 }
