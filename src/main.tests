@@ -96,6 +96,13 @@ test "a room's name can't run as a formula in a spreadsheet" {
   expect rows[1..].map(row => row[0]) == List.filled(6, "'=1+2")
 }
 
+test "a CSV with a name that isn't ASCII tells a spreadsheet that it's UTF-8" {
+  name = each("Büro", "Café 2", "教室")
+  listing = output_for(hut.replace("Hut", name), lists_pieces: true)
+  expect listing.starts_with("\u{feff}room,")
+  expect csv.rows(listing, ',')[1..].map(row => row[0]) == List<Text>.filled(6, name)
+}
+
 test "a refused plan gives no areas" with scenarios {
   with_tool(() => {
     expect run_command("-", input: hut + "room heated Den\nbox x 0..1 y 0..1 z 0..1")
