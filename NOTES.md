@@ -37,3 +37,4 @@
   include its walls, and down to the bottom of any pit. Finding one doesn't change the exit code.
 - The heated rooms' totals leave out junctions, and what faces a heated room.
 - In the CSV, a name that a spreadsheet would run as a formula or change gets a ' in front.
+- The CSV begins with a byte-order mark if a name isn't all ASCII, so that Excel can read it.

@@ -30,7 +30,9 @@ pub fn render(rooms: [Room], survey: Survey) -> Text {
     }
   }
 
-  writer.take_text()
+  // Excel needs a byte-order mark to read anything but ASCII.
+  text = writer.take_text()
+  if text.is_ascii() { text } else { "\u{feff}" + text }
 }
 
 // Joins pieces that are alike, and sorts them by side and place.
