@@ -56,8 +56,14 @@ that can be `itself`, across a partition inside one room, or `junction`, where i
 of another wall or floor.
 
 A **void** is a space that's wider than the thickness in every direction, and that rooms and soil
-close off from the sky. Gaps up to the thickness count as closed. A plan has no roofs, so a shaft
-with no room above it counts as outdoors. To close it, add the roof space as an unheated room.
+close off from the sky. Gaps up to the thickness count as closed. A plan has no roofs, plinths or
+foundations, so these shafts are **not pointed out** until you add what closes them:
+
+| A shaft | counts as | until you add |
+|-|-|-|
+| with no room above it | outdoors | the roof space, as an unheated room |
+| in a building whose lowest floor is more than the thickness above the ground | outdoors | the crawl space, as an unheated room, or a higher `ground` under the building |
+| in a basement, with no room under it | soil | a `ground` line for the shaft, at the level of its bottom |
 
 ## What's proved, and what's tested
 Proved for every plan that's accepted, starting from its rooms, windows and ground levels as they
@@ -74,8 +80,8 @@ were read:
   if the cube can't. A piece that looks into a void names one, whose bounds take in the place that
   it looks at. All of a void is within listed bounds, even if no room faces it.
 - **Soil** is what's under the ground's level, where the cube could get from outside if only rooms
-  were in its way. It never takes any of a space that rooms close on all sides: that's a void,
-  however deep it lies.
+  were in its way. Air that rooms close in on all sides is never soil. It's a void, however deep
+  it lies.
 - **A window is subtracted once.** A square centimeter is window exactly when its own room lists a
   window there, or the room opposite lists one on its side, however many times they do.
 - **Each area is in the right place.** Each of a room's exposures has one row, whose walls, floor,
@@ -83,6 +89,8 @@ were read:
   of the heated rooms' totals has just the heated rooms' pieces that face what it names.
 
 Where the proofs stop:
+- They know only what the plan says. A shaft that's sealed in the real building but open in the
+  plan, like those in the table above, isn't a void.
 - They begin after the plan's text is read, and end with the figures of each row. Laying those out
   as text, under the right room and heading, is only tested.
 - They cover runs that finish. That the command never crashes or hangs is only tested.
