@@ -56,6 +56,76 @@ test "each void is listed from west to east, with the rooms that face it" {
   ]
 }
 
+// An office and a lab that stand around a shaft, with nothing above or below it.
+fn around_shaft(ground: Int, z: Str = "0..280") -> Text {
+  """
+    thickness 30
+    ground {ground}
+    room heated Office
+    box x 0..300 y 0..600 z {z}
+    box x 300..420 y 0..230 z {z}
+    box x 300..420 y 370..600 z {z}
+    room heated Lab
+    box x 440..800 y 0..600 z {z}
+
+    """
+}
+
+const hall = "room heated Hall\nbox x 0..800 y 0..600 z 0..280\n"
+const wells_heading = "Wells, open above or below, which may be forgotten shafts:"
+
+test "a shaft under a flat roof is pointed out as a well, and still counts as outdoors" {
+  expect output_for(around_shaft(ground: -15)) == """
+    Areas in square meters. Walls, floor and ceiling are net of windows.
+
+    Office (heated)         walls    floor  ceiling  windows     total
+      outdoors            50.9600        -  23.5200        -   74.4800
+      soil                      -  23.5200        -        -   23.5200
+      heated room Lab     12.8800        -        -        -   12.8800
+      whole surface       63.8400  23.5200  23.5200        -  110.8800
+
+    Lab (heated)            walls    floor  ceiling  windows     total
+      outdoors            40.8800        -  21.6000        -   62.4800
+      soil                      -  21.6000        -        -   21.6000
+      heated room Office  12.8800        -        -        -   12.8800
+      whole surface       53.7600  21.6000  21.6000        -   96.9600
+
+    All heated rooms        walls    floor  ceiling  windows     total
+      outdoors            91.8400        -  45.1200        -  136.9600
+      soil                      -  45.1200        -        -   45.1200
+      voids                     -        -        -        -         -
+      unheated rooms            -        -        -        -         -
+
+    No enclosed voids.
+    Wells, open above or below, which may be forgotten shafts:
+      well 1 lies within x 300..440 y 230..370 z -30..310, next to Office, Lab
+
+    """
+}
+
+test "a shaft above a raised floor is pointed out as a well" {
+  attic = "room unheated Attic\nbox x 0..800 y 0..600 z 300..500"
+  expect output_for(around_shaft(ground: -80) + attic).lines().last_items(3) == [
+    "No enclosed voids.",
+    wells_heading,
+    "  well 1 lies within x 300..440 y 230..370 z -30..300, next to Office, Lab, Attic",
+  ]
+}
+
+test "a shaft in the lowest basement is pointed out as a well, and still counts as soil" {
+  expect output_for(around_shaft(ground: 0, z: "-310..-30") + hall).lines().last_items(9) == [
+    "All heated rooms        walls    floor  ceiling  windows     total",
+    "  outdoors            78.4000        -  48.0000        -  126.4000",
+    "  soil                91.8400  47.0800        -        -  138.9200",
+    "  voids                     -        -        -        -         -",
+    "  unheated rooms            -        -        -        -         -",
+    "",
+    "No enclosed voids.",
+    wells_heading,
+    "  well 1 lies within x 300..440 y 230..370 z -340..0, next to Office, Lab, Hall",
+  ]
+}
+
 test "--pieces splits a face only where something changes" with scenarios {
   lines = """
     window x 100..200 y 0 z 100..250
