@@ -126,6 +126,43 @@ test "a shaft in the lowest basement is pointed out as a well, and still counts 
   ]
 }
 
+type Wall = Int where 0 <= it <= 30
+type Width = Int where 31 <= it <= 500
+type Level = Int where -100 <= it <= 400
+
+// This knows nothing of how voids and wells are found.
+test "a shaft that's walled in is pointed out, whatever is above or below it" (
+  width: Width,
+  wall: Wall,
+  ground: Level,
+  attic: Level?,
+  cellar: Level?,
+) {
+  var plan = """
+    thickness 30
+    ground {ground}
+    room heated West
+    box x -400..0 y -400..900 z 0..280
+    room heated East
+    box x {width}..900 y -400..900 z 0..280
+    room heated South
+    box x {wall}..{width} y -400..0 z 0..280
+    room heated North
+    box x 0..{width - wall} y {width}..900 z 0..280
+
+    """
+  all = "x -400..900 y -400..900"
+  if attic is some(gap) {
+    plan += "room unheated Attic\nbox {all} z {280 + gap.abs()}..900\n"
+  }
+
+  if cellar is some(gap) {
+    plan += "room unheated Cellar\nbox {all} z -900..{-gap.abs()}\n"
+  }
+
+  expect output_for(plan).contains(", next to West, East, South, North")
+}
+
 test "--pieces splits a face only where something changes" with scenarios {
   lines = """
     window x 100..200 y 0 z 100..250
@@ -244,13 +281,13 @@ test "the report and the CSV match the model on plans that have each exposure" {
 
 fn check_output(seed: u64) {
   plan = random_plan(seed)
-  (findings, voids) = model.survey(plan)
+  outcome = model.survey(plan)
   placing = placings[Int(seed % 3)]
   source = model_output.source(plan, placing)
   expect output_for(source).lines().map(line => line.words().list().join(" "))
-    == model_output.report(plan, findings, voids, placing)
+    == model_output.report(plan, outcome, placing)
 
-  check_listing(output_for(source, lists_pieces: true), plan, findings, placing)
+  check_listing(output_for(source, lists_pieces: true), plan, outcome.findings, placing)
 }
 
 // The rows have each square that the model found, once, and describe it as the model does.

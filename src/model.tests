@@ -17,8 +17,13 @@ pub const steps: [Point; 6] = [[-1, 0, 0], [1, 0, 0], [0, -1, 0], [0, 1, 0], [0,
 const first = -6
 const last = 16
 
-// Returns the findings and the bounds of each void.
-pub fn survey(plan: Plan) -> (Findings, List<Cuboid>) {
+pub data Outcome {
+  findings: Findings,
+  voids: List<Cuboid>,                // the bounds of each
+  wells: List<(Cuboid, List<Size>)>,  // the bounds of each, and the rooms next to it
+}
+
+pub fn survey(plan: Plan) -> Outcome {
   var contents = Map<Point, Exposure>()
   for number, room in plan.rooms {
     for box in room.boxes {
@@ -26,19 +31,21 @@ pub fn survey(plan: Plan) -> (Findings, List<Cuboid>) {
     }
   }
 
-  unbuilt = flood(contents, plan.thickness)
+  free = free_positions(contents, plan.thickness)
+  wells = flood(trapped(free), plan.thickness)
+  unbuilt = flood(free, plan.thickness)
   for cell in unbuilt[0] {
     is_sealed = unbuilt[1..].any(void => void.has(cell))
     if cell[2] < ground_at(plan, cell) and not is_sealed { contents[cell] = :soil }
   }
 
-  spaces = flood(contents, plan.thickness)
+  spaces = flood(free_positions(contents, plan.thickness), plan.thickness)
   for cell in spaces[0] { contents[cell] = :outdoors }
   for number, void in reverse spaces[1..] {
     for cell in void { contents[cell] = :void(number) }
   }
 
-  var findings = Findings()
+  var findings = Findings(), next_to = List.filled(wells.size, Set<Size>())
   for cell, content in contents {
     :room(room) = content else continue
     for step in steps {
@@ -51,6 +58,10 @@ pub fn survey(plan: Plan) -> (Findings, List<Cuboid>) {
           is_window = true
         }
 
+        for number, well in wells {
+          if exposure is :outdoors | :soil and well.has(far) { next_to[number].add(room) }
+        }
+
         break
       }
 
@@ -58,7 +69,14 @@ pub fn survey(plan: Plan) -> (Findings, List<Cuboid>) {
     }
   }
 
-  (findings, spaces[1..].map(void => bounds_of(void)))
+  Outcome {
+    findings,
+    voids: spaces[1..].map(void => bounds_of(void)),
+    wells: List
+      .filled_by(wells.size, at => (bounds_of(wells[at]), next_to[at].keys().sorted()))
+      .filter(((_, rooms)) => not rooms.is_empty())
+      .sorted_by(((box, _)) => (box.x.low, box.y.low, box.z.low)),
+  }
 }
 
 fn bounds_of(cells: Set<Point>) -> Cuboid {
@@ -70,12 +88,28 @@ fn bounds_of(cells: Set<Point>) -> Cuboid {
   Cuboid { x: spans[0], y: spans[1], z: spans[2] }
 }
 
-// The cells of each space that a cube wider than a wall can slide around in, the sky's first.
-fn flood(contents: Map<Point, Exposure>, thickness: Int) -> List<Set<Point>> {
+// Where a cube that's wider than a wall fits.
+fn free_positions(contents: Map<Point, Exposure>, thickness: Int) -> List<Point> {
   cube = points([0, 0, 0], [thickness + 1; 3])
-  positions = points([first; 3], [last + 1; 3])
-  var unvisited =
-    Set.of(positions.filter(at => cube.all(part => not contents.has(moved(at, part, 1)))))
+  points([first; 3], [last + 1; 3])
+    .filter(at => cube.all(part => not contents.has(moved(at, part, 1))))
+}
+
+// The positions that the cube can't slide to from the far corner of their own level.
+fn trapped(positions: [Point]) -> List<Point> {
+  var unvisited = Set.of(positions), waiting = points([last, last, first], [last + 1; 3])
+  while waiting.pop() is some(at) {
+    if not unvisited.swap_remove(at) { continue }
+    for step in steps[..4] { waiting.push(moved(at, step, 1)) }
+  }
+
+  positions.filter(at => unvisited.has(at))
+}
+
+// The cells of each space that the cube can slide around in, with the sky's first if it's there.
+fn flood(positions: [Point], thickness: Int) -> List<Set<Point>> {
+  cube = points([0, 0, 0], [thickness + 1; 3])
+  var unvisited = Set.of(positions)
   var spaces = List<Set<Point>>()
   for start in [[last; 3]] + positions {
     if not unvisited.swap_remove(start) { continue }

@@ -1,6 +1,6 @@
 // What the command should print for a plan, worked out from the model's findings alone.
 import ./geometry { Cuboid, Panel, Span }
-import ./model { Findings, Point }
+import ./model { Outcome, Point }
 import ./plan { Plan }
 import ./surroundings { Exposure }
 
@@ -68,8 +68,9 @@ pub fn label(plan: Plan, room: Int, exposure: Exposure) -> Text {
 data Square { room: Size, exposure: Exposure, column: Int }
 
 // The report's lines, with one space between words.
-pub fn report(plan: Plan, findings: Findings, voids: [Cuboid], placing: Placing) -> List<Text> {
-  squares = findings.map(((_, step), (room, exposure, is_window)) => {
+pub fn report(plan: Plan, outcome: Outcome, placing: Placing) -> List<Text> {
+  voids = outcome.voids
+  squares = outcome.findings.map(((_, step), (room, exposure, is_window)) => {
     column = if is_window { 3 } else { [1, 0, 2][step[2] + 1] }
     Square { room, exposure, column }
   })
@@ -106,14 +107,24 @@ pub fn report(plan: Plan, findings: Findings, voids: [Cuboid], placing: Placing)
     lines.push(row(title, facing, placing))
   }
 
-  if voids.is_empty() { return lines + ["", "No enclosed voids."] }
-  lines += ["", "Enclosed voids, which may be forgotten shafts:"]
+  lines.push("")
+  if voids.is_empty() { lines.push("No enclosed voids.") }
   for number, bounds in voids {
+    if number == 0 { lines.push("Enclosed voids, which may be forgotten shafts:") }
     rooms =
       Set.of(squares.filter(square => square.exposure == :void(number)).map(square => square.room))
     names = rooms.keys().sorted().map(room => plan.rooms[room].name)
     next_to = if names.is_empty() { "" } else { ", next to {names.join(", ")}" }
     lines.push("void {number + 1} lies within {placing.cuboid(bounds)}{next_to}")
+  }
+
+  for number, (bounds, rooms) in outcome.wells {
+    if number == 0 {
+      lines.push("Wells, open above or below, which may be forgotten shafts:")
+    }
+
+    names = rooms.map(room => plan.rooms[room].name).join(", ")
+    lines.push("well {number + 1} lies within {placing.cuboid(bounds)}, next to {names}")
   }
 
   lines

@@ -142,7 +142,8 @@ test "a disagreement between two rooms is noticed" {
 fn checked_survey(seed: u64) -> Survey {
   plan = random_plan(seed)
   survey = Survey.of(Layout.of(plan))
-  (expected, voids) = model.survey(plan)
+  outcome = model.survey(plan)
+  expected = outcome.findings
   var found = model.Findings()
   for room, pieces in survey.pieces {
     for piece in pieces {
@@ -159,7 +160,7 @@ fn checked_survey(seed: u64) -> Survey {
   }
 
   expect found.size == expected.size
-  expect survey.voids == voids
+  expect survey.voids == outcome.voids
   survey
 }
 
