@@ -108,6 +108,9 @@ pub fn Cuboid.overlap(self, other: Cuboid) -> Cuboid? {
   Cuboid { x: try @x.overlap(other.x), y: try @y.overlap(other.y), z: try @z.overlap(other.z) }
 }
 
+// As a key, it sorts from west to east, then south to north, then upward.
+pub fn Cuboid.lowest_corner(self) -> (Int, Int, Int) { (@x.low, @y.low, @z.low) }
+
 // Moves the low end of each span down, and the high end up.
 pub fn Cuboid.grown(self, down: Size, up: Size) -> Cuboid {
   Cuboid { x: @x.grown(down, up), y: @y.grown(down, up), z: @z.grown(down, up) }

@@ -100,15 +100,38 @@ pub spec fn Course.is_in_open(self, cell: Cell) -> Bool {
   }
 }
 
-// Tries the probe at each position in `site`, whose highest corner has to be in the open.
-pub fn explore(site: Cuboid, obstacles: [Cuboid], thickness: Thickness) -> Spaces {
-  spec course = Course { site, obstacles, thickness }
+// The positions in the site at which the probe fits.
+pub type Clearance {
+  pub readonly course: ProofOnly<Course>,
+  pub readonly site: Cuboid,
+  pub readonly thickness: Thickness,
+  pub readonly parts: Index,  // from west to east, then south to north, then upward
+}
+  claim @course.site == @site and @course.thickness == @thickness
+  claim every position: Cell { is_in(position, @parts.cuboids) == @course.fits(position) }
+  claim are_disjoint(@parts.cuboids)
+
+pub fn Clearance.of(site: Cuboid, obstacles: [Cuboid], thickness: Thickness) -> Clearance {
+  claim result.course == Course { site, obstacles, thickness }
+
+  blocked = obstacles.map(obstacle => obstacle.grown(thickness, 0))
+  Clearance {
+    course: proof_only(Course { site, obstacles, thickness }),
+    site,
+    thickness,
+    parts: Index(uncovered(site, blocked).sorted_by(part => part.lowest_corner())),
+  }
+}
+
+// The site's highest corner has to be in the open.
+pub fn explore(clearance: Clearance) -> Spaces {
+  spec course = clearance.course
   claim every cell: Cell { is_in(cell, result.outside) == course.is_in_open(cell) }
   claim every cell: Cell {
     result.enclosed.any(void => is_in(cell, void)) == course.is_in_void(cell)
   }
 
-  free = Index(free_positions(site, obstacles, thickness))
+  (site, thickness, free) = (clearance.site, clearance.thickness, clearance.parts)
   groups = connected_groups(free)
   prove every group in groups { is_space(group, course) } by {
     group_is_space(group, free.cuboids, course)
@@ -146,24 +169,12 @@ pub fn explore(site: Cuboid, obstacles: [Cuboid], thickness: Thickness) -> Space
   Spaces { outside, enclosed }
 }
 
-// Where the probe fits, from west to east, then south to north, then upward.
-fn free_positions(site: Cuboid, obstacles: [Cuboid], thickness: Thickness) -> List<Cuboid> {
-  claim every position: Cell {
-    is_in(position, result) == Course { site, obstacles, thickness }.fits(position)
-  }
-
-  claim are_disjoint(result)
-
-  blocked = obstacles.map(obstacle => obstacle.grown(thickness, 0))
-  uncovered(site, blocked).sorted_by(part => (part.x.low, part.y.low, part.z.low))
-}
-
 fn reaches_sky(part: Cuboid, site: Cuboid) -> Bool {
   part.x.high == site.x.high and part.y.high == site.y.high and part.z.high == site.z.high
 }
 
 // Groups cuboids that share part of a face. The groups are in the order of their first members.
-fn connected_groups(parts: Index) -> List<List<Cuboid>> {
+pub fn connected_groups(parts: Index) -> List<List<Cuboid>> {
   claim every part in parts.cuboids {
     any group in result { group.has(part) }
   }

@@ -15,16 +15,16 @@ fn slabs() -> List<Cuboid> {
 }
 
 test "gaps up to the thickness seal a space, and wider ones don't" {
-  sealed = explore(cube(-200, 200), slabs(), 20)
+  sealed = explore(Clearance.of(cube(-200, 200), slabs(), 20))
   expect sealed.enclosed.map(parts => hull(parts)) == [cube(-20, 120)]
   expect not sealed.outside.any(part => part.meets(cube(0, 100)))
 
-  leaky = explore(cube(-200, 200), slabs(), 19)
+  leaky = explore(Clearance.of(cube(-200, 200), slabs(), 19))
   expect leaky.enclosed.is_empty()
   expect leaky.outside.any(part => part.meets(cube(0, 100)))
 }
 
 test "a space that's no wider than the thickness is solid" {
-  expect explore(cube(-400, 400), slabs(), 139).enclosed.size == 1
-  expect explore(cube(-400, 400), slabs(), 140).enclosed.is_empty()
+  expect explore(Clearance.of(cube(-400, 400), slabs(), 139)).enclosed.size == 1
+  expect explore(Clearance.of(cube(-400, 400), slabs(), 140)).enclosed.is_empty()
 }

@@ -5,7 +5,7 @@ import ./geometry { Axis, Cell, Cuboid, Rect, Span, Spot, hull, is_in }
 import ./index { Index }
 import ./layout { Layout }
 import ./plan { Plan, Room }
-import ./space { Course, Spaces }
+import ./space { Clearance, Course, Spaces }
 import ./surface { Face, Patch }
 import ./tiling
 
@@ -148,9 +148,9 @@ pub fn Surroundings.of(layout: Layout) -> Surroundings {
   site = site_around(rooms, plan)
 
   // Soil only fills what's open to the outside, so a basement's walls and voids stay what they are.
-  unbuilt = space.explore(site, rooms, plan.thickness)
+  unbuilt = space.explore(Clearance.of(site, rooms, plan.thickness))
   soil = below_ground(unbuilt.only_outside(), plan)
-  air = space.explore(site, rooms + soil, plan.thickness)
+  air = space.explore(Clearance.of(site, rooms + soil, plan.thickness))
 
   zones = zones_of(layout, soil, air)
   map = Surroundings {
