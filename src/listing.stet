@@ -5,6 +5,7 @@ import ./labels
 import ./merging
 import ./plan { Room }
 import ./surface { Face }
+import ./surroundings { Exposure }
 import ./survey { Piece, Survey }
 
 const columns: List<Text> = [
@@ -35,14 +36,17 @@ pub fn render(rooms: [Room], survey: Survey) -> Text {
   if text.is_ascii() { text } else { "\u{feff}" + text }
 }
 
+// What the CSV says of a piece. It leaves out the gap, so pieces that differ only in that can join.
+data ListedPiece { face: Face, exposure: Exposure, is_window: Bool }
+
 // Joins pieces that are alike, and sorts them by side and place.
-fn tidied(pieces: [Piece]) -> List<Piece> {
+fn tidied(pieces: [Piece]) -> List<ListedPiece> {
   groups =
     pieces.group_by(piece => (piece.face.side, piece.face.plane, piece.exposure, piece.is_window))
-  var joined = List<Piece>()
+  var joined = List<ListedPiece>()
   for (side, plane, exposure, is_window), alike in groups {
     for rect in merging.merged(alike.map(piece => piece.face.rect)) {
-      joined.push(Piece { face: Face { side, plane, rect }, exposure, is_window })
+      joined.push(ListedPiece { face: Face { side, plane, rect }, exposure, is_window })
     }
   }
 

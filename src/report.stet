@@ -1,9 +1,9 @@
-// The report for people: areas by room and exposure, the heated rooms' totals, and the voids.
+// The report for people: areas by room and exposure, the heated rooms' totals, voids and wells.
 import unicode
 import ./labels
 import ./plan { Room }
 import ./surroundings { Exposure }
-import ./survey { Piece, Survey }
+import ./survey { Piece, Survey, Well }
 import ./totals { Areas }
 
 pub fn render(rooms: [Room], survey: Survey) -> Text {
@@ -25,6 +25,7 @@ pub fn render(rooms: [Room], survey: Survey) -> Text {
     + unicode.format_table(rows, [:left, :right, :right, :right, :right, :right])
     + "\n"
     + void_notes(rooms, survey)
+    + well_notes(rooms, survey.wells)
 }
 
 // What a heated room can lose heat to.
@@ -98,6 +99,19 @@ fn void_notes(rooms: [Room], survey: Survey) -> Text {
     notes += "  {labels.void(void)} lies within {labels.cuboid(bounds)}"
     if not names[void].is_empty() { notes += ", next to {names[void].keys().join(", ")}" }
     notes += "\n"
+  }
+
+  notes
+}
+
+// Says where each well is, and which rooms are next to it.
+fn well_notes(rooms: [Room], wells: [Well]) -> Text {
+  if wells.is_empty() { return "" }
+
+  var notes = "Wells, open above or below, which may be forgotten shafts:\n"
+  for at, well in wells {
+    names = well.rooms.map(room => rooms[room].name).join(", ")
+    notes += "  well {at + 1} lies within {labels.cuboid(well.bounds)}, next to {names}\n"
   }
 
   notes

@@ -76,6 +76,11 @@ pub fn Face.beyond(self, depth: Int) -> Cuboid {
   @rect.extruded(@side.axis, Span { low, high: low + depth })
 }
 
+// One layer of cells straight out from the face, with `gap` cells in between.
+pub fn Face.layer(self, gap: Int) -> Cuboid {
+  Face { ..self, plane: if @side.is_high { @plane + gap } else { @plane - gap } }.beyond(1)
+}
+
 // How far out from the face a cuboid begins, given that it reaches beyond the face.
 pub fn Face.gap_to(self, cuboid: Cuboid) -> Int {
   span = cuboid.along(@side.axis)

@@ -8,6 +8,7 @@ import ./plan { Plan, Room }
 import ./space { Clearance, Course, Spaces }
 import ./surface { Face, Patch }
 import ./tiling
+import ./wells
 
 // What a part of a room's surface faces. Rooms and voids are given by position. A junction is solid
 // for more than a wall's thickness, as where a partition meets a wall end on.
@@ -15,6 +16,7 @@ pub type Exposure = outdoors | soil | void(Size) | room(Size) | junction
 
 pub type Surroundings {
   pub readonly voids: List<Cuboid>,        // the bounds of each
+  pub readonly wells: List<List<Cuboid>>,  // the cells of each, whatever fills them
   pub readonly course: ProofOnly<Course>,  // where the probe looked for air
   zones: Index,
   exposures: List<Exposure>,  // for each zone
@@ -148,13 +150,14 @@ pub fn Surroundings.of(layout: Layout) -> Surroundings {
   site = site_around(rooms, plan)
 
   // Soil only fills what's open to the outside, so a basement's walls and voids stay what they are.
-  unbuilt = space.explore(Clearance.of(site, rooms, plan.thickness))
-  soil = below_ground(unbuilt.only_outside(), plan)
+  unbuilt = Clearance.of(site, rooms, plan.thickness)
+  soil = below_ground(space.explore(unbuilt).only_outside(), plan)
   air = space.explore(Clearance.of(site, rooms + soil, plan.thickness))
 
   zones = zones_of(layout, soil, air)
   map = Surroundings {
     voids: air.enclosed.map(void => hull(void)),
+    wells: wells.find(unbuilt),
     course: proof_only(Course { site, obstacles: rooms + soil, thickness: plan.thickness }),
     zones: Index(zones.map(zone => zone.cuboid)),
     exposures: zones.map(zone => zone.exposure),

@@ -1,7 +1,8 @@
 // Cuts each room's surface into pieces, by what they face and whether they are windows.
 part proofs/survey
 
-import ./geometry { Area, Cuboid, Rect }
+import ./geometry { Area, Cuboid, Rect, hull }
+import ./index { Index }
 import ./layout { Layout }
 import ./plan { Room }
 import ./surface { Face, Patch }
@@ -9,11 +10,16 @@ import ./surroundings { Exposure, Surroundings }
 import ./tiling
 import ./windows { Windows, is_glazed }
 
-pub data Piece { face: Face, exposure: Exposure, is_window: Bool }
+// `gap` is how far it is to what the piece faces, or none at a junction.
+pub data Piece { face: Face, exposure: Exposure, gap: Int?, is_window: Bool }
+
+// `rooms` are the positions of those next to it, in rising order.
+pub data Well { bounds: Cuboid, rooms: List<Size> }
 
 pub data Survey {
   pieces: List<List<Piece>>,  // for each room
   voids: List<Cuboid>,        // the bounds of each
+  wells: List<Well>,          // those that are next to a room
 }
 
 pub spec fn area_of_pieces(pieces: [Piece]) -> Int {
@@ -136,7 +142,34 @@ pub fn Survey.of(layout: Layout) -> Survey {
 
   proof surveys_are_mutual(pieces, layout.plan.rooms, surroundings)
   if not rooms_agree(pieces) { panic("two rooms disagree on the area between them") }
-  Survey { pieces, voids: surroundings.voids }
+  Survey { pieces, voids: surroundings.voids, wells: faced_wells(surroundings.wells, pieces) }
+}
+
+// The wells inside which some room faces outdoors or soil.
+fn faced_wells(wells: [List<Cuboid>], pieces: [List<Piece>]) -> List<Well> {
+  seen = sights(pieces)
+  layers = Index(seen.map(sight => sight.layer))
+  wells.filter_map(well => {
+    found = well.flat_map(part => layers.meeting(part))
+    rooms = Set.of(found.map(at => seen[at].room)).keys().sorted()
+    if rooms.is_empty() { none } else { Well { bounds: hull(well), rooms } }
+  })
+}
+
+// The layer of outdoor air or soil that a piece of this room looks at.
+data Sight { room: Size, layer: Cuboid }
+
+fn sights(pieces: [List<Piece>]) -> List<Sight> {
+  var seen = List<Sight>()
+  for room, own in pieces {
+    for piece in own {
+      if piece.exposure is :outdoors | :soil and piece.gap is some(gap) {
+        seen.push(Sight { room, layer: piece.face.layer(gap) })
+      }
+    }
+  }
+
+  seen
 }
 
 // Each room is surveyed by itself, so a wall between two is measured twice, and the answers have to
@@ -219,14 +252,15 @@ fn classify(room: Size, face: Face, surroundings: Surroundings, glazing: Windows
       }
     }
 
-    pieces += glazed(Face { ..face, rect: tile.rect }, exposure, panes)
+    gap = tile.cover.map(at => neighbors[at].gap)
+    pieces += glazed(Face { ..face, rect: tile.rect }, exposure, gap, panes)
   }
 
   pieces
 }
 
 // Cuts a face that has one exposure into its windows and the rest.
-fn glazed(face: Face, exposure: Exposure, panes: [Rect]) -> List<Piece> {
+fn glazed(face: Face, exposure: Exposure, gap: Int?, panes: [Rect]) -> List<Piece> {
   claim area_of_pieces(result) == face.rect.exact_area()
   claim every patch: Patch { depth(result, patch) == Int(face.has(patch)) }
   claim every piece in result {
@@ -238,6 +272,6 @@ fn glazed(face: Face, exposure: Exposure, panes: [Rect]) -> List<Piece> {
   }
 
   windows.cut_out(face.rect, panes).map(part => {
-    Piece { face: Face { ..face, rect: part.rect }, exposure, is_window: part.is_window }
+    Piece { face: Face { ..face, rect: part.rect }, exposure, gap, is_window: part.is_window }
   })
 }

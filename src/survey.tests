@@ -161,6 +161,7 @@ fn checked_survey(seed: u64) -> Survey {
 
   expect found.size == expected.size
   expect survey.voids == outcome.voids
+  expect survey.wells.map(well => (well.bounds, well.rooms)) == outcome.wells
   survey
 }
 
@@ -169,11 +170,13 @@ test "matches the model on random plans" (seed: u64) {
   _ = checked_survey(seed)
 }
 
-test "the random plans have each exposure, with and without windows, and several voids" {
+test "the random plans have each exposure, with and without windows, and several voids and wells" {
   set_time_limit(120s)
-  var kinds = Set<(Text, Bool)>()
+  var kinds = Set<(Text, Bool)>(), well_counts = Set<Int>()
   for seed in 0..40 {
-    for room, pieces in checked_survey(u64(seed)).pieces {
+    survey = checked_survey(u64(seed))
+    well_counts.add(survey.wells.size)
+    for room, pieces in survey.pieces {
       for piece in pieces {
         kind = match piece.exposure {
           :room(other) => if other == room { "itself" } else { "room" }
@@ -189,4 +192,5 @@ test "the random plans have each exposure, with and without windows, and several
   }
 
   expect kinds.size == 7 * 2
+  expect well_counts.has_all(Set.of([0, 1, 2]))
 }
