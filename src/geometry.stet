@@ -23,7 +23,9 @@ pub fn Span.overlap(self, other: Span) -> Span? {
   Span.between(max(@low, other.low), min(@high, other.high))
 }
 
-fn Span.grown(self, down: Size, up: Size) -> Span { Span { low: @low - down, high: @high + up } }
+pub fn Span.grown(self, down: Size, up: Size) -> Span {
+  Span { low: @low - down, high: @high + up }
+}
 
 pub fn Span.hull(self, other: Span) -> Span {
   Span { low: min(@low, other.low), high: max(@high, other.high) }

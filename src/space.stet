@@ -3,11 +3,12 @@
 // Rooms are measured inside, so a flood of single cells would leak through every wall. Instead we
 // slide a probe around: a cube that's 1 cm too wide for the thickest wall. What it can't cover is
 // solid, and two spaces are separate if it can't slide from one to the other. A probe's position
-// is its lowest cell.
+// is its lowest cell. Besides obstacles there are sheets, which have no thickness. The probe can
+// touch one, but can't lie across it, and so can't slide through it either.
 part proofs/space
 
 import graph
-import ./geometry { Axis, Cell, Cuboid, Span, is_in }
+import ./geometry { Axis, Cell, Cuboid, Panel, Rect, Span, is_in }
 import ./index { Index }
 import ./plan { Thickness }
 import ./surface { Face }
@@ -39,7 +40,7 @@ fn without(cuboid: Cuboid, others: Index) -> List<Cuboid> {
 }
 
 // Where the probe may be. The sky is the site's highest corner.
-pub spec data Course { site: Cuboid, obstacles: List<Cuboid>, thickness: Int }
+pub spec data Course { site: Cuboid, obstacles: List<Cuboid>, sheets: List<Panel>, thickness: Int }
 
 pub spec fn Course.sky(self) -> Cell {
   Cell { x: @site.x.high - 1, y: @site.y.high - 1, z: @site.z.high - 1 }
@@ -54,13 +55,27 @@ pub spec fn Course.covers(self, position: Cell, cell: Cell) -> Bool {
 
 pub spec fn Course.fits(self, position: Cell) -> Bool {
   @site.has(position)
-    and every obstacle in @obstacles { not is_hit(obstacle, position, @thickness) }
+    and (every obstacle in @obstacles { not is_hit(obstacle, position, @thickness) })
+    and every sheet in @sheets { not is_crossed(sheet, position, @thickness) }
 }
 
 pub spec fn is_hit(obstacle: Cuboid, position: Cell, thickness: Int) -> Bool {
   obstacle.x.low - thickness <= position.x < obstacle.x.high
     and obstacle.y.low - thickness <= position.y < obstacle.y.high
     and obstacle.z.low - thickness <= position.z < obstacle.z.high
+}
+
+// The probe has cells on both sides of some square centimeter of the sheet.
+pub spec fn is_crossed(sheet: Panel, position: Cell, thickness: Int) -> Bool {
+  (depth, u, v) = match sheet.axis {
+    :x => (position.x, position.y, position.z)
+    :y => (position.y, position.x, position.z)
+    :z => (position.z, position.x, position.y)
+  }
+
+  depth < sheet.plane <= depth + thickness
+    and sheet.rect.u.low - thickness <= u < sheet.rect.u.high
+    and sheet.rect.v.low - thickness <= v < sheet.rect.v.high
 }
 
 // `to` is 1 cm east of, north of or above `from`.
@@ -111,16 +126,33 @@ pub type Clearance {
   claim every position: Cell { is_in(position, @parts.cuboids) == @course.fits(position) }
   claim are_disjoint(@parts.cuboids)
 
-pub fn Clearance.of(site: Cuboid, obstacles: [Cuboid], thickness: Thickness) -> Clearance {
-  claim result.course == Course { site, obstacles, thickness }
+pub fn Clearance.of(
+  site: Cuboid,
+  obstacles: [Cuboid],
+  sheets: [Panel],
+  thickness: Thickness,
+) -> Clearance {
+  require thickness > 0 or sheets.is_empty()  // A probe of one cell would slip through them.
+  claim result.course == Course { site, obstacles, sheets, thickness }
 
   blocked = obstacles.map(obstacle => obstacle.grown(thickness, 0))
+    + sheets.map(sheet => positions_across(sheet, thickness))
   Clearance {
-    course: proof_only(Course { site, obstacles, thickness }),
+    course: proof_only(Course { site, obstacles, sheets, thickness }),
     site,
     thickness,
     parts: Index(uncovered(site, blocked).sorted_by(part => part.lowest_corner())),
   }
+}
+
+// Where the probe would lie across the sheet.
+fn positions_across(sheet: Panel, thickness: Thickness) -> Cuboid {
+  require thickness > 0
+
+  Rect { u: sheet.rect.u.grown(thickness, 0), v: sheet.rect.v.grown(thickness, 0) }.extruded(
+    sheet.axis,
+    Span { low: sheet.plane - thickness, high: sheet.plane },
+  )
 }
 
 // The site's highest corner has to be in the open.

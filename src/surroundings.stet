@@ -150,15 +150,17 @@ pub fn Surroundings.of(layout: Layout) -> Surroundings {
   site = site_around(rooms, plan)
 
   // Soil only fills what's open to the outside, so a basement's walls and voids stay what they are.
-  unbuilt = Clearance.of(site, rooms, plan.thickness)
+  unbuilt = Clearance.of(site, rooms, [], plan.thickness)
   soil = below_ground(space.explore(unbuilt).only_outside(), plan)
-  air = space.explore(Clearance.of(site, rooms + soil, plan.thickness))
+  air = space.explore(Clearance.of(site, rooms + soil, [], plan.thickness))
 
   zones = zones_of(layout, soil, air)
   map = Surroundings {
     voids: air.enclosed.map(void => hull(void)),
     wells: wells.find(unbuilt),
-    course: proof_only(Course { site, obstacles: rooms + soil, thickness: plan.thickness }),
+    course: proof_only(
+      Course { site, obstacles: rooms + soil, sheets: [], thickness: plan.thickness }
+    ),
     zones: Index(zones.map(zone => zone.cuboid)),
     exposures: zones.map(zone => zone.exposure),
     thickness: plan.thickness,

@@ -19,7 +19,7 @@ fn yard(low: Int, high: Int, z: (Int, Int), opening: Int = 0) -> List<Cuboid> {
 }
 
 fn bounds_of_wells(obstacles: [Cuboid]) -> List<Text> {
-  clearance = Clearance.of(hull(obstacles).grown(62, 62), obstacles, 30)
+  clearance = Clearance.of(hull(obstacles).grown(62, 62), obstacles, [], 30)
   find(clearance).map(well => labels.cuboid(hull(well)))
 }
 

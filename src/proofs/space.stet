@@ -233,6 +233,7 @@ proof fn spaces_have_every_void(groups: [List<Cuboid>], course: Course) {
 // More obstacles open no way out, so a void stays one as long as they keep out of it.
 pub proof fn voids_stay_sealed(before: Course, after: Course) {
   require after.site == before.site, after.thickness == before.thickness, before.thickness >= 0
+  require after.sheets == before.sheets
   require every obstacle in before.obstacles { after.obstacles.has(obstacle) }
   require every cell: Cell {
     if before.is_in_void(cell) { not is_in(cell, after.obstacles) }
