@@ -126,6 +126,133 @@ test "a shaft in the lowest basement is pointed out as a well, and still counts 
   ]
 }
 
+const roof = "cover x 0..800 y 0..600 z 310\n"
+
+// The heated rooms' totals, and all that follows them.
+fn summary_for(plan: Str) -> Text {
+  "All heated" + (output_for(plan).cut_text("All heated").1 else panic("there are no totals"))
+}
+
+test "a roof makes the shaft a void, and the ceilings under it still face outdoors" {
+  expect output_for(around_shaft(ground: -15) + roof) == """
+    Areas in square meters. Walls, floor and ceiling are net of windows.
+
+    Office (heated)         walls    floor  ceiling  windows     total
+      outdoors            40.3200        -  23.5200        -   63.8400
+      soil                      -  23.5200        -        -   23.5200
+      void 1              10.6400        -        -        -   10.6400
+      heated room Lab     12.8800        -        -        -   12.8800
+      whole surface       63.8400  23.5200  23.5200        -  110.8800
+
+    Lab (heated)            walls    floor  ceiling  windows     total
+      outdoors            36.9600        -  21.6000        -   58.5600
+      soil                      -  21.6000        -        -   21.6000
+      void 1               3.9200        -        -        -    3.9200
+      heated room Office  12.8800        -        -        -   12.8800
+      whole surface       53.7600  21.6000  21.6000        -   96.9600
+
+    All heated rooms        walls    floor  ceiling  windows     total
+      outdoors            77.2800        -  45.1200        -  122.4000
+      soil                      -  45.1200        -        -   45.1200
+      voids               14.5600        -        -        -   14.5600
+      unheated rooms            -        -        -        -         -
+
+    Enclosed voids, which may be forgotten shafts:
+      void 1 lies within x 300..440 y 230..370 z -15..310, next to Office, Lab
+
+    """
+}
+
+test "a roof that's more than the thickness too high closes nothing, nor does a cover in a room" {
+  covers = "cover x 0..800 y 0..600 z 311\ncover x 100 y 0..600 z 0..280"
+  expect output_for(around_shaft(ground: -15) + covers) == output_for(around_shaft(ground: -15))
+}
+
+test "a roofed shaft above a raised floor is a well until a plinth closes it" {
+  raised = around_shaft(ground: -80) + roof
+  expect summary_for(raised) == """
+    All heated rooms        walls    floor  ceiling  windows     total
+      outdoors            91.8400  45.1200  45.1200        -  182.0800
+      soil                      -        -        -        -         -
+      voids                     -        -        -        -         -
+      unheated rooms            -        -        -        -         -
+
+    No enclosed voids.
+    Wells, open above or below, which may be forgotten shafts:
+      well 1 lies within x 300..440 y 230..370 z -30..310, next to Office, Lab
+
+    """
+
+  plinth = """
+    cover x 0 y 0..600 z -80..0
+    cover x 800 y 0..600 z -80..0
+    cover x 0..800 y 0 z -80..0
+    cover x 0..800 y 600 z -80..0
+    """
+  expect summary_for(raised + plinth) == """
+    All heated rooms        walls    floor  ceiling  windows     total
+      outdoors            77.2800        -  45.1200        -  122.4000
+      soil                      -        -        -        -         -
+      voids               14.5600  45.1200        -        -   59.6800
+      unheated rooms            -        -        -        -         -
+
+    Enclosed voids, which may be forgotten shafts:
+      void 1 lies within x 0..800 y 0..600 z -80..310, next to Office, Lab
+
+    """
+}
+
+test "a base slab makes a basement's shaft a void" {
+  slab = "cover x 0..800 y 0..600 z -330"
+  expect summary_for(around_shaft(ground: 0, z: "-310..-30") + hall + slab) == """
+    All heated rooms        walls    floor  ceiling  windows     total
+      outdoors            78.4000        -  48.0000        -  126.4000
+      soil                77.2800  45.1200        -        -  122.4000
+      voids               14.5600   1.9600        -        -   16.5200
+      unheated rooms            -        -        -        -         -
+
+    Enclosed voids, which may be forgotten shafts:
+      void 1 lies within x 300..440 y 230..370 z -330..0, next to Office, Lab, Hall
+
+    """
+}
+
+test "a shaft that's open to the side isn't listed until an outer wall closes it" {
+  open = around_shaft(ground: -15).replace("x 440..800", "x 451..800")
+  expect output_for(open).ends_with("No enclosed voids.\n")
+  expect output_for(open + "cover x 0..800 y 0 z 0..280\ncover x 0..800 y 600 z 0..280")
+    .ends_with("  well 1 lies within x 300..451 y 0..600 z -30..310, next to Office, Lab\n")
+}
+
+test "covers far from any room can seal a void, but a well there isn't listed" {
+  walls = """
+    cover x 9000 y 0..100 z 0..5000
+    cover x 9100 y 0..100 z 0..5000
+    cover x 9000..9100 y 0 z 0..5000
+    cover x 9000..9100 y 100 z 0..5000
+
+    """
+  expect output_for(hut + walls) == output_for(hut)
+  expect output_for(hut + walls + "cover x 9000..9100 y 0..100 z 5000")
+    .ends_with("  void 1 lies within x 9000..9100 y 0..100 z 0..5000\n")
+}
+
+test "a cover that's as wide as a plan allows doesn't shut out the sky" {
+  all = "-1000000000..1000000000"
+  expect output_for(hut + "cover x {all} y {all} z {each(-100, 0, 250, 1_000_000_000)}")
+    == output_for(hut)
+}
+
+test "a cover that isn't flat is refused with its line" with scenarios {
+  with_tool(() => {
+    expect run_command("-", input: around_shaft(ground: -15) + "cover x 0..800 y 0..600 z 280..310")
+      == CommandResult {
+        exit_code: 1,
+        stderr: "walls: line 9: a cover is flat, so it has two ranges and one single number\n",
+      }
+  })
+}
+
 type Wall = Int where 0 <= it <= 30
 type Width = Int where 31 <= it <= 500
 type Level = Int where -100 <= it <= 400

@@ -7,6 +7,7 @@ type Statement =
   | thickness(Thickness)
   | ground(Int)
   | terrace(Terrace)
+  | cover(Panel)
   | room(name: Text, is_heated: Bool)
   | box(Cuboid)
   | window(Panel)
@@ -18,6 +19,7 @@ type Draft {
   thickness: Thickness? = none,
   ground: Int? = none,
   terraces: List<Terrace> = [],
+  covers: List<(Panel, Int)> = [],  // each with its line
   rooms: List<Room> = [],
   lines_by_name: Map<Text, Int> = Map(),
 }
@@ -45,6 +47,7 @@ fn Draft.add(edit self, take statement: Statement, line: Int) {
       @ground = level
     }
     :terrace(terrace) => @terraces.push(terrace)
+    :cover(panel) => @covers.push((panel, line))
     :room(name, is_heated) => {
       if @lines_by_name.put(unicode.name_key(name), line) is some(earlier) {
         refuse("the room on line {earlier} has the same name")
@@ -65,13 +68,18 @@ fn Draft.add(edit self, take statement: Statement, line: Int) {
 
 fn Draft.finish(take self) -> Plan {
   thickness = @thickness else fail missing("thickness 40")
+  if thickness == 0 and @covers.first() is some((_, line)) {
+    fail Mistake { line, message: "a cover needs a thickness of more than 0" }
+  }
+
   ground = @ground else fail missing("ground 0")
   if @rooms.is_empty() { fail missing("room heated Office") }
   if @rooms.first_where(room => room.boxes.is_empty()) is some(room) {
     fail Mistake { line: room.line, message: "{room.name} has no box" }
   }
 
-  Plan { thickness, ground, terraces: @terraces, rooms: @rooms }
+  covers = @covers.map(((panel, _)) => panel)
+  Plan { thickness, ground, terraces: @terraces, covers, rooms: @rooms }
 }
 
 fn missing(example: Str) -> Mistake {
@@ -89,11 +97,12 @@ fn parse_statement(bytes: [u8]) -> Statement {
     ["ground", level] => :ground(parse_length(level))
     ["ground", level, "x", x, "y", y] =>
       :terrace(Terrace { rect: parse_rect(x, y), level: parse_length(level) })
+    ["cover", "x", x, "y", y, "z", z] => :cover(parse_panel("cover", x, y, z))
     ["room", "heated", _, ..] => :room(parse_name(words[2..]), true)
     ["room", "unheated", _, ..] => :room(parse_name(words[2..]), false)
     ["box", "x", x, "y", y, "z", z] =>
       :box(Cuboid { x: parse_span(x), y: parse_span(y), z: parse_span(z) })
-    ["window", "x", x, "y", y, "z", z] => :window(parse_panel(x, y, z))
+    ["window", "x", x, "y", y, "z", z] => :window(parse_panel("window", x, y, z))
     else => refuse("expected {usage(words[0])}")
   }
 }
@@ -101,10 +110,11 @@ fn parse_statement(bytes: [u8]) -> Statement {
 table usage(keyword: Str) -> Str {
   "thickness" => "a line such as 'thickness 40'"
   "ground"    => "a line such as 'ground 0' or 'ground -150 x 0..900 y 0..600'"
+  "cover"     => "a line such as 'cover x 0..800 y 0..600 z 310'"
   "room"      => "a line such as 'room heated Office' or 'room unheated Store'"
   "box"       => "a line such as 'box x 0..500 y 0..400 z 0..280'"
   "window"    => "a line such as 'window x 100..220 y 0 z 90..210'"
-  else        => "thickness, ground, room, box or window"
+  else        => "thickness, ground, cover, room, box or window"
 }
 
 fn parse_name(words: [Str]) -> Text {
@@ -113,12 +123,12 @@ fn parse_name(words: [Str]) -> Text {
   name
 }
 
-fn parse_panel(x: Str, y: Str, z: Str) -> Panel {
+fn parse_panel(kind: Str, x: Str, y: Str, z: Str) -> Panel {
   match (x.contains(".."), y.contains(".."), z.contains("..")) {
     (false, true, true) => Panel { axis: :x, plane: parse_length(x), rect: parse_rect(y, z) }
     (true, false, true) => Panel { axis: :y, plane: parse_length(y), rect: parse_rect(x, z) }
     (true, true, false) => Panel { axis: :z, plane: parse_length(z), rect: parse_rect(x, y) }
-    else => refuse("a window is flat, so it has two ranges and one single number")
+    else => refuse("a {kind} is flat, so it has two ranges and one single number")
   }
 }
 

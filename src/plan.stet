@@ -10,8 +10,9 @@ pub data Plan {
   thickness: Thickness,     // of the thickest wall, floor or ceiling
   ground: Int,              // the ground's level wherever there's no terrace
   terraces: List<Terrace>,  // where they overlap, the last one wins
+  covers: List<Panel>,      // roofs, base slabs, plinths and outer walls
   rooms: List<Room>,
-}
+} where thickness > 0 or covers.is_empty()
 
 // A part of the site, seen from above, with a ground level of its own.
 pub data Terrace { rect: Rect, level: Int }

@@ -41,7 +41,7 @@ pub fn random_plan(seed: u64) -> Plan {
     terraces.push(Terrace { rect: pit, level: -5 })
   }
 
-  Plan { thickness, ground, terraces, rooms }
+  Plan { thickness, ground, terraces, covers: [], rooms }
 }
 
 // A box joins the room that it overlaps, and is dropped if there are two.

@@ -1,7 +1,8 @@
 // Maps the site: where its rooms, soil, voids and outdoor air are. All the rest is solid.
+// Covers only stop the probe. They fill no cell, so nothing faces one.
 part proofs/surroundings
 
-import ./geometry { Axis, Cell, Cuboid, Rect, Span, Spot, hull, is_in }
+import ./geometry { Axis, Cell, Cuboid, Panel, Rect, Span, Spot, hull, is_in }
 import ./index { Index }
 import ./layout { Layout }
 import ./plan { Plan, Room }
@@ -74,20 +75,20 @@ pub spec fn Surroundings.has_rooms(self, rooms: [Room]) -> Bool {
     }
 }
 
-// Where the probe could go if only rooms were in its way.
+// Where the probe could go if only rooms and covers were in its way.
 pub spec fn Surroundings.unbuilt(self, layout: Layout) -> Course {
   Course { ..@course, obstacles: layout.boxes.cuboids }
 }
 
-// All of a space that rooms alone close off is a void, wherever the ground is.
+// All of a space that rooms and covers alone close off is a void, wherever the ground is.
 pub spec fn Surroundings.keeps_voids(self, layout: Layout) -> Bool {
   every cell: Cell {
     if @unbuilt(layout).is_in_void(cell) { @at(cell) is some(:void(_)) }
   }
 }
 
-// Soil fills what's under the ground and open to the outside, when only rooms are in the way. It
-// leaves a void the corners that the two share.
+// Soil fills what's under the ground and open to the outside, when only rooms and covers are in the
+// way. It leaves a void the corners that the two share.
 pub spec fn Surroundings.has_soil(self, layout: Layout) -> Bool {
   unbuilt = @unbuilt(layout)
   every cell: Cell {
@@ -110,8 +111,8 @@ spec fn is_over(rect: Rect, cell: Cell) -> Bool {
   rect.u.low <= cell.x < rect.u.high and rect.v.low <= cell.y < rect.v.high
 }
 
-// Rooms and soil stop the probe. What it covers is a void if it's sealed off from the sky, and is
-// then inside that void's bounds. Only the rest is outdoors.
+// Rooms, soil and covers stop the probe. What it reaches is a void if it's sealed off from the sky,
+// and is then inside that void's bounds. Only the rest is outdoors.
 pub spec fn Surroundings.has_air(self) -> Bool {
   every cell: Cell {
     content = @at(cell)
@@ -124,21 +125,23 @@ pub spec fn Surroundings.has_air(self) -> Bool {
   }
 }
 
-// The site has room for two probes all around each room, and reaches above and below the ground.
+// The site has room for two probes all around each room and cover, and reaches above and below the
+// ground.
 pub spec fn takes_in(site: Cuboid, rooms: [Cuboid], plan: Plan) -> Bool {
   margin = 2 * (plan.thickness + 1)
   site.z.low < plan.ground < site.z.high
     and (every terrace in plan.terraces { site.z.low < terrace.level < site.z.high })
-    and every room in rooms {
+    and every built in rooms + plan.covers.map(cover => around_cover(cover)) {
       every axis: Axis {
-        site.along(axis).low + margin <= room.along(axis).low
-          and room.along(axis).high + margin <= site.along(axis).high
+        site.along(axis).low + margin <= built.along(axis).low
+          and built.along(axis).high + margin <= site.along(axis).high
       }
     }
 }
 
 pub fn Surroundings.of(layout: Layout) -> Surroundings {
   claim result.thickness == layout.plan.thickness and result.course.thickness == result.thickness
+  claim result.course.sheets == layout.plan.covers
   claim takes_in(result.course.site, layout.boxes.cuboids, layout.plan)
   claim result.has_rooms(layout.plan.rooms)
   claim result.has_soil(layout)
@@ -150,16 +153,16 @@ pub fn Surroundings.of(layout: Layout) -> Surroundings {
   site = site_around(rooms, plan)
 
   // Soil only fills what's open to the outside, so a basement's walls and voids stay what they are.
-  unbuilt = Clearance.of(site, rooms, [], plan.thickness)
+  unbuilt = Clearance.of(site, rooms, plan.covers, plan.thickness)
   soil = below_ground(space.explore(unbuilt).only_outside(), plan)
-  air = space.explore(Clearance.of(site, rooms + soil, [], plan.thickness))
+  air = space.explore(Clearance.of(site, rooms + soil, plan.covers, plan.thickness))
 
   zones = zones_of(layout, soil, air)
   map = Surroundings {
     voids: air.enclosed.map(void => hull(void)),
     wells: wells.find(unbuilt),
     course: proof_only(
-      Course { site, obstacles: rooms + soil, sheets: [], thickness: plan.thickness }
+      Course { site, obstacles: rooms + soil, sheets: plan.covers, thickness: plan.thickness }
     ),
     zones: Index(zones.map(zone => zone.cuboid)),
     exposures: zones.map(zone => zone.exposure),
@@ -249,14 +252,18 @@ fn site_around(rooms: [Cuboid], plan: Plan) -> Cuboid {
   claim takes_in(result, rooms, plan)
 
   margin = 2 * (plan.thickness + 1)
-  site = hull(rooms).grown(margin, margin)
+  site = hull(rooms + plan.covers.map(cover => around_cover(cover))).grown(margin, margin)
   var z = site.z.hull(around_level(plan.ground))
   for terrace in plan.terraces { z = z.hull(around_level(terrace.level)) }
   Cuboid { ..site, z }
 }
 
-// The soil's top layer of cells, and the air's lowest.
+// The layers of cells just under and just over a level.
 fn around_level(level: Int) -> Span { Span { low: level - 1, high: level + 1 } }
+
+fn around_cover(cover: Panel) -> Cuboid {
+  cover.rect.extruded(cover.axis, around_level(cover.plane))
+}
 
 // The parts of `cuboids` that are under the ground.
 fn below_ground(cuboids: [Cuboid], plan: Plan) -> List<Cuboid> {
