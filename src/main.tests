@@ -5,7 +5,7 @@ import server/scenarios { CommandResult, run_command, start_command }
 import ./model { Findings, Point }
 import ./model_output { Placing }
 import ./plan { Plan }
-import ./random_plans { random_plan }
+import ./random_plans { random_covered_plan, random_plan }
 
 const annex: [u8] = embed "../examples/annex.plan"
 const annex_report: [u8] = embed "../examples/annex.report"
@@ -264,6 +264,7 @@ test "a shaft that's walled in is pointed out, whatever is above or below it" (
   ground: Level,
   attic: Level?,
   cellar: Level?,
+  sheets: [Level?; 2],
 ) {
   var plan = """
     thickness 30
@@ -287,6 +288,8 @@ test "a shaft that's walled in is pointed out, whatever is above or below it" (
     plan += "room unheated Cellar\nbox {all} z -900..{-gap.abs()}\n"
   }
 
+  if sheets[0] is some(gap) { plan += "cover {all} z {280 + gap.abs()}\n" }
+  if sheets[1] is some(gap) { plan += "cover {all} z {-gap.abs()}\n" }
   expect output_for(plan).contains(", next to West, East, South, North")
 }
 
@@ -397,17 +400,21 @@ const placings = [
 
 test "the report and the CSV match the model on random plans, at any size and place" (seed: u64) {
   set_time_limit(120s)
-  check_output(seed)
+  check_output(random_plan(seed), seed)
+}
+
+test "the report and the CSV match the model on random plans with covers" (seed: u64) {
+  set_time_limit(120s)
+  check_output(random_covered_plan(seed), seed)
 }
 
 // Few plans have several voids, but survey.tests shows that these have every exposure.
 test "the report and the CSV match the model on plans that have each exposure" {
   set_time_limit(120s)
-  for seed in 0..40 { check_output(u64(seed)) }
+  for seed in 0..40 { check_output(random_plan(u64(seed)), u64(seed)) }
 }
 
-fn check_output(seed: u64) {
-  plan = random_plan(seed)
+fn check_output(plan: Plan, seed: u64) {
   outcome = model.survey(plan)
   placing = placings[Int(seed % 3)]
   source = model_output.source(plan, placing)

@@ -1,6 +1,6 @@
 // A slow model of the survey, which looks at one cubic centimeter at a time. It shares only types
-// with the real code, and is for rooms within 0..12, ground levels from -5 to 15 and a thickness of
-// at most 2.
+// with the real code, and is for rooms within 0..12, covers within -3..15, ground levels from -5 to
+// 15 and a thickness of at most 2.
 import ./geometry { Cuboid, Panel, Span }
 import ./plan { Plan }
 import ./surroundings { Exposure }
@@ -31,7 +31,7 @@ pub fn survey(plan: Plan) -> Outcome {
     }
   }
 
-  free = free_positions(contents, plan.thickness)
+  free = free_positions(contents, plan)
   wells = flood(trapped(free), plan.thickness)
   unbuilt = flood(free, plan.thickness)
   for cell in unbuilt[0] {
@@ -39,7 +39,7 @@ pub fn survey(plan: Plan) -> Outcome {
     if cell[2] < ground_at(plan, cell) and not is_sealed { contents[cell] = :soil }
   }
 
-  spaces = flood(free_positions(contents, plan.thickness), plan.thickness)
+  spaces = flood(free_positions(contents, plan), plan.thickness)
   for cell in spaces[0] { contents[cell] = :outdoors }
   for number, void in reverse spaces[1..] {
     for cell in void { contents[cell] = :void(number) }
@@ -88,11 +88,19 @@ fn bounds_of(cells: Set<Point>) -> Cuboid {
   Cuboid { x: spans[0], y: spans[1], z: spans[2] }
 }
 
-// Where a cube that's wider than a wall fits.
-fn free_positions(contents: Map<Point, Exposure>, thickness: Int) -> List<Point> {
-  cube = points([0, 0, 0], [thickness + 1; 3])
+// Where a cube that's wider than a wall fits, with no cover between two of its cells.
+fn free_positions(contents: Map<Point, Exposure>, plan: Plan) -> List<Point> {
+  cube = points([0, 0, 0], [plan.thickness + 1; 3])
+  var across = Set<Point>()
+  for cover in plan.covers {
+    step = steps[2 * Int(cover.axis)]
+    for part in cube.filter(part => cube.has(moved(part, step, 1))) {
+      for cell in cells_behind(cover, step) { across.add(moved(cell, part, -1)) }
+    }
+  }
+
   points([first; 3], [last + 1; 3])
-    .filter(at => cube.all(part => not contents.has(moved(at, part, 1))))
+    .filter(at => not across.has(at) and cube.all(part => not contents.has(moved(at, part, 1))))
 }
 
 // The positions that the cube can't slide to from the far corner of their own level.

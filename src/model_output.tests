@@ -40,6 +40,7 @@ pub fn source(plan: Plan, placing: Placing) -> Text {
     text += "x {placing.range(0, terrace.rect.u)} y {placing.range(1, terrace.rect.v)}\n"
   }
 
+  for cover in plan.covers { text += "cover {placing.panel(cover)}\n" }
   for number, room in plan.rooms {
     text += "room {heating(plan, number)} {room.name}\n"
     for box in room.boxes { text += "box {placing.cuboid(box.cuboid)}\n" }

@@ -1,7 +1,7 @@
 // Small, crowded plans for the model. Purely random boxes hardly ever enclose anything, so these
 // start from a block of 27 rooms, with some left out and the others' sides moved in a little.
 import random { Rng }
-import ./geometry { Cuboid, Panel, Rect, Span }
+import ./geometry { Axis, Cuboid, Panel, Rect, Span }
 import ./plan { Plan, Room, RoomBox, Terrace, Window }
 import ./surface { Face, Side }
 
@@ -44,6 +44,29 @@ pub fn random_plan(seed: u64) -> Plan {
   Plan { thickness, ground, terraces, covers: [], rooms }
 }
 
+// The same, with covers near the block's sides and others anywhere. They need a thickness.
+pub fn random_covered_plan(seed: u64) -> Plan {
+  var rng = random.new(~seed), covers = List<Panel>()
+  missing_percent = [10, 50, 100][rng.below(3)]
+  for side in Side.all {
+    if rng.below(100) < missing_percent { continue }
+    rect = Rect { u: widened(most_of_block(edit rng)), v: widened(most_of_block(edit rng)) }
+    distance = rng.below(5) - 1
+    plane = if side.is_high { 12 + distance } else { -distance }
+    covers.push(Panel { axis: side.axis, plane, rect })
+  }
+
+  for _ in 0..rng.below(8) {
+    rect = Rect { u: widened(any_span(edit rng, 12)), v: widened(any_span(edit rng, 12)) }
+    covers.push(Panel { axis: Axis.all[rng.below(3)], plane: rng.below(19) - 3, rect })
+  }
+
+  plan = random_plan(seed)
+  Plan { ..plan, thickness: max(plan.thickness, 1), covers }
+}
+
+fn most_of_block(edit rng: Rng) -> Span { Span { low: rng.below(3), high: 12 - rng.below(3) } }
+
 // A box joins the room that it overlaps, and is dropped if there are two.
 fn add_box(edit rooms: List<Room>, cuboid: Cuboid) {
   box = RoomBox { cuboid, line: 0 }
@@ -83,7 +106,7 @@ fn span_in(edit rng: Rng, whole: Span) -> Span {
   Span { low, high: low + 1 + rng.below(whole.high - low) }
 }
 
-// Lets a terrace stick out past the rooms.
+// Lets a terrace or a cover stick out past the rooms.
 fn widened(span: Span) -> Span {
   Span { low: span.low * 3 / 2 - 3, high: span.high * 3 / 2 - 3 }
 }

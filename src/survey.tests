@@ -2,7 +2,8 @@ import ./geometry { Area, Panel }
 import ./labels
 import ./model
 import ./parser
-import ./random_plans { random_plan }
+import ./plan { Plan }
+import ./random_plans { random_covered_plan, random_plan }
 import ./surface { Side }
 
 fn survey_of(lines: [Str]) -> Survey { Survey.of(Layout.of(parser.parse(lines.join("\n")))) }
@@ -139,8 +140,7 @@ test "a disagreement between two rooms is noticed" {
 }
 
 // Compares every square centimeter of every room with the model.
-fn checked_survey(seed: u64) -> Survey {
-  plan = random_plan(seed)
+fn checked_survey(plan: Plan) -> Survey {
   survey = Survey.of(Layout.of(plan))
   outcome = model.survey(plan)
   expected = outcome.findings
@@ -167,14 +167,59 @@ fn checked_survey(seed: u64) -> Survey {
 
 test "matches the model on random plans" (seed: u64) {
   set_time_limit(120s)
-  _ = checked_survey(seed)
+  _ = checked_survey(random_plan(seed))
+}
+
+test "matches the model on random plans with covers" (seed: u64) {
+  set_time_limit(120s)
+  _ = checked_survey(random_covered_plan(seed))
+}
+
+test "the random covers make voids, make wells and turn wells into voids" {
+  var changes = Set<(Int, Int)>()
+  for seed in 0..40 {
+    plan = random_covered_plan(u64(seed))
+    covered = Survey.of(Layout.of(plan))
+    bare = Survey.of(Layout.of(Plan { ..plan, covers: [] }))
+    changes.add(
+      ((covered.voids.size - bare.voids.size).sign(), (covered.wells.size - bare.wells.size).sign())
+    )
+  }
+
+  expect changes.has((1, 0)) and changes.has((0, 1)) and changes.has((1, -1))
+}
+
+// Random covers hardly ever do this.
+test "a cover divides a void, and a part that's no wider than the thickness is wall" {
+  (place, voids) = each((131, ["x 100..131", "x 131..162"]), (130, ["x 130..162"]))
+  pit = "ground -100 x 100..162 y 100..300"
+  survey = survey_of([site, hall, pit, "cover x {place} y 0..400 z -200..0"])
+  expect survey.voids.map(void => labels.cuboid(void)) == voids.map(x => "{x} y 100..300 z -100..0")
+}
+
+// For each room: its whole surface, its windows, and what it shares with each room.
+fn fixed_areas(plan: Plan) -> List<(Area, Area, List<Area>)> {
+  Survey.of(Layout.of(plan)).pieces.map(own => {
+    shared = List.filled_by(
+      plan.rooms.size,
+      other => total(own.filter(piece => piece.exposure == :room(other))),
+    )
+    (total(own), total(own.filter(piece => piece.is_window)), shared)
+  })
+}
+
+fn total(pieces: [Piece]) -> Area { pieces.sum(piece => piece.face.rect.area()) }
+
+test "covers change no room's surface or windows, nor the area between two rooms" (seed: u64) {
+  plan = random_covered_plan(seed)
+  expect fixed_areas(plan) == fixed_areas(Plan { ..plan, covers: [] })
 }
 
 test "the random plans have each exposure, with and without windows, and several voids and wells" {
   set_time_limit(120s)
   var kinds = Set<(Text, Bool)>(), well_counts = Set<Int>()
   for seed in 0..40 {
-    survey = checked_survey(u64(seed))
+    survey = checked_survey(random_plan(u64(seed)))
     well_counts.add(survey.wells.size)
     for room, pieces in survey.pieces {
       for piece in pieces {
