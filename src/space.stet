@@ -295,19 +295,19 @@ fn uncovered(region: Cuboid, blocks: [Cuboid]) -> List<Cuboid> {
   near = blocks.filter(block => block.meets(region))
   if near.is_empty() { return [region] }
   if near.any(block => block.contains(region)) { return [] }
-  (axis, at) = choose_cut(region, near)
-  (first, second) = cut(region, axis, at)
+  (first, second) = halve(region, near)
   uncovered(first, near) + uncovered(second, near)
 }
 
-fn cut(region: Cuboid, axis: Axis, at: Int) -> (Cuboid, Cuboid) {
-  require region.along(axis).low < at < region.along(axis).high
+// Cuts the region in two where one of the blocks ends. Each has to meet it without containing it.
+pub fn halve(region: Cuboid, blocks: [Cuboid]) -> (Cuboid, Cuboid) {
   claim every cell: Cell {
     region.has(cell) == (result.0.has(cell) or result.1.has(cell))
   }
 
   claim region.contains(result.0) and region.contains(result.1) and not result.0.meets(result.1)
 
+  (axis, at) = choose_cut(region, blocks)
   span = region.along(axis)
   outline = region.across(axis)
   (

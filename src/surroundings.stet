@@ -2,13 +2,12 @@
 // Covers only stop the probe. They fill no cell, so nothing faces one.
 part proofs/surroundings
 
-import ./geometry { Axis, Cell, Cuboid, Panel, Rect, Span, Spot, hull, is_in }
+import ./geometry { Axis, Cell, Cuboid, Panel, Rect, Span, hull, is_in }
 import ./index { Index }
 import ./layout { Layout }
-import ./plan { Plan, Room }
+import ./plan { Plan, Room, Terrace }
 import ./space { Clearance, Course, Spaces }
 import ./surface { Face, Patch }
-import ./tiling
 import ./wells
 
 // What a part of a room's surface faces. Rooms and voids are given by position. A junction is solid
@@ -100,11 +99,12 @@ pub spec fn Surroundings.has_soil(self, layout: Layout) -> Bool {
 }
 
 pub spec fn is_underground(cell: Cell, plan: Plan) -> Bool {
-  if plan.terraces.find_last_where(terrace => is_over(terrace.rect, cell)) is some(last) {
-    cell.z < plan.terraces[last].level
-  } else {
-    cell.z < plan.ground
-  }
+  cell.z < level_at(cell, plan.ground, plan.terraces)
+}
+
+spec fn level_at(cell: Cell, ground: Int, terraces: [Terrace]) -> Int {
+  last = terraces.find_last_where(terrace => is_over(terrace.rect, cell)) else return ground
+  terraces[last].level
 }
 
 spec fn is_over(rect: Rect, cell: Cell) -> Bool {
@@ -271,7 +271,7 @@ fn below_ground(cuboids: [Cuboid], plan: Plan) -> List<Cuboid> {
     is_in(cell, result) == (is_in(cell, cuboids) and is_underground(cell, plan))
   }
 
-  columns = Index(ground_columns(hull(cuboids), plan))
+  columns = Index(ground_columns(hull(cuboids), plan.ground, plan.terraces))
   cuboids.flat_map(cuboid => overlaps(cuboid, columns))
 }
 
@@ -284,34 +284,24 @@ fn overlaps(cuboid: Cuboid, others: Index) -> List<Cuboid> {
   others.meeting(cuboid).filter_map(position => cuboid.overlap(others.cuboids[position]))
 }
 
-// A column for each part of the site that has one ground level.
-fn ground_columns(bounds: Cuboid, plan: Plan) -> List<Cuboid> {
+// A column for each part of the region that has one ground level. It halves the region until each
+// part has, so that a terrace is only compared with those near it.
+fn ground_columns(region: Cuboid, ground: Int, terraces: [Terrace]) -> List<Cuboid> {
   claim every cell: Cell {
-    if bounds.has(cell) { is_in(cell, result) == is_underground(cell, plan) }
+    is_in(cell, result) == (region.has(cell) and cell.z < level_at(cell, ground, terraces))
   }
 
-  terraces = plan.terraces.reversed()
-  tiles = tiling.split(bounds.across(:z), terraces.map(terrace => terrace.rect))
-  prove every cell: Cell {
-    if bounds.has(cell) {
-      any tile in tiles { is_over(tile.rect, cell) }
-    }
-  } by {
-    spot = Spot { u: cell.x, v: cell.y }
-    prove tiles.count(tile => tile.rect.has(spot)) == 1
+  outline = region.across(:z)
+  if terraces.find_last_where(terrace => terrace.rect.contains(outline)) is some(at) {
+    return ground_columns(region, terraces[at].level, terraces[at + 1..])
   }
 
-  prove every tile in tiles {
-    every cell: Cell {
-      if is_over(tile.rect, cell) {
-        is_underground(cell, plan)
-          == (cell.z < if tile.cover is some(at) { terraces[at].level } else { plan.ground })
-      }
-    }
+  near = terraces.filter(terrace => terrace.rect.meets(outline))
+  if near.is_empty() {
+    z = Span.between(region.z.low, min(region.z.high, ground)) else return []
+    return [Cuboid { ..region, z }]
   }
 
-  tiles.filter_map(tile => {
-    level = if tile.cover is some(at) { terraces[at].level } else { plan.ground }
-    Span.between(bounds.z.low, level).map(depth => tile.rect.extruded(:z, depth))
-  })
+  (first, second) = space.halve(region, near.map(terrace => terrace.rect.extruded(:z, region.z)))
+  ground_columns(first, ground, near) + ground_columns(second, ground, near)
 }
