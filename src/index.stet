@@ -1,4 +1,5 @@
 // Finds the cuboids in a part of the site without looking at all of them.
+import sorted
 import ./geometry { Axis, Cuboid, hull }
 
 // A bounding volume hierarchy.
@@ -35,8 +36,12 @@ fn build(cuboids: [Cuboid], edit positions: [Size]) -> Node {
   if positions is [only] { return :leaf(only) }
   members = positions.map(position => cuboids[position])
   axis = Axis.all.max_by(axis => spread(members, axis)) else panic("there are three axes")
-  positions.sort_by_int(position => cuboids[position].along(axis).low)
   half = positions.size / 2
+  sorted.select_nth(
+    edit positions,
+    half,
+    (a, b) => cuboids[a].along(axis).low < cuboids[b].along(axis).low,
+  )
   :fork(
     hull(members),
     build(cuboids, edit positions[..half]),
@@ -71,6 +76,23 @@ pub fn Index.meeting(self, region: Cuboid) -> List<Size> {
   if @root is some(root) { @collect(root, region, edit found) }
   found.sort()
   found
+}
+
+// The same for several regions that are close together, with a single search.
+pub fn Index.meeting_any(self, regions: [Cuboid]) -> List<Size> {
+  require not regions.is_empty()
+  claim every position in result {
+    position < @cuboids.size and any region in regions { @cuboids[position].meets(region) }
+  }
+
+  claim every position, cuboid in @cuboids {
+    every region in regions {
+      if cuboid.meets(region) { result.has(position) }
+    }
+  }
+
+  @meeting(hull(regions))
+    .filter(position => regions.any(region => @cuboids[position].meets(region)))
 }
 
 fn Index.collect(self, node: Node, region: Cuboid, edit found: List<Size>) {

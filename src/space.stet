@@ -8,6 +8,8 @@
 part proofs/space
 
 import graph
+import parallel
+import sorted
 import ./geometry { Axis, Cell, Cuboid, Panel, Rect, Span, is_in }
 import ./index { Index }
 import ./plan { Thickness }
@@ -250,9 +252,9 @@ fn group_labels(parts: Index) -> List<Size> {
     }
   }
 
+  links = parallel.map(parts.cuboids, part => parts_ahead(part, parts))
   var sets = graph.UnionFind.new()
-  for position, part in parts.cuboids {
-    ahead = parts_ahead(part, parts)
+  for position, ahead in links {
     for done, next in ahead {
       invariant has_only_links(sets, parts.cuboids)
       invariant has_links_before(sets, parts.cuboids, position)
@@ -277,10 +279,14 @@ fn parts_ahead(part: Cuboid, parts: Index) -> List<Size> {
     if leads_into(part, next) { result.has(at) }
   }
 
-  parts.meeting(Face.of(part, :east).beyond(1))
-    + parts.meeting(Face.of(part, :north).beyond(1))
-    + parts.meeting(Face.of(part, :ceiling).beyond(1))
+  parts.meeting_any([
+    Face.of(part, :east).beyond(1),
+    Face.of(part, :north).beyond(1),
+    Face.of(part, :ceiling).beyond(1),
+  ])
 }
+
+const min_blocks_for_two_cores = 1000
 
 // The cells of `region` that are in none of `blocks`. It halves the region until each part is all
 // clear or all blocked, so its work depends on the number of blocks and not on their sizes.
@@ -296,7 +302,12 @@ fn uncovered(region: Cuboid, blocks: [Cuboid]) -> List<Cuboid> {
   if near.is_empty() { return [region] }
   if near.any(block => block.contains(region)) { return [] }
   (first, second) = halve(region, near)
-  uncovered(first, near) + uncovered(second, near)
+  if near.size < min_blocks_for_two_cores {
+    return uncovered(first, near) + uncovered(second, near)
+  }
+
+  (low, high) = parallel.both_complete(() => uncovered(first, near), () => uncovered(second, near))
+  low + high
 }
 
 // Cuts the region in two where one of the blocks ends. Each has to meet it without containing it.
@@ -316,22 +327,31 @@ pub fn halve(region: Cuboid, blocks: [Cuboid]) -> (Cuboid, Cuboid) {
   )
 }
 
-// The median of the blocks' ends, on the axis that has the most of them inside the region. There is
-// one, since a block that meets the region without containing it has to end inside it.
+// The median of the blocks' ends inside the region, on the axis where that severs the fewest. A cut
+// by height through buildings at many levels would leave most of them in both halves. There
+// is an end, since a block that meets the region without containing it has to end inside it.
 fn choose_cut(region: Cuboid, blocks: [Cuboid]) -> (Axis, Int) {
-  var best_axis = Axis.x, best_ends = List<Int>()
-  for axis in Axis.all {
-    span = region.along(axis)
-    var ends = List<Int>()
-    for block in blocks {
-      for end in [block.along(axis).low, block.along(axis).high] {
-        if span.low < end < span.high { ends.push(end) }
-      }
-    }
+  Axis.all
+      .filter_map(axis => median_end(region, blocks, axis).map(at => (axis, at)))
+      .min_by(((axis, at)) => count_severed(blocks, axis, at))
+    else panic("no block ends in the region")
+}
 
-    if ends.size > best_ends.size { (best_axis, best_ends) = (axis, ends) }
+fn median_end(region: Cuboid, blocks: [Cuboid], axis: Axis) -> Int? {
+  span = region.along(axis)
+  var ends = List<Int>()
+  ends.reserve(2 * blocks.size)
+  for block in blocks {
+    for end in [block.along(axis).low, block.along(axis).high] {
+      if span.low < end < span.high { ends.push(end) }
+    }
   }
 
-  best_ends.sort()
-  (best_axis, best_ends[best_ends.size / 2])
+  if ends.is_empty() { return none }
+  sorted.select_nth(edit ends, ends.size / 2, (a, b) => a < b)
+  ends[ends.size / 2]
+}
+
+fn count_severed(blocks: [Cuboid], axis: Axis, at: Int) -> Int {
+  blocks.count(block => block.along(axis).low < at < block.along(axis).high)
 }

@@ -2,6 +2,7 @@
 // Covers only stop the probe. They fill no cell, so nothing faces one.
 part proofs/surroundings
 
+import parallel
 import ./geometry { Axis, Cell, Cuboid, Panel, Rect, Span, hull, is_in }
 import ./index { Index }
 import ./layout { Layout }
@@ -155,12 +156,15 @@ pub fn Surroundings.of(layout: Layout) -> Surroundings {
   // Soil only fills what's open to the outside, so a basement's walls and voids stay what they are.
   unbuilt = Clearance.of(site, rooms, plan.covers, plan.thickness)
   soil = below_ground(space.explore(unbuilt).only_outside(), plan)
-  air = space.explore(Clearance.of(site, rooms + soil, plan.covers, plan.thickness))
+  (air, found_wells) = parallel.both_complete(
+    () => space.explore(Clearance.of(site, rooms + soil, plan.covers, plan.thickness)),
+    () => wells.find(unbuilt),
+  )
 
   zones = zones_of(layout, soil, air)
   map = Surroundings {
     voids: air.enclosed.map(void => hull(void)),
-    wells: wells.find(unbuilt),
+    wells: found_wells,
     course: proof_only(
       Course { site, obstacles: rooms + soil, sheets: plan.covers, thickness: plan.thickness }
     ),

@@ -29,6 +29,7 @@ fn trapped_positions(clearance: Clearance) -> List<Cuboid> {
 // the site's edge, until no part has any to pass on.
 fn trapped_levels(clearance: Clearance) -> List<List<Span>> {
   parts = clearance.parts.cuboids
+  beside = parts.map(part => parts_beside(part, clearance.parts))
   var levels = List<List<Span>>(), changed = Set<Size>()
   for at, part in parts {
     if reaches_edge(part, clearance.site) {
@@ -42,7 +43,7 @@ fn trapped_levels(clearance: Clearance) -> List<List<Span>> {
   while not changed.is_empty() {
     for at in replace(edit changed, Set()) {
       ways_out = without([parts[at].z], levels[at])
-      for next in parts_beside(parts[at], clearance.parts) {
+      for next in beside[at] {
         left = without(levels[next], ways_out)
         if left != levels[next] {
           levels[next] = left
@@ -64,10 +65,12 @@ fn reaches_edge(part: Cuboid, site: Cuboid) -> Bool {
 
 // The parts that lie against this one's west, east, south or north face.
 fn parts_beside(part: Cuboid, parts: Index) -> List<Size> {
-  parts.meeting(Face.of(part, :west).beyond(1))
-    + parts.meeting(Face.of(part, :east).beyond(1))
-    + parts.meeting(Face.of(part, :south).beyond(1))
-    + parts.meeting(Face.of(part, :north).beyond(1))
+  parts.meeting_any([
+    Face.of(part, :west).beyond(1),
+    Face.of(part, :east).beyond(1),
+    Face.of(part, :south).beyond(1),
+    Face.of(part, :north).beyond(1),
+  ])
 }
 
 // The parts of `spans` that are in none of the holes.
