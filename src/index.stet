@@ -1,5 +1,5 @@
 // Finds the cuboids in a part of the site without looking at all of them.
-import sorted
+import parallel
 import ./geometry { Axis, Cuboid, hull }
 
 // A bounding volume hierarchy.
@@ -28,6 +28,8 @@ pub fn Index.new(take cuboids: List<Cuboid>) -> Index {
   Index { cuboids, root }
 }
 
+const min_for_two_cores = 10_000
+
 fn build(cuboids: [Cuboid], edit positions: [Size]) -> Node {
   claim every position in old positions {
     if position < cuboids.size { leads_to(result, position, cuboids[position]) }
@@ -36,17 +38,16 @@ fn build(cuboids: [Cuboid], edit positions: [Size]) -> Node {
   if positions is [only] { return :leaf(only) }
   members = positions.map(position => cuboids[position])
   axis = Axis.all.max_by(axis => spread(members, axis)) else panic("there are three axes")
+  positions.sort_by_int(position => cuboids[position].along(axis).low)
   half = positions.size / 2
-  sorted.select_nth(
-    edit positions,
-    half,
-    (a, b) => cuboids[a].along(axis).low < cuboids[b].along(axis).low,
-  )
-  :fork(
-    hull(members),
-    build(cuboids, edit positions[..half]),
-    build(cuboids, edit positions[half..]),
-  )
+  (first, second) = if positions.size < min_for_two_cores {
+    (build(cuboids, edit positions[..half]), build(cuboids, edit positions[half..]))
+  } else {
+    var early = copy positions[..half], late = copy positions[half..]
+    parallel.both_complete(() => build(cuboids, edit early), () => build(cuboids, edit late))
+  }
+
+  :fork(hull(members), first, second)
 }
 
 // How far apart the cuboids begin.

@@ -328,13 +328,11 @@ pub fn halve(region: Cuboid, blocks: [Cuboid]) -> (Cuboid, Cuboid) {
 }
 
 // The median of the blocks' ends inside the region, on the axis where that severs the fewest. A cut
-// by height through buildings at many levels would leave most of them in both halves. There
-// is an end, since a block that meets the region without containing it has to end inside it.
+// by height through buildings at many levels would leave most of them in both halves. There is an
+// end, since a block that meets the region without containing it has to end inside it.
 fn choose_cut(region: Cuboid, blocks: [Cuboid]) -> (Axis, Int) {
-  Axis.all
-      .filter_map(axis => median_end(region, blocks, axis).map(at => (axis, at)))
-      .min_by(((axis, at)) => count_severed(blocks, axis, at))
-    else panic("no block ends in the region")
+  cuts = Axis.all.filter_map(axis => median_end(region, blocks, axis).map(at => (axis, at)))
+  cuts.min_by(((axis, at)) => count_severed(blocks, axis, at)) else panic("no block ends inside")
 }
 
 fn median_end(region: Cuboid, blocks: [Cuboid], axis: Axis) -> Int? {

@@ -132,11 +132,19 @@ pub spec fn takes_in(site: Cuboid, rooms: [Cuboid], plan: Plan) -> Bool {
   margin = 2 * (plan.thickness + 1)
   site.z.low < plan.ground < site.z.high
     and (every terrace in plan.terraces { site.z.low < terrace.level < site.z.high })
-    and every built in rooms + plan.covers.map(cover => around_cover(cover)) {
+    and (every room in rooms {
       every axis: Axis {
-        site.along(axis).low + margin <= built.along(axis).low
-          and built.along(axis).high + margin <= site.along(axis).high
+        site.along(axis).low + margin <= room.along(axis).low
+          and room.along(axis).high + margin <= site.along(axis).high
       }
+    })
+    and every cover in plan.covers {
+      (depth, outline) = (site.along(cover.axis), site.across(cover.axis))
+      depth.low + margin <= cover.plane <= depth.high - margin
+        and outline.u.low + margin <= cover.rect.u.low
+        and cover.rect.u.high + margin <= outline.u.high
+        and outline.v.low + margin <= cover.rect.v.low
+        and cover.rect.v.high + margin <= outline.v.high
     }
 }
 

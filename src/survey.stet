@@ -1,6 +1,7 @@
 // Cuts each room's surface into pieces, by what they face and whether they are windows.
 part proofs/survey
 
+import parallel
 import ./geometry { Area, Cuboid, Rect, hull }
 import ./index { Index }
 import ./layout { Layout }
@@ -135,10 +136,9 @@ pub fn Survey.of(layout: Layout) -> Survey {
 
   surroundings = Surroundings.of(layout)
   glazing = Windows.of(layout.plan.rooms)
-  var pieces = List<List<Piece>>()
-  for room, faces in layout.surfaces {
-    pieces.push(survey_room(room, faces, surroundings, glazing))
-  }
+  pieces = parallel.filled_by(layout.surfaces.size, room => {
+    survey_room(room, layout.surfaces[room], surroundings, glazing)
+  })
 
   proof surveys_are_mutual(pieces, layout.plan.rooms, surroundings)
   if not rooms_agree(pieces) { panic("two rooms disagree on the area between them") }

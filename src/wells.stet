@@ -2,6 +2,7 @@
 //
 // The probe is trapped where it can't get off the site by sliding level. A level at a time would be
 // slow when each building has levels of its own, so we follow whole spans of levels at once.
+import parallel
 import ./geometry { Cuboid, Span, hull }
 import ./index { Index }
 import ./space { Clearance }
@@ -29,7 +30,7 @@ fn trapped_positions(clearance: Clearance) -> List<Cuboid> {
 // the site's edge, until no part has any to pass on.
 fn trapped_levels(clearance: Clearance) -> List<List<Span>> {
   parts = clearance.parts.cuboids
-  beside = parts.map(part => parts_beside(part, clearance.parts))
+  beside = parallel.map(parts, part => parts_beside(part, clearance.parts))
   var levels = List<List<Span>>(), changed = Set<Size>()
   for at, part in parts {
     if reaches_edge(part, clearance.site) {
