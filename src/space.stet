@@ -117,6 +117,41 @@ pub spec fn Course.is_in_open(self, cell: Cell) -> Bool {
   }
 }
 
+// `to` is 1 cm east or north of `from`.
+pub spec fn is_level_step(from: Cell, to: Cell) -> Bool {
+  to == Cell { ..from, x: from.x + 1 } or to == Cell { ..from, y: from.y + 1 }
+}
+
+pub spec fn Course.is_at_edge(self, position: Cell) -> Bool {
+  position.x == @site.x.low
+    or position.x == @site.x.high - 1
+    or position.y == @site.y.low
+    or position.y == @site.y.high - 1
+}
+
+// None of these positions is at the site's edge, and the probe can't slide level out of them.
+pub spec fn Course.is_pen(self, region: [Cuboid]) -> Bool {
+  (every position: Cell {
+    if is_in(position, region) { not @is_at_edge(position) }
+  })
+    and every from: Cell {
+      every to: Cell {
+        if is_level_step(from, to) and @fits(from) and @fits(to) {
+          is_in(from, region) == is_in(to, region)
+        }
+      }
+    }
+}
+
+// The probe fits here, but can't get off the site without going up or down.
+pub spec fn Course.is_trapped(self, position: Cell) -> Bool {
+  @fits(position) and any region: List<Cuboid> { @is_pen(region) and is_in(position, region) }
+}
+
+pub spec fn Course.is_in_well(self, cell: Cell) -> Bool {
+  any position: Cell { @is_trapped(position) and @covers(position, cell) }
+}
+
 // The positions in the site at which the probe fits.
 pub type Clearance {
   pub readonly course: ProofOnly<Course>,

@@ -126,6 +126,13 @@ pub spec fn Surroundings.has_air(self) -> Bool {
   }
 }
 
+// The wells are all that the probe takes up where rooms and covers trap it, and nothing else.
+pub spec fn Surroundings.has_wells(self, layout: Layout) -> Bool {
+  every cell: Cell {
+    @wells.any(well => is_in(cell, well)) == @unbuilt(layout).is_in_well(cell)
+  }
+}
+
 // The site has room for two probes all around each room and cover, and reaches above and below the
 // ground.
 pub spec fn takes_in(site: Cuboid, rooms: [Cuboid], plan: Plan) -> Bool {
@@ -156,6 +163,7 @@ pub fn Surroundings.of(layout: Layout) -> Surroundings {
   claim result.has_soil(layout)
   claim result.has_air()
   claim result.keeps_voids(layout)
+  claim result.has_wells(layout)
 
   plan = layout.plan
   rooms = layout.boxes.cuboids

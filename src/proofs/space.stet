@@ -59,7 +59,7 @@ spec fn has_links_before(sets: graph.UnionFind, parts: [Cuboid], count: Int) -> 
   }
 }
 
-spec fn are_disjoint(parts: [Cuboid]) -> Bool {
+pub spec fn are_disjoint(parts: [Cuboid]) -> Bool {
   every part in parts {
     every other in parts { part == other or not part.meets(other) }
   }
@@ -85,7 +85,7 @@ spec fn is_space(group: [Cuboid], course: Course) -> Bool {
 }
 
 // The probe covers the cell from one of these positions.
-spec fn is_swept(cell: Cell, group: [Cuboid], thickness: Int) -> Bool {
+pub spec fn is_swept(cell: Cell, group: [Cuboid], thickness: Int) -> Bool {
   any part in group {
     part.x.low <= cell.x < part.x.high + thickness
       and part.y.low <= cell.y < part.y.high + thickness
@@ -116,7 +116,7 @@ proof fn slides_to_corner(part: Cuboid, position: Cell, region: [Cuboid], course
 }
 
 // The cell of `part` that's nearest to this one.
-spec fn nearest_in(part: Cuboid, cell: Cell) -> Cell {
+pub spec fn nearest_in(part: Cuboid, cell: Cell) -> Cell {
   Cell {
     x: max(part.x.low, min(cell.x, part.x.high - 1)),
     y: max(part.y.low, min(cell.y, part.y.high - 1)),
@@ -175,7 +175,7 @@ proof fn group_is_space(group: [Cuboid], free: [Cuboid], course: Course) {
   }
 }
 
-proof fn sweep_is_what_is_covered(cell: Cell, group: [Cuboid], course: Course) {
+pub proof fn sweep_is_what_is_covered(cell: Cell, group: [Cuboid], course: Course) {
   require course.thickness >= 0
   claim is_swept(cell, group, course.thickness)
     == any position: Cell { is_in(position, group) and course.covers(position, cell) }
