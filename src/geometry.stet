@@ -60,6 +60,15 @@ pub type Axis = x | y | z
 // One cubic centimeter.
 pub spec data Cell { x: Int, y: Int, z: Int }
 
+// The cell's place on the axis, and then on the other two.
+pub spec fn Cell.seen_along(self, axis: Axis) -> (Int, Int, Int) {
+  match axis {
+    :x => (@x, @y, @z)
+    :y => (@y, @x, @z)
+    :z => (@z, @x, @y)
+  }
+}
+
 pub data Cuboid { x: Span, y: Span, z: Span }
 
 pub fn Cuboid.along(self, axis: Axis) -> Span {

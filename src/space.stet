@@ -69,12 +69,7 @@ pub spec fn is_hit(obstacle: Cuboid, position: Cell, thickness: Int) -> Bool {
 
 // The probe has cells on both sides of some square centimeter of the sheet.
 pub spec fn is_crossed(sheet: Panel, position: Cell, thickness: Int) -> Bool {
-  (depth, u, v) = match sheet.axis {
-    :x => (position.x, position.y, position.z)
-    :y => (position.y, position.x, position.z)
-    :z => (position.z, position.x, position.y)
-  }
-
+  (depth, u, v) = position.seen_along(sheet.axis)
   depth < sheet.plane <= depth + thickness
     and sheet.rect.u.low - thickness <= u < sheet.rect.u.high
     and sheet.rect.v.low - thickness <= v < sheet.rect.v.high

@@ -35,6 +35,14 @@ pub spec fn Patch.cell(self, gap: Int) -> Cell {
   }
 }
 
+// The cell is straight out from the face, with `gap` cells in between.
+pub spec fn Face.looks_at(self, cell: Cell, gap: Int) -> Bool {
+  (depth, u, v) = cell.seen_along(@side.axis)
+  depth == (if @side.is_high { @plane + gap } else { @plane - 1 - gap })
+    and @rect.u.low <= u < @rect.u.high
+    and @rect.v.low <= v < @rect.v.high
+}
+
 // The patch that looks back at this one, from the other side of a gap.
 pub spec fn Patch.across(self, gap: Int) -> Patch {
   match @side {
@@ -78,6 +86,8 @@ pub fn Face.beyond(self, depth: Int) -> Cuboid {
 
 // One layer of cells straight out from the face, with `gap` cells in between.
 pub fn Face.layer(self, gap: Int) -> Cuboid {
+  claim every cell: Cell { result.has(cell) == @looks_at(cell, gap) }
+
   Face { ..self, plane: if @side.is_high { @plane + gap } else { @plane - gap } }.beyond(1)
 }
 

@@ -2,10 +2,11 @@
 part proofs/survey
 
 import parallel
-import ./geometry { Area, Cuboid, Rect, hull }
+import ./geometry { Area, Cell, Cuboid, Rect, hull, is_in }
 import ./index { Index }
 import ./layout { Layout }
 import ./plan { Room }
+import ./space { Course }
 import ./surface { Face, Patch }
 import ./surroundings { Exposure, Surroundings }
 import ./tiling
@@ -46,7 +47,9 @@ pub spec fn is_window_at(patch: Patch, room: Int, rooms: [Room], map: Surroundin
 pub spec fn Piece.is_right(self, room: Int, rooms: [Room], map: Surroundings) -> Bool {
   every patch: Patch {
     if @face.has(patch) {
-      @exposure == map.faced_by(patch) and @is_window == is_window_at(patch, room, rooms, map)
+      @exposure == map.faced_by(patch)
+        and @gap == map.gap(patch)
+        and @is_window == is_window_at(patch, room, rooms, map)
     }
   }
 }
@@ -110,6 +113,51 @@ pub spec fn Piece.is_open_to_sky(self, map: Surroundings) -> Bool {
   }
 }
 
+// The piece faces outdoors or soil, and this is a cell that it looks at.
+pub spec fn Piece.sees(self, cell: Cell) -> Bool {
+  @exposure is :outdoors | :soil and @gap is some(gap) and @face.looks_at(cell, gap)
+}
+
+pub spec fn sees(pieces: [List<Piece>], room: Int, cell: Cell) -> Bool {
+  0 <= room < pieces.size and pieces[room].any(piece => piece.sees(cell))
+}
+
+// One of the wells has the cell within its bounds, and names the room.
+pub spec fn is_listed(wells: [Well], room: Int, cell: Cell) -> Bool {
+  any well in wells {
+    well.bounds.has(cell) and well.rooms.any(named => named == room)
+  }
+}
+
+// A patch that looks into a shaft which is walled in all around has it pointed out.
+pub spec fn Survey.points_out_shafts(self, map: Surroundings, unbuilt: Course) -> Bool {
+  every room, own in @pieces {
+    every piece in own {
+      every patch: Patch {
+        if piece.face.has(patch)
+            and map.gap(patch) is some(gap)
+            and unbuilt.is_in_well(patch.cell(gap)) {
+          piece.exposure is :void(number)
+              and number < @voids.size
+              and @voids[number].has(patch.cell(gap))
+            or is_listed(@wells, room, patch.cell(gap))
+        }
+      }
+    }
+  }
+}
+
+// Each well names a room, and only rooms that face outdoors or soil in a shaft within its bounds.
+pub spec fn Survey.invents_no_well(self, unbuilt: Course) -> Bool {
+  every well in @wells {
+    not well.rooms.is_empty() and every room in well.rooms {
+      any cell: Cell {
+        sees(@pieces, room, cell) and well.bounds.has(cell) and unbuilt.is_in_well(cell)
+      }
+    }
+  }
+}
+
 pub fn Survey.of(layout: Layout) -> Survey {
   // Each room's pieces add up to its whole surface.
   claim result.pieces.size == layout.surfaces.size
@@ -134,6 +182,10 @@ pub fn Survey.of(layout: Layout) -> Survey {
     }
   }
 
+  // So is a shaft that's open above or below, if a room faces it.
+  claim result.points_out_shafts(Surroundings.of(layout), Surroundings.of(layout).unbuilt(layout))
+  claim result.invents_no_well(Surroundings.of(layout).unbuilt(layout))
+
   surroundings = Surroundings.of(layout)
   glazing = Windows.of(layout.plan.rooms)
   pieces = parallel.filled_by(layout.surfaces.size, room => {
@@ -142,34 +194,123 @@ pub fn Survey.of(layout: Layout) -> Survey {
 
   proof surveys_are_mutual(pieces, layout.plan.rooms, surroundings)
   if not rooms_agree(pieces) { panic("two rooms disagree on the area between them") }
-  Survey { pieces, voids: surroundings.voids, wells: faced_wells(surroundings.wells, pieces) }
+  wells = faced_wells(surroundings.wells, pieces)
+  proof shafts_are_pointed_out(
+    Survey { pieces, voids: surroundings.voids, wells },
+    layout,
+    surroundings,
+  )
+  Survey { pieces, voids: surroundings.voids, wells }
 }
 
 // The wells inside which some room faces outdoors or soil.
 fn faced_wells(wells: [List<Cuboid>], pieces: [List<Piece>]) -> List<Well> {
+  claim every room in 0..pieces.size {
+    every cell: Cell {
+      if sees(pieces, room, cell) and wells.any(well => is_in(cell, well)) {
+        is_listed(result, room, cell)
+      }
+    }
+  }
+
+  claim every listed in result {
+    not listed.rooms.is_empty() and every room in listed.rooms {
+      any cell: Cell {
+        sees(pieces, room, cell)
+          and listed.bounds.has(cell)
+          and wells.any(well => is_in(cell, well))
+      }
+    }
+  }
+
   seen = sights(pieces)
   layers = Index(seen.map(sight => sight.layer))
-  wells.filter_map(well => {
-    found = well.flat_map(part => layers.meeting(part))
-    rooms = Set.of(found.map(at => seen[at].room)).keys().sorted()
-    if rooms.is_empty() { none } else { Well { bounds: hull(well), rooms } }
-  })
+  var faced = List<Well>()
+  for done, well in wells {
+    invariant every room in 0..pieces.size {
+      every cell: Cell {
+        if sees(pieces, room, cell) and wells[..done].any(other => is_in(cell, other)) {
+          is_listed(faced, room, cell)
+        }
+      }
+    }
+
+    invariant every listed in faced {
+      not listed.rooms.is_empty() and every room in listed.rooms {
+        any cell: Cell {
+          sees(pieces, room, cell)
+            and listed.bounds.has(cell)
+            and wells.any(other => is_in(cell, other))
+        }
+      }
+    }
+
+    rooms = rooms_facing(well, seen, layers)
+    if not rooms.is_empty() { faced.push(Well { bounds: hull(well), rooms }) }
+  }
+
+  faced
 }
 
 // The layer of outdoor air or soil that a piece of this room looks at.
 data Sight { room: Size, layer: Cuboid }
 
+spec fn is_sighted(seen: [Sight], room: Int, cell: Cell) -> Bool {
+  any sight in seen { sight.room == room and sight.layer.has(cell) }
+}
+
 fn sights(pieces: [List<Piece>]) -> List<Sight> {
+  claim every room: Int {
+    every cell: Cell { is_sighted(result, room, cell) == sees(pieces, room, cell) }
+  }
+
   var seen = List<Sight>()
-  for room, own in pieces {
-    for piece in own {
-      if piece.exposure is :outdoors | :soil and piece.gap is some(gap) {
-        seen.push(Sight { room, layer: piece.face.layer(gap) })
+  for done, own in pieces {
+    invariant every room: Int {
+      every cell: Cell {
+        is_sighted(seen, room, cell) == (room < done and sees(pieces, room, cell))
+      }
+    }
+
+    seen += open_layers(own).map(layer => Sight { room: done, layer })
+  }
+
+  seen
+}
+
+fn open_layers(pieces: [Piece]) -> List<Cuboid> {
+  claim every cell: Cell { is_in(cell, result) == pieces.any(piece => piece.sees(cell)) }
+
+  pieces.filter_map(piece => if piece.exposure is :outdoors | :soil {
+    piece.face.layer(try piece.gap)
+  } else {
+    none
+  })
+}
+
+// `layers` has the layer of each sight.
+fn rooms_facing(well: [Cuboid], seen: [Sight], layers: Index) -> List<Size> {
+  proved require layers.cuboids == seen.map(sight => sight.layer)
+  claim every room: Size {
+    every cell: Cell {
+      if is_sighted(seen, room, cell) and is_in(cell, well) { result.has(room) }
+    }
+  }
+
+  claim every room in result {
+    any cell: Cell { is_sighted(seen, room, cell) and is_in(cell, well) }
+  }
+
+  found = well.flat_map(part => layers.meeting(part))
+  prove every part in well {
+    every sight in seen {
+      if sight.layer.meets(part) {
+        part.has(shared_cell(part, sight.layer)) and sight.layer.has(shared_cell(part, sight.layer))
       }
     }
   }
 
-  seen
+  Set.of(found.map(at => seen[at].room)).keys().sorted()
 }
 
 // Each room is surveyed by itself, so a wall between two is measured twice, and the answers have to
@@ -230,6 +371,7 @@ fn classify(room: Size, face: Face, surroundings: Surroundings, glazing: Windows
       if exposure is :room(other) { panes += glazing.listed(other, face, neighbors[at].gap) }
     }
 
+    gap = tile.cover.map(at => neighbors[at].gap)
     spec part = Face { ..face, rect: tile.rect }
     prove every patch: Patch {
       if part.has(patch) { face.has(patch) }
@@ -242,7 +384,9 @@ fn classify(room: Size, face: Face, surroundings: Surroundings, glazing: Windows
     }
 
     prove every patch: Patch {
-      if part.has(patch) { surroundings.faced_by(patch) == exposure }
+      if part.has(patch) {
+        surroundings.faced_by(patch) == exposure and surroundings.gap(patch) == gap
+      }
     }
 
     prove every patch: Patch {
@@ -252,7 +396,6 @@ fn classify(room: Size, face: Face, surroundings: Surroundings, glazing: Windows
       }
     }
 
-    gap = tile.cover.map(at => neighbors[at].gap)
     pieces += glazed(Face { ..face, rect: tile.rect }, exposure, gap, panes)
   }
 
@@ -264,7 +407,7 @@ fn glazed(face: Face, exposure: Exposure, gap: Int?, panes: [Rect]) -> List<Piec
   claim area_of_pieces(result) == face.rect.exact_area()
   claim every patch: Patch { depth(result, patch) == Int(face.has(patch)) }
   claim every piece in result {
-    piece.exposure == exposure and every patch: Patch {
+    piece.exposure == exposure and piece.gap == gap and every patch: Patch {
       if piece.face.has(patch) {
         face.has(patch) and piece.is_window == panes.any(pane => pane.has(patch.spot))
       }

@@ -39,3 +39,49 @@ proof fn sight_is_mutual(
   facing = patch.across(gap)
   prove every step in -1..gap + 1 { facing.cell(step) == patch.cell(gap - 1 - step) }
 }
+
+// A cell that's in both, if they meet.
+spec fn shared_cell(a: Cuboid, b: Cuboid) -> Cell {
+  Cell { x: max(a.x.low, b.x.low), y: max(a.y.low, b.y.low), z: max(a.z.low, b.z.low) }
+}
+
+// The probe takes up no cell of a room, so what's faced in a shaft is a void, outdoors or soil.
+proof fn shafts_are_pointed_out(survey: Survey, layout: Layout, map: Surroundings) {
+  require map.has_rooms(layout.plan.rooms), map.has_air(), map.has_wells(layout)
+  require every room, own in survey.pieces { is_survey_of(own, room, layout.plan.rooms, map) }
+  require survey.voids == map.voids
+  require every room in 0..survey.pieces.size {
+    every cell: Cell {
+      if sees(survey.pieces, room, cell) and map.wells.any(well => is_in(cell, well)) {
+        is_listed(survey.wells, room, cell)
+      }
+    }
+  }
+
+  claim survey.points_out_shafts(map, map.unbuilt(layout))
+
+  prove every cell: Cell {
+    if map.unbuilt(layout).is_in_well(cell) { not is_in(cell, layout.boxes.cuboids) }
+  }
+
+  prove every cell: Cell {
+    if map.at(cell) is some(:room(_)) { is_in(cell, layout.boxes.cuboids) }
+  }
+
+  prove every room, own in survey.pieces {
+    every piece in own {
+      every patch: Patch {
+        if piece.face.has(patch)
+            and map.gap(patch) is some(gap)
+            and piece.exposure is :outdoors | :soil {
+          sees(survey.pieces, room, patch.cell(gap))
+        }
+      }
+    }
+  } by {
+    if map.gap(patch) is some(gap) {
+      prove piece.face.looks_at(patch.cell(gap), gap)
+      prove piece.sees(patch.cell(gap))
+    }
+  }
+}
