@@ -45,6 +45,10 @@ pub spec fn Surroundings.faced_by(self, patch: Patch) -> Exposure {
   @at(patch.cell(gap)) else :junction
 }
 
+pub spec fn Surroundings.room_faced_by(self, patch: Patch) -> Size? {
+  if @faced_by(patch) is :room(number) { number } else { none }
+}
+
 // `zone` is its position among the zones, which settles a tie.
 pub data Neighbor { zone: Size, cuboid: Cuboid, exposure: Exposure, gap: Int }
 

@@ -203,6 +203,25 @@ pub fn Survey.of(layout: Layout) -> Survey {
   Survey { pieces, voids: surroundings.voids, wells }
 }
 
+// Covers never change which room a patch faces, or whether it's a window. Nor does the ground. The
+// surface itself comes from the room's boxes alone, as `is_survey_of` says.
+pub proof fn covers_change_no_shared_area(bare: Layout, covered: Layout, room: Size, patch: Patch) {
+  spec rooms = bare.plan.rooms
+
+  require covered.plan.rooms == rooms, covered.plan.thickness == bare.plan.thickness
+  require room < rooms.size, patch.bounds(rooms[room].shape())
+
+  claim if Surroundings.of(bare) returns before and Surroundings.of(covered) returns after {
+    before.room_faced_by(patch) == after.room_faced_by(patch)
+      and is_window_at(patch, room, rooms, before) == is_window_at(patch, room, rooms, after)
+  }
+
+  if Surroundings.of(bare) returns before and Surroundings.of(covered) returns after {
+    faces_same_room(patch, room, before, after, covered)
+    faces_same_room(patch, room, after, before, bare)
+  }
+}
+
 // The wells inside which some room faces outdoors or soil.
 fn faced_wells(wells: [List<Cuboid>], pieces: [List<Piece>]) -> List<Well> {
   claim every room in 0..pieces.size {

@@ -85,3 +85,47 @@ proof fn shafts_are_pointed_out(survey: Survey, layout: Layout, map: Surrounding
     }
   }
 }
+
+// The probe can't get between two rooms that are within the thickness, so no soil or air does.
+proof fn faces_same_room(
+  patch: Patch,
+  room: Size,
+  first: Surroundings,
+  second: Surroundings,
+  layout: Layout,
+) {
+  spec rooms = layout.plan.rooms
+
+  require room < rooms.size, patch.bounds(rooms[room].shape())
+  require first.has_rooms(rooms), second.has_rooms(rooms), second.has_soil(layout), second.has_air()
+  require first.thickness == second.thickness, second.course.thickness == second.thickness
+
+  claim if first.faced_by(patch) is :room(_) {
+    second.faced_by(patch) == first.faced_by(patch) and second.gap(patch) == first.gap(patch)
+  }
+
+  :room(other) = first.faced_by(patch) else return
+  gap = first.gap(patch) else return
+  prove is_in(patch.cell(-1), layout.boxes.cuboids) and is_in(patch.cell(gap), layout.boxes.cuboids)
+  prove is_in(patch.cell(-1), second.course.obstacles)
+    and is_in(patch.cell(gap), second.course.obstacles)
+  prove second.at(patch.cell(gap)) == :room(other)
+  prove every step in 0..gap { second.at(patch.cell(step)) is none } by {
+    wall_is_out_of_reach(patch, gap, step, second.course)
+    wall_is_out_of_reach(patch, gap, step, second.unbuilt(layout))
+    prove first.at(patch.cell(step)) is none
+    prove second.at(patch.cell(step)) is not some(:room(_))
+  }
+}
+
+proof fn wall_is_out_of_reach(patch: Patch, gap: Int, step: Int, course: Course) {
+  require 0 <= step < gap <= course.thickness
+  require is_in(patch.cell(-1), course.obstacles), is_in(patch.cell(gap), course.obstacles)
+  claim not course.is_in_open(patch.cell(step)) and not course.is_in_void(patch.cell(step))
+
+  prove every position: Cell {
+    if course.covers(position, patch.cell(step)) {
+      course.covers(position, patch.cell(-1)) or course.covers(position, patch.cell(gap))
+    }
+  }
+}
