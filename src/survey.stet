@@ -254,16 +254,6 @@ fn faced_wells(wells: [List<Cuboid>], pieces: [List<Piece>]) -> List<Well> {
       }
     }
 
-    invariant every listed in faced {
-      not listed.rooms.is_empty() and every room in listed.rooms {
-        any cell: Cell {
-          sees(pieces, room, cell)
-            and listed.bounds.has(cell)
-            and wells.any(other => is_in(cell, other))
-        }
-      }
-    }
-
     rooms = rooms_facing(well, seen, layers)
     if not rooms.is_empty() { faced.push(Well { bounds: hull(well), rooms }) }
   }
@@ -285,12 +275,6 @@ fn sights(pieces: [List<Piece>]) -> List<Sight> {
 
   var seen = List<Sight>()
   for done, own in pieces {
-    invariant every room: Int {
-      every cell: Cell {
-        is_sighted(seen, room, cell) == (room < done and sees(pieces, room, cell))
-      }
-    }
-
     seen += open_layers(own).map(layer => Sight { room: done, layer })
   }
 

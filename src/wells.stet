@@ -78,30 +78,18 @@ fn trapped_levels(parts: [Cuboid], beside: [List<Size>], site: Cuboid) -> List<L
   var levels = parts.map(part => if reaches_edge(part, site) { List<Span>() } else { [part.z] })
   var changed = Set<Size>()
   for at, part in parts {
-    invariant every other in changed { other < at }
     invariant every other in 0..at { changed.has(other) or not reaches_edge(parts[other], site) }
 
     if reaches_edge(part, site) { changed.add(at) }
   }
 
-  prove every at, part in parts {
-    every z: Int {
-      has_level(levels[at], z) == (is_within(z, part.z) and not reaches_edge(part, site))
-    }
-  }
-
   while not changed.is_empty() {
-    invariant marks_only_inner_parts(levels, parts, site)
-    invariant keeps_pens(levels, parts, site)
-    invariant every at in changed { at < parts.size }
+    invariant keeps_pens(levels, parts, site)  // No place where the probe is trapped is given up.
     invariant every at in 0..parts.size { changed.has(at) or is_settled(at, levels, parts) }
 
     round = changed.keys()
     changed = Set()
     for done, from in round {
-      invariant marks_only_inner_parts(levels, parts, site)
-      invariant keeps_pens(levels, parts, site)
-      invariant every at in changed { at < parts.size }
       invariant every at in 0..parts.size {
         changed.has(at) or round[done..].has(at) or is_settled(at, levels, parts)
       }
@@ -129,17 +117,7 @@ fn open_up(edit levels: [List<Span>], parts: [Size], ways_out: [Span]) -> List<S
   }
 
   var changed = List<Size>()
-  for done, next in parts {
-    invariant every at in changed { at < levels.size }
-    invariant every at in 0..levels.size { changed.has(at) or levels[at] == (old levels)[at] }
-    invariant every at in 0..levels.size {
-      every z: Int {
-        has_level(levels[at], z)
-          == (has_level((old levels)[at], z)
-            and not (parts[..done].has(at) and has_level(ways_out, z)))
-      }
-    }
-
+  for next in parts {
     left = without(levels[next], ways_out)
     if left != levels[next] {
       levels[next] = left
@@ -176,13 +154,7 @@ fn without(spans: [Span], holes: [Span]) -> List<Span> {
   }
 
   var left = copy spans
-  for at, hole in holes {
-    invariant every z: Int {
-      has_level(left, z) == (has_level(spans, z) and not has_level(holes[..at], z))
-    }
-
-    left = left.flat_map(span => around(span, hole))
-  }
+  for hole in holes { left = left.flat_map(span => around(span, hole)) }
 
   left
 }

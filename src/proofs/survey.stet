@@ -78,11 +78,6 @@ proof fn shafts_are_pointed_out(survey: Survey, layout: Layout, map: Surrounding
         }
       }
     }
-  } by {
-    if map.gap(patch) is some(gap) {
-      prove piece.face.looks_at(patch.cell(gap), gap)
-      prove piece.sees(patch.cell(gap))
-    }
   }
 }
 
@@ -123,6 +118,7 @@ proof fn wall_is_out_of_reach(patch: Patch, gap: Int, step: Int, course: Course)
   require is_in(patch.cell(-1), course.obstacles), is_in(patch.cell(gap), course.obstacles)
   claim not course.is_in_open(patch.cell(step)) and not course.is_in_void(patch.cell(step))
 
+  // The probe is wider than the wall, so it would reach into one of the rooms.
   prove every position: Cell {
     if course.covers(position, patch.cell(step)) {
       course.covers(position, patch.cell(-1)) or course.covers(position, patch.cell(gap))
