@@ -1,8 +1,8 @@
 # Walls That Lose Heat
 
 `walls` works out which parts of every room's walls, floor and ceiling face outdoors, soil or
-another room. It prints exact areas for heating estimates, and points out enclosed voids that may be
-forgotten shafts.
+another room. It prints exact areas for heating estimates, and points out enclosed voids and wells
+that may be forgotten shafts.
 
     stet release -o out/walls               # builds it
     out/walls examples/annex.plan           # areas by room and exposure
@@ -33,13 +33,14 @@ the gaps between rooms are their walls.
 | `thickness T` | The thickest wall, floor or ceiling. Faces up to T apart are paired, and a wider gap is air. Required. |
 | `ground Z` | The site's ground level. Required. |
 | `ground Z x A..B y C..D` | Another level for part of the site. Where these overlap, the last one wins. |
+| `cover x … y … z …` | A roof, base slab, plinth or outer wall: two ranges and one number, on any axis. It may stand anywhere in the plan, and belongs to no room. The thickness has to be more than 0. |
 | `room heated NAME`, `room unheated NAME` | Starts a room. The name is the rest of the line. |
 | `box x A..B y C..D z E..F` | A part of that room. Its boxes have to be joined, and may overlap. Two rooms may touch, but not overlap. |
 | `window x … y … z …` | Two ranges, and one number for the inside face that it's on. It may be a skylight. A window between two rooms can be listed by either or both. |
 
 ## The report
 Each room gets a table like this one, from [examples/annex.report](examples/annex.report). The totals
-for all heated rooms follow, and then each void's place and the rooms next to it.
+for all heated rooms follow, and then the place of each void and well, and the rooms next to it.
 
     Office (heated)          walls    floor  ceiling  windows     total
       outdoors             17.4000        -        -        -   17.4000
@@ -55,19 +56,41 @@ goes to the nearest thing that's straight out from it, within the thickness. Bes
 that can be `itself`, across a partition inside one room, or `junction`, where it meets only the end
 of another wall or floor.
 
-A **void** is a space that's wider than the thickness in every direction, and that rooms and soil
-close off from the sky. Gaps up to the thickness count as closed. A plan has no roofs, plinths or
-foundations, so these shafts are **not pointed out** until you add what closes them:
+## Voids and wells
+Air is wherever a cube 1 cm wider than the thickness fits, so gaps up to the thickness count as
+closed. A **void** is air that rooms, soil and covers close off from the sky.
 
-| A shaft | counts as | until you add |
-|-|-|-|
-| with no room above it | outdoors | the roof space, as an unheated room |
-| in a building whose lowest floor is more than the thickness above the ground | outdoors | the crawl space, as an unheated room, or a higher `ground` under the building |
-| in a basement, with no room under it | soil | a `ground` line for the shaft, at the level of its bottom |
+A **well** is a space that rooms and covers wall in all around, whatever is above or below it: the
+cube can't get off the site from there by sliding level. It's listed after the voids if a room faces
+outdoors or soil inside it, and it changes no area, CSV line or exit code.
+
+    No enclosed voids.
+    Wells, open above or below, which may be forgotten shafts:
+      well 1 lies within x 300..440 y 230..370 z -30..310, next to Office, Lab
+
+The bounds take in all of the cube, so they reach the thickness past an open end. There are two
+limits:
+- A plan can't tell a courtyard from a shaft, so **both are listed**.
+- A shaft that's open to the side at every height **isn't listed**.
+
+If a shaft is closed in the real building, add covers to close it in the plan, and it becomes a
+void. Each has to come within the thickness of the rooms, soil or covers around it. For a building
+at `x 0..800 y 0..600 z 0..280`, with a thickness of 30:
+
+| A shaft | counts as | until you add | such as |
+|-|-|-|-|
+| with no room above it | outdoors | a roof | `cover x 0..800 y 0..600 z 310` |
+| above a floor that's more than the thickness off the ground | outdoors | a plinth on all four sides, which makes the crawl space a void too | `cover x 0 y 0..600 z -80..0`, and three more |
+| in a basement, with no room under it | soil | a base slab | `cover x 0..800 y 0..600 z -20` |
+| that's open to the side | outdoors | an outer wall, and whichever of those it needs | `cover x 0..800 y 0 z 0..280` |
+
+A **cover** is a sheet with no thickness, which the cube can touch but can't cross. Nothing faces
+one: a surface looks through it, to the nearest thing within the thickness. So a ceiling under a
+roof cover still faces outdoors. Covers may overlap, and may pass through rooms, windows and soil.
 
 ## What's proved, and what's tested
-Proved for every plan that's accepted, starting from its rooms, windows and ground levels as they
-were read:
+Proved for every plan that's accepted, starting from its rooms, windows, covers and ground levels as
+they were read:
 - **Pieces add up to the surface.** A room's surface is wherever a cubic centimeter inside its boxes
   is next to one that isn't. Each square centimeter of it is in exactly one of the room's pieces,
   and the pieces have nothing else.
@@ -76,12 +99,18 @@ were read:
 - **Two rooms agree.** For each square centimeter where one room faces another, that one faces it
   back from straight opposite, and both or neither count it as window. No two rooms overlap.
 - **A sealed void is never outdoors.** Air is wherever a cube 1 cm wider than the thickness fits
-  between rooms and soil. It's outdoors only if the cube can slide there from the sky, and a void
-  if the cube can't. A piece that looks into a void names one, whose bounds take in the place that
-  it looks at. All of a void is within listed bounds, even if no room faces it.
+  between rooms, soil and covers. It's outdoors only if the cube can slide there from the sky, and a
+  void if the cube can't. A piece that looks into a void names one, whose bounds take in the place
+  that it looks at. All of a void is within listed bounds, even if no room faces it.
+- **A walled-in shaft is pointed out.** Wherever a room looks into a space where rooms and covers
+  trap the cube, the piece names a void, or a listed well names the room. Either's bounds take in
+  the place that it looks at. Each well names a room, and only rooms that face outdoors or soil in
+  such a space, within its bounds.
+- **Covers change no surface, window or shared area.** Each square centimeter of a room's surface
+  faces the same room, if any, and is window or not, whatever covers the plan has.
 - **Soil** is what's under the ground's level, where the cube could get from outside if only rooms
-  were in its way. Air that rooms close in on all sides is never soil. It's a void, however deep
-  it lies.
+  and covers were in its way. Air that they close in on all sides is never soil. It's a void,
+  however deep it lies.
 - **A window is subtracted once.** A square centimeter is window exactly when its own room lists a
   window there, or the room opposite lists one on its side, however many times they do.
 - **Each area is in the right place.** Each of a room's exposures has one row, whose walls, floor,
@@ -95,8 +124,9 @@ Where the proofs stop:
   as text, under the right room and heading, is only tested.
 - They cover runs that finish. That the command never crashes or hangs is only tested.
 - The cube is tried in a box around the site, and the sky is that box's highest corner. The box is
-  proved to reach well past every room, and above and below every ground level. That a larger one
-  would change nothing is only tested.
+  proved to reach well past every room and cover, and above and below every ground level. The cube
+  is off the site when it gets to the box's side. That a larger box would change nothing is only
+  tested.
 
 Checked on every run, before anything is printed:
 - Two rooms have the same totals for the area between them, and for how much of it is window.
@@ -105,8 +135,11 @@ Only tested, mostly by comparing random plans with a slow model that looks at on
 at a time:
 - That each void is listed once, from west to east, with bounds that are no larger than it is, and
   with the rooms next to it.
+- Which trapped places make one well, that each is listed once and in order, with the smallest
+  bounds, and that its rooms are in the plan's order.
 - The report's text, with its labels, the order of its rows and columns, and its square meters. The
   CSV, and the joining of pieces for it. The random plans are also enlarged and moved far from zero.
-- Reading a plan. That one which can be built is accepted, that a room in pieces or a window in
-  midair is refused, and which line is blamed.
-- The exit codes, and a campus of 9,840 rooms.
+- Reading a plan. That one which can be built is accepted, that a room in pieces, a window in
+  midair or a bad cover is refused, and which line is blamed.
+- The exit codes, and campuses of 9,840 and 18,000 rooms. The larger has 2,250 buildings at
+  different levels, and has to take two seconds at most, with or without roofs.
