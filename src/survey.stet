@@ -274,9 +274,7 @@ fn sights(pieces: [List<Piece>]) -> List<Sight> {
   }
 
   var seen = List<Sight>()
-  for done, own in pieces {
-    seen += open_layers(own).map(layer => Sight { room: done, layer })
-  }
+  for room, own in pieces { seen += open_layers(own).map(layer => Sight { room, layer }) }
 
   seen
 }
@@ -284,10 +282,8 @@ fn sights(pieces: [List<Piece>]) -> List<Sight> {
 fn open_layers(pieces: [Piece]) -> List<Cuboid> {
   claim every cell: Cell { is_in(cell, result) == pieces.any(piece => piece.sees(cell)) }
 
-  pieces.filter_map(piece => if piece.exposure is :outdoors | :soil {
-    piece.face.layer(try piece.gap)
-  } else {
-    none
+  pieces.filter_map(piece => {
+    if piece.exposure is :outdoors | :soil { piece.face.layer(try piece.gap) } else { none }
   })
 }
 

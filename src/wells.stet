@@ -48,11 +48,8 @@ fn trapped_positions(clearance: Clearance) -> List<Cuboid> {
   }
 
   parts = clearance.parts.cuboids
-  levels = trapped_levels(
-    parts,
-    parallel.map(parts, part => parts_beside(part, clearance.parts)),
-    clearance.site,
-  )
+  beside = parallel.map(parts, part => parts_beside(part, clearance.parts))
+  levels = trapped_levels(parts, beside, clearance.site)
   var trapped = List<Cuboid>()
   for at, part in parts {
     invariant every position: Cell {
