@@ -6,6 +6,8 @@
   is outdoors only if the cube can slide there from the sky.
 - **When does a surface face soil or outdoors "inside" a well?** What it faces may be up to the
   thickness away. We go by where that soil or air begins, and not by where the surface is.
+- **Is `20.50` a temperature with one decimal?** We count decimals as they're written, so it's
+  refused. So are `.5`, `20.` and a price of `60.0`.
 
 ## Rules that must always hold
 1. A room's classified pieces add up to its whole surface: no part is left out or counted twice.
@@ -18,14 +20,21 @@
    as a void or a well.
 8. A space that rooms, soil and covers seal is never counted as outdoors.
 9. A cover never changes a room's whole surface, its window area, or the area between two rooms.
+10. What one heated room loses to another, that one gains, so before rounding the rooms add up to
+    the whole loss.
+11. No watt is saved twice: "so far" never falls, and never exceeds the sum of those upgrades' own
+    savings.
+12. A missing temperature or U-value is never taken as zero.
+13. Watts and costs are added and compared exactly, however large. They're rounded only to print.
 
 ## Other rules that a user would notice
-- Every number in a plan is within 1,000,000,000 cm of zero.
-- Room names have to differ by more than case, and can't hold control characters.
+- Every length in a plan is within 1,000,000,000 cm of zero.
+- Room names have to differ by more than case, and can't hold control characters. The same goes for
+  upgrades' names, but an upgrade may have a room's name.
 - Boxes that share only an edge or a corner aren't joined.
 - Lines end in LF or CR LF. A CR by itself is a space, so it doesn't end a comment or a name.
-- Only one mistake is reported, and it needn't be the earliest. Lines that can't be read come first,
-  and rooms that overlap last.
+- Only one mistake is reported, and it needn't be the earliest. Lines that can't be read come first.
+  Rooms that overlap come last, but for what `--heat` finds missing.
 - A window has to lie wholly on its room's surface. One that faces soil or a junction is accepted,
   and is shown in that row.
 - A floor or wall that's within the thickness of the soil faces the soil, unless a room is nearer.
@@ -45,3 +54,8 @@
 - In the CSV, a name that a spreadsheet would run as a formula or change as a number, such as 007 or
   1.10, gets a ' in front. One that looks like a date, such as DEC 1, stays as it is.
 - The CSV begins with a byte-order mark if a name isn't all ASCII, so that Excel can read it.
+- The box of a `u` line or an upgrade has three ranges, like a room's, so it can't be flat.
+- All that follows an upgrade's price is its name, even if it looks like a box.
+- `--heat` names one thing that the room is missing: its own temperature, or else one that it faces,
+  or else a U-value. A room that faces one with no temperature is refused at its own line.
+- A plan with no heated room needs no temperatures, and its table of heated rooms has no rows.
