@@ -1,7 +1,10 @@
 // Reads a plan's text. README.md describes the format.
 import unicode
 import ./geometry { Cuboid, Panel, Rect, Span }
-import ./plan { Mistake, Plan, Room, RoomBox, Terrace, Thickness, Window, max_length }
+import ./plan {
+  Column, Environment, Facing, Mistake, Plan, Price, Room, RoomBox, Target, Temperature, Terrace,
+  Thickness, ULine, UValue, Upgrade, Window, max_length,
+}
 
 type Statement =
   | thickness(Thickness)
@@ -11,6 +14,10 @@ type Statement =
   | room(name: Text, is_heated: Bool)
   | box(Cuboid)
   | window(Panel)
+  | temperature(Environment, Temperature)
+  | room_temperature(Temperature)
+  | u_line(ULine)
+  | upgrade(Upgrade)
 
 data BadLine { message: Text }
 
@@ -22,6 +29,10 @@ type Draft {
   covers: List<(Panel, Int)> = [],  // each with its line
   rooms: List<Room> = [],
   lines_by_name: Map<Text, Int> = Map(),
+  temperatures: Map<Environment, Temperature> = Map(),
+  u_lines: List<ULine> = [],
+  upgrades: List<Upgrade> = [],
+  lines_by_upgrade: Map<Text, Int> = Map(),
 }
 
 pub fn parse(source: [u8]) -> Plan {
@@ -63,6 +74,24 @@ fn Draft.add(edit self, take statement: Statement, line: Int) {
       edit room = @rooms.last() else refuse("a window has to come after its room")
       room.windows.push(Window { panel, line })
     }
+    :temperature(environment, temperature) => {
+      if @temperatures.put(environment, temperature) is not none {
+        refuse("the temperature for '{environment.name}' is already given")
+      }
+    }
+    :room_temperature(temperature) => {
+      edit room = @rooms.last() else refuse("a room's temperature has to come after its room")
+      if room.temperature is not none { refuse("the temperature of {room.name} is already given") }
+      room.temperature = temperature
+    }
+    :u_line(u_line) => @u_lines.push(u_line)
+    :upgrade(upgrade) => {
+      if @lines_by_upgrade.put(unicode.name_key(upgrade.name), line) is some(earlier) {
+        refuse("the upgrade on line {earlier} has the same name")
+      }
+
+      @upgrades.push(upgrade)
+    }
   }
 }
 
@@ -79,7 +108,16 @@ fn Draft.finish(take self) -> Plan {
   }
 
   covers = @covers.map(((panel, _)) => panel)
-  Plan { thickness, ground, terraces: @terraces, covers, rooms: @rooms }
+  Plan {
+    thickness,
+    ground,
+    terraces: @terraces,
+    covers,
+    rooms: @rooms,
+    temperatures: @temperatures,
+    u_lines: @u_lines,
+    upgrades: @upgrades,
+  }
 }
 
 fn missing(example: Str) -> Mistake {
@@ -100,21 +138,96 @@ fn parse_statement(bytes: [u8]) -> Statement {
     ["cover", "x", x, "y", y, "z", z] => :cover(parse_panel("cover", x, y, z))
     ["room", "heated", _, ..] => :room(parse_name(words[2..]), true)
     ["room", "unheated", _, ..] => :room(parse_name(words[2..]), false)
-    ["box", "x", x, "y", y, "z", z] =>
-      :box(Cuboid { x: parse_span(x), y: parse_span(y), z: parse_span(z) })
+    ["box", "x", x, "y", y, "z", z] => :box(parse_cuboid(x, y, z))
     ["window", "x", x, "y", y, "z", z] => :window(parse_panel("window", x, y, z))
-    else => refuse("expected {usage(words[0])}")
+    ["temperature", degrees] => :room_temperature(parse_temperature(degrees))
+    ["temperature", environment, degrees] =>
+      :temperature(parse_environment(environment), parse_temperature(degrees))
+    ["u", column, facing, u, ..] => :u_line(parse_u_line(column, facing, u, words[4..]))
+    ["upgrade", column, facing, u, ..] => :upgrade(parse_upgrade(column, facing, u, words[4..]))
+    else => refuse_form(words[0])
   }
 }
 
+fn refuse_form(keyword: Str) -> never { refuse("expected {usage(keyword)}") }
+
 table usage(keyword: Str) -> Str {
-  "thickness" => "a line such as 'thickness 40'"
-  "ground"    => "a line such as 'ground 0' or 'ground -150 x 0..900 y 0..600'"
-  "cover"     => "a line such as 'cover x 0..800 y 0..600 z 310'"
-  "room"      => "a line such as 'room heated Office' or 'room unheated Store'"
-  "box"       => "a line such as 'box x 0..500 y 0..400 z 0..280'"
-  "window"    => "a line such as 'window x 100..220 y 0 z 90..210'"
-  else        => "thickness, ground, cover, room, box or window"
+  "thickness"   => "a line such as 'thickness 40'"
+  "ground"      => "a line such as 'ground 0' or 'ground -150 x 0..900 y 0..600'"
+  "cover"       => "a line such as 'cover x 0..800 y 0..600 z 310'"
+  "room"        => "a line such as 'room heated Office' or 'room unheated Store'"
+  "box"         => "a line such as 'box x 0..500 y 0..400 z 0..280'"
+  "window"      => "a line such as 'window x 100..220 y 0 z 90..210'"
+  "temperature" => "a line such as 'temperature outdoors -3.5' or 'temperature 16'"
+  "u"           => "a line such as 'u walls outdoors 1.5', with any box at its end"
+  "upgrade"     => "a line such as 'upgrade walls soil 0.2 price 60 Lining', with any box before 'price'"
+  else          => "thickness, ground, cover, room, box, window, temperature, u or upgrade"
+}
+
+fn parse_u_line(column: Str, facing: Str, u: Str, rest: [Str]) -> ULine {
+  (box, []) = parse_any_box(rest) else refuse_form("u")
+  ULine { target: parse_target(column, facing, box), u: parse_u_value(u) }
+}
+
+fn parse_upgrade(column: Str, facing: Str, u: Str, rest: [Str]) -> Upgrade {
+  (box, after_box) = parse_any_box(rest)
+  ["price", price, _, ..] = after_box else refuse_form("upgrade")
+  Upgrade {
+    target: parse_target(column, facing, box),
+    u: parse_u_value(u),
+    price: parse_price(price),
+    name: parse_name(after_box[2..]),
+  }
+}
+
+// The box that the words begin with, if any, and the words that are left.
+fn parse_any_box(words: [Str]) -> (Cuboid?, [Str]) {
+  ["x", x, "y", y, "z", z, ..] = words else return (none, words)
+  (parse_cuboid(x, y, z), words[6..])
+}
+
+fn parse_target(column: Str, facing: Str, box: Cuboid?) -> Target {
+  Target {
+    column: Column.from_name(column)
+      else refuse("'{column}' isn't walls, floor, ceiling or windows"),
+    facing: Facing.from_name(facing) else refuse("'{facing}' isn't outdoors, soil, voids or rooms"),
+    box,
+  }
+}
+
+fn parse_environment(word: Str) -> Environment {
+  Environment.from_name(word)
+    else refuse("'{word}' isn't heated, unheated, outdoors, soil or voids")
+}
+
+fn parse_temperature(word: Str) -> Temperature {
+  if parse_decimal(word, places: 1) is some(tenths)
+      and Temperature.of(tenths) is some(temperature) {
+    return temperature
+  }
+
+  refuse("'{word}' isn't a temperature from -99 to 99, with one decimal at most")
+}
+
+fn parse_u_value(word: Str) -> UValue {
+  if parse_decimal(word, places: 3) is some(thousandths) and UValue.of(thousandths) is some(u) {
+    return u
+  }
+
+  refuse("'{word}' isn't a U-value from 0.001 to 20, with three decimals at most")
+}
+
+fn parse_price(word: Str) -> Price {
+  if word.to_int() is some(number) and Price.of(number) is some(price) { return price }
+  refuse("'{word}' isn't a whole price from 1 to 1,000,000")
+}
+
+// Counts in units of the last place, so -3.5 with two places is -350.
+fn parse_decimal(word: Str, places: Size) -> Int? {
+  (whole, fraction) = word.cut('.')
+  decimals = fraction else ""
+  if whole.to_int() is none or word.ends_with(".") or decimals.size > places { return none }
+  "{whole}{decimals.pad_end(places, '0')}".to_int()
 }
 
 fn parse_name(words: [Str]) -> Text {
@@ -130,6 +243,10 @@ fn parse_panel(kind: Str, x: Str, y: Str, z: Str) -> Panel {
     (true, true, false) => Panel { axis: :z, plane: parse_length(z), rect: parse_rect(x, y) }
     else => refuse("a {kind} is flat, so it has two ranges and one single number")
   }
+}
+
+fn parse_cuboid(x: Str, y: Str, z: Str) -> Cuboid {
+  Cuboid { x: parse_span(x), y: parse_span(y), z: parse_span(z) }
 }
 
 fn parse_rect(u: Str, v: Str) -> Rect { Rect { u: parse_span(u), v: parse_span(v) } }

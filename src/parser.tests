@@ -44,7 +44,7 @@ test "reads each kind of line" {
 test "a bad line is refused with its number" {
   limits = "isn't a whole number of centimeters from -1,000,000,000 to 1,000,000,000"
   for (line, message) in [
-    ("door", "expected thickness, ground, cover, room, box or window"),
+    ("door", "expected thickness, ground, cover, room, box, window, temperature, u or upgrade"),
     ("room Office", "expected a line such as 'room heated Office' or 'room unheated Store'"),
     ("box x 0..1 z 0..1 y 0..1", "expected a line such as 'box x 0..500 y 0..400 z 0..280'"),
     ("box x 0..1 y 0..1 z 5", "'5' isn't a range such as 0..500"),
@@ -91,4 +91,90 @@ test "nothing is assumed for a missing line" {
   expect refusal("thickness 0") == "0: the plan needs a line such as 'ground 0'"
   expect refusal("thickness 0\nground 0") == "0: the plan needs a line such as 'room heated Office'"
   expect refusal(heading) == "3: Hall has no box"
+}
+
+const hall = "{heading}box x 0..1 y 0..1 z 0..1\n"
+
+test "reads temperatures, U-values and upgrades, wherever they stand" {
+  plan = parse("""
+    temperature outdoors -0.5
+    u floor rooms 20
+    upgrade ceiling voids 0.18 price 1000000 Hall
+    {heading}temperature soil 99
+    temperature -99.0
+    u walls soil 0.001 x 0..4 y 0..6 z 0..2
+    box x 0..1 y 0..1 z 0..1
+    upgrade windows outdoors 1.4 x 0..4 y 0..6 z 0..2 price 1 Half  price x
+    """)
+  box = Cuboid { x: span(0, 4), y: span(0, 6), z: span(0, 2) }
+  expect plan.temperatures
+    == Map<Environment, Temperature>.of_pairs([(:outdoors, -5), (:soil, 990)])
+  expect plan.rooms[0].temperature == -990
+  expect plan.u_lines == [
+    ULine { target: Target { column: :floor, facing: :rooms }, u: 20_000 },
+    ULine { target: Target { column: :walls, facing: :soil, box }, u: 1 },
+  ]
+
+  expect plan.upgrades == [
+    Upgrade {
+      name: "Hall",
+      target: Target { column: :ceiling, facing: :voids },
+      u: 180,
+      price: 1_000_000,
+    },
+    Upgrade {
+      name: "Half price x",
+      target: Target { column: :windows, facing: :outdoors, box },
+      u: 1400,
+      price: 1,
+    },
+  ]
+}
+
+test "a number that's out of range, too fine or oddly written is refused" {
+  odd = "1. .5 -.5 1.-5 1.+5 1.2.3 1,5 1e1 1_0 - 99999999999999999999"
+  for number in "99.1 -99.1 100 20.05 20.50 {odd}".words() {
+    expect refusal("temperature soil {number}")
+      == "1: '{number}' isn't a temperature from -99 to 99, with one decimal at most"
+  }
+
+  for number in "0 0.000 -1 20.001 0.7005 0.7000 {odd}".words() {
+    expect refusal("u floor soil {number}")
+      == "1: '{number}' isn't a U-value from 0.001 to 20, with three decimals at most"
+  }
+
+  for number in "0 -1 1000001 60.0 {odd}".words() {
+    expect refusal("upgrade floor soil 1 price {number} Rug")
+      == "1: '{number}' isn't a whole price from 1 to 1,000,000"
+  }
+}
+
+test "a bad temperature, U-value or upgrade is refused with its line" {
+  for (line, message) in [
+    ("temperature", "expected {usage("temperature")}"),
+    ("temperature rooms 5", "'rooms' isn't heated, unheated, outdoors, soil or voids"),
+    ("u walls soil", "expected {usage("u")}"),
+    ("u walls soil 1 x 0..1 y 0..1", "expected {usage("u")}"),
+    ("u walls soil 1 x 0..1 y 0..1 z 0..1 Brick", "expected {usage("u")}"),
+    ("u walls soil 1 x 0..1 y 0 z 0..1", "'0' isn't a range such as 0..500"),
+    ("u roof soil 1", "'roof' isn't walls, floor, ceiling or windows"),
+    ("u walls heated 1", "'heated' isn't outdoors, soil, voids or rooms"),
+    ("upgrade walls soil 1 price 5", "expected {usage("upgrade")}"),
+    ("upgrade walls soil 1 Lining", "expected {usage("upgrade")}"),
+    ("upgrade walls soil 1 price 5 A\u{1b}", "the name has a control character"),
+  ] {
+    expect refusal("{hall}{line}") == "5: {message}"
+  }
+
+  expect refusal("temperature 16") == "1: a room's temperature has to come after its room"
+}
+
+test "a temperature or an upgrade's name can't be given twice" {
+  name = each(Environment.all).name
+  expect refusal("temperature {name} 5\n{hall}temperature {name} 5")
+    == "6: the temperature for '{name}' is already given"
+  expect refusal("{hall}temperature 5\ntemperature 5")
+    == "6: the temperature of Hall is already given"
+  expect refusal("upgrade walls soil 1 price 5 New  roof\nupgrade floor soil 2 price 6 NEW ROOF")
+    == "2: the upgrade on line 1 has the same name"
 }
