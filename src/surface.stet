@@ -91,6 +91,18 @@ pub fn Face.layer(self, gap: Int) -> Cuboid {
   Face { ..self, plane: if @side.is_high { @plane + gap } else { @plane - gap } }.beyond(1)
 }
 
+// The face that looks back at this one, from the other side of a gap.
+pub fn Face.across(self, gap: Int) -> Face {
+  match @side {
+    :west => Face { ..self, side: :east, plane: @plane - gap }
+    :east => Face { ..self, side: :west, plane: @plane + gap }
+    :south => Face { ..self, side: :north, plane: @plane - gap }
+    :north => Face { ..self, side: :south, plane: @plane + gap }
+    :floor => Face { ..self, side: :ceiling, plane: @plane - gap }
+    :ceiling => Face { ..self, side: :floor, plane: @plane + gap }
+  }
+}
+
 // How far out from the face a cuboid begins, given that it reaches beyond the face.
 pub fn Face.gap_to(self, cuboid: Cuboid) -> Int {
   span = cuboid.along(@side.axis)
