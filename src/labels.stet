@@ -1,6 +1,7 @@
 // How areas, places and exposures are written.
 import ./geometry { Area, Cuboid, Span }
 import ./plan { Room }
+import ./surface { Face }
 import ./surroundings { Exposure }
 
 // Four places show every square centimeter, so nothing is rounded.
@@ -34,5 +35,15 @@ pub fn void(position: Size) -> Text { "void {position + 1}" }
 
 // As a plan would give it.
 pub fn cuboid(box: Cuboid) -> Text { "x {range(box.x)} y {range(box.y)} z {range(box.z)}" }
+
+// As a plan would give a window there.
+pub fn face(flat: Face) -> Text {
+  (u, v) = (range(flat.rect.u), range(flat.rect.v))
+  match flat.side.axis {
+    :x => "x {flat.plane} y {u} z {v}"
+    :y => "x {u} y {flat.plane} z {v}"
+    :z => "x {u} y {v} z {flat.plane}"
+  }
+}
 
 fn range(span: Span) -> Text { "{span.low}..{span.high}" }
