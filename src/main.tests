@@ -364,6 +364,87 @@ test "the command line" with scenarios {
   })
 }
 
+// The box of the last `u` line stops a centimeter short of the end of the lab's window.
+const unfinished = """
+  thickness 30
+  ground -15
+  temperature heated 20
+  temperature outdoors -5
+  temperature soil 10
+  u walls outdoors 1.5
+  u ceiling outdoors 1.2
+  u floor soil 0.7
+  u windows outdoors 4.8 x 0..719 y 0..400 z 0..250
+  room heated Office
+  box x 0..500 y 0..400 z 0..250
+  window x 100..300 y 0 z 100..200
+  room heated Lab
+  box x 520..900 y 0..400 z 0..250
+  window x 620..720 y 0 z 100..200
+  """
+
+test "only --heat refuses a plan that's missing a U-value" with scenarios {
+  with_tool(() => {
+    expect run_command("--heat -", input: unfinished) == CommandResult {
+      exit_code: 1,
+      stderr: "walls: line 13: Lab has no U-value at x 719..720 y 0 z 100..200. "
+        + "Add a line that begins 'u windows outdoors'\n",
+    }
+
+    expect run_command("-", input: unfinished) == CommandResult {
+      stdout: """
+        Areas in square meters. Walls, floor and ceiling are net of windows.
+
+        Office (heated)         walls    floor  ceiling  windows    total
+          outdoors            33.0000        -  20.0000   2.0000  55.0000
+          soil                      -  20.0000        -        -  20.0000
+          heated room Lab     10.0000        -        -        -  10.0000
+          whole surface       43.0000  20.0000  20.0000   2.0000  85.0000
+
+        Lab (heated)            walls    floor  ceiling  windows    total
+          outdoors            28.0000        -  15.2000   1.0000  44.2000
+          soil                      -  15.2000        -        -  15.2000
+          heated room Office  10.0000        -        -        -  10.0000
+          whole surface       38.0000  15.2000  15.2000   1.0000  69.4000
+
+        All heated rooms        walls    floor  ceiling  windows    total
+          outdoors            61.0000        -  35.2000   3.0000  99.2000
+          soil                      -  35.2000        -        -  35.2000
+          voids                     -        -        -        -        -
+          unheated rooms            -        -        -        -        -
+
+        No enclosed voids.
+
+        """,
+    }
+  })
+}
+
+test "the lines about heat don't change the CSV" {
+  bare = unfinished.lines()
+    .filter(line => not line.starts_with("temperature") and not line.starts_with("u "))
+  expect output_for(unfinished, lists_pieces: true)
+    == output_for(bare.join("\n"), lists_pieces: true)
+}
+
+test "a bad U-value is refused with or without --heat" with scenarios {
+  command = each("-", "--heat -", "--pieces -")
+  with_tool(() => {
+    expect run_command(command, input: unfinished.replace("0.7", "0.7005")) == CommandResult {
+      exit_code: 1,
+      stderr: "walls: line 8: '0.7005' isn't a U-value from 0.001 to 20, with three decimals at most\n",
+    }
+  })
+}
+
+test "--heat can't be used with --pieces" with scenarios {
+  with_tool(() => {
+    result = run_command("--heat --pieces annex")
+    expect result.exit_code == 2 and result.stdout == ""
+    expect result.stderr.contains("--heat can't be used with --pieces")
+  })
+}
+
 test "a reader that goes away ends the tool with 141" with scenarios {
   with_tool(() => {
     process = start_command("annex")

@@ -21,7 +21,12 @@ pub fn render(rooms: [Room], survey: Survey) -> Text {
   rows += heading("All heated rooms")
   for loss in Loss.all { rows.push(cells(loss.label, heat_loss(loss, rooms, survey))) }
 
-  "Areas in square meters. Walls, floor and ceiling are net of windows.\n"
+  page("Areas in square meters. Walls, floor and ceiling are net of windows.", rows, rooms, survey)
+}
+
+// The title, the rows in columns, and then the voids and wells.
+pub fn page(title: Str, rows: [List<Text>], rooms: [Room], survey: Survey) -> Text {
+  "{title}\n"
     + unicode.format_table(rows, [:left, :right, :right, :right, :right, :right])
     + "\n"
     + void_notes(rooms, survey)
@@ -29,14 +34,14 @@ pub fn render(rooms: [Room], survey: Survey) -> Text {
 }
 
 // What a heated room can lose heat to.
-table Loss       | label: Str {
+pub table Loss   | label: Str {
   outdoors       | "outdoors"
   soil           | "soil"
   voids          | "voids"
   unheated_rooms | "unheated rooms"
 }
 
-fn loss_to(exposure: Exposure, rooms: [Room]) -> Loss? {
+pub fn loss_to(exposure: Exposure, rooms: [Room]) -> Loss? {
   match exposure {
     :outdoors => :outdoors
     :soil => :soil
@@ -118,7 +123,7 @@ fn well_notes(rooms: [Room], wells: [Well]) -> Text {
 }
 
 // A blank row, and then the names of the columns.
-fn heading(title: Text) -> List<List<Text>> {
+pub fn heading(title: Text) -> List<List<Text>> {
   [[], [title, "walls", "floor", "ceiling", "windows", "total"]]
 }
 
