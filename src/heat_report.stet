@@ -1,13 +1,20 @@
-// The report for --heat: each heated room's loss, and what they all lose to.
+// The report for --heat: each heated room's loss, what they all lose to, and the upgrades.
+import big { Integer }
 import ./heat { Flow, Power, one_watt }
+import ./labels
 import ./matching { column_of }
 import ./plan { Plan, Room }
 import ./report { Loss, heading, loss_to }
 import ./survey { Survey }
+import ./upgrades { Job, Step, one_coin }
 
 pub fn render(plan: Plan, survey: Survey) -> Text {
   flows = heat.flows_of(plan, survey)
-  rows = room_rows(plan.rooms, flows) + total_rows(plan.rooms, flows)
+  var rows = room_rows(plan.rooms, flows) + total_rows(plan.rooms, flows)
+  if not plan.upgrades.is_empty() {
+    rows += upgrade_rows(upgrades.rank(plan.upgrades, flows, plan.rooms))
+  }
+
   report.page("Heat loss in watts.", rows, plan.rooms, survey)
 }
 
@@ -35,6 +42,32 @@ fn total_rows(rooms: [Room], flows: [List<Flow>]) -> List<List<Text>> {
   heading("All heated rooms")
     + Loss.all.map(loss => cells(loss.label, parts[Int(loss)]))
     + [cells("whole loss", whole)]
+}
+
+fn upgrade_rows(steps: [Step]) -> List<List<Text>> {
+  var rows: List<List<Text>> = [[], ["Upgrades", "area", "cost", "saves", "per watt", "so far"]]
+  for step in steps {
+    job = step.job
+    rows.push([
+      "  {job.upgrade.name}",
+      if job.area == 0 { "-" } else { labels.square_meters(job.area) },
+      whole(job.cost(), one_coin),
+      whole(job.saves, one_watt),
+      cost_per_watt(job),
+      whole(step.so_far, one_watt),
+    ])
+  }
+
+  rows
+}
+
+// To two decimals, with halves away from zero.
+fn cost_per_watt(job: Job) -> Text {
+  scaled = Integer.from_i128(job.cost()).mul_int(100 * one_watt / one_coin)
+  hundredths = scaled.div_rounded(Integer.from_i128(job.saves), :half_up) else return "-"
+  if hundredths.is_zero() { return "-" }
+  digits = "{hundredths}".pad_start(3, '0')
+  "{digits[..digits.size - 2]}.{digits[digits.size - 2..]}"
 }
 
 // One row's loss in each `Column`.

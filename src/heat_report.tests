@@ -124,3 +124,194 @@ test "a plan with no heated room loses nothing" {
   expect lines[2..4] == ["Heated rooms walls floor ceiling windows total", ""]
   expect lines.has("whole loss - - - - -")
 }
+
+test "upgrades are ranked by cost per watt, and overlapping ones save no watt twice" {
+  plan = """
+    thickness 30
+    ground -15
+    temperature heated 20
+    temperature outdoors -5
+    temperature soil 10
+    u walls outdoors 1.5
+    u ceiling outdoors 1.2
+    u floor soil 0.7
+    u windows outdoors 4.8
+    room heated Office
+    box x 0..500 y 0..400 z 0..250
+    window x 100..300 y 0 z 100..200
+    upgrade windows outdoors 1.4 price 500 Double glazing
+    upgrade walls outdoors 0.25 x 0..500 y 400..430 z 0..250 price 120 North cladding
+    upgrade ceiling outdoors 0.2 price 60 New roof
+    upgrade walls outdoors 0.5 price 20 Cavity fill
+    """
+  expect report_for(plan) == """
+    Heat loss in watts.
+
+    Heated rooms        walls  floor  ceiling   windows   total
+      Office             1613    140      600       240    2593
+
+    All heated rooms    walls  floor  ceiling   windows   total
+      outdoors           1613      -      600       240    2453
+      soil                  -    140        -         -     140
+      voids                 -      -        -         -       -
+      unheated rooms        -      -        -         -       -
+      whole loss         1613    140      600       240    2593
+
+    Upgrades             area   cost    saves  per watt  so far
+      Cavity fill     43.0000    860     1075      0.80    1075
+      New roof        20.0000   1200      500      2.40    1575
+      North cladding  12.5000   1500      391      3.84    1653
+      Double glazing   2.0000   1000      170      5.88    1823
+
+    No enclosed voids.
+
+    """
+}
+
+test "an upgrade treats no wall that gains heat, or that loses it to a heated room" {
+  plan = """
+    thickness 30
+    ground -15
+    temperature heated 20
+    temperature unheated 5
+    temperature outdoors -3.5
+    temperature soil 10
+    u walls outdoors 0.3
+    u ceiling outdoors 0.2
+    u floor soil 0.25
+    u walls rooms 2
+    u windows rooms 5.7
+    room heated Archive
+    temperature 14
+    box x 0..300 y 0..400 z 0..250
+    room heated Lab
+    box x 320..820 y 0..400 z 0..250
+    window x 320 y 100..200 z 100..200
+    room unheated Store
+    box x 840..1040 y 0..190 z 0..250
+    room unheated Boiler
+    box x 840..1040 y 210..400 z 0..250
+    temperature 28
+    upgrade walls rooms 0.4 price 30 Line the partitions
+    """
+  expect report_for(plan) == """
+    Heat loss in watts.
+
+    Heated rooms            walls  floor  ceiling   windows   total
+      Lab                     351     50       94        34     529
+      Archive                  23     12       42       -34      43
+
+    All heated rooms        walls  floor  ceiling   windows   total
+      outdoors                308      -      136         -     444
+      soil                      -     62        -         -      62
+      voids                     -      -        -         -       -
+      unheated rooms           67      -        -         -      67
+      whole loss              374     62      136         -     572
+
+    Upgrades                 area   cost    saves  per watt  so far
+      Line the partitions  4.7500    143      114      1.25     114
+
+    No enclosed voids.
+
+    """
+}
+
+test "upgrades are compared before rounding, and those that treat nothing come last" {
+  plan = """
+    thickness 30
+    ground -15
+    temperature heated 20
+    temperature unheated 0
+    temperature outdoors 0
+    temperature soil 10
+    u walls outdoors 1
+    u floor soil 0.5
+    u ceiling rooms 2
+    u ceiling rooms 0.2 x 0..100 y 0..400 z 250..260
+    room heated Office
+    box x 0..500 y 0..400 z 0..250
+    room unheated Attic
+    box x 0..500 y 0..400 z 280..400
+    upgrade floor soil 0.5 price 80 Same floor
+    upgrade floor rooms 0.4 price 16 Thin quilt
+    upgrade ceiling outdoors 0.1 price 90 Attic roof
+    upgrade ceiling rooms 0.2 x 0..300 y 0..400 z 0..250 price 18 Attic
+    upgrade walls outdoors 0.201 price 60 Cladding A
+    upgrade walls outdoors 0.2 price 60 Cladding B
+    """
+  expect report_for(plan) == """
+    Heat loss in watts.
+
+    Heated rooms        walls  floor  ceiling   windows   total
+      Office              900    100      656         -    1656
+
+    All heated rooms    walls  floor  ceiling   windows   total
+      outdoors            900      -        -         -     900
+      soil                  -    100        -         -     100
+      voids                 -      -        -         -       -
+      unheated rooms        -      -      656         -     656
+      whole loss          900    100      656         -    1656
+
+    Upgrades             area   cost    saves  per watt  so far
+      Thin quilt      16.0000    256      512      0.50     512
+      Attic            8.0000    144      288      0.50     544
+      Cladding B      45.0000   2700      720      3.75    1264
+      Cladding A      45.0000   2700      719      3.75    1264
+      Same floor            -      -        -         -    1264
+      Attic roof            -      -        -         -    1264
+
+    No enclosed voids.
+
+    """
+}
+
+// The rows of the upgrades' table.
+fn upgrades_for(source: Str) -> List<Text> {
+  lines = lines_for(source)
+  heading = lines.find("Upgrades area cost saves per watt so far") else panic("there's no table")
+  copy lines[heading + 1..lines.size - 2]
+}
+
+test "upgrades that cost the same per watt keep the plan's order, whatever their size" {
+  lines = """
+    upgrade floor soil 2 price 9 Nothing
+    upgrade floor soil 1.5 x 0..50 y 0..100 z 0..1 price 10 Small
+    upgrade floor soil 1 price 20 Large
+    upgrade floor soil 1 x 0..1 y 0..1 z 0..1 price 20 Speck
+    """
+  expect upgrades_for(huts(["10"], u: "2") + lines) == [
+    "Small 0.5000 5 3 2.00 3",
+    "Large 1.0000 20 10 2.00 10",
+    "Speck 0.0001 - - 2.00 10",
+    "Nothing - - - - 10",
+  ]
+}
+
+test "a cost per watt rounds half away from zero, and to a dash" {
+  lines = "upgrade floor soil 10 price 1 Half\nupgrade floor soil 9.999 price 1 Less"
+  expect upgrades_for(huts(["20"], u: "20") + lines)
+    == ["Less 1.0000 1 200 - 200", "Half 1.0000 1 200 0.01 200"]
+}
+
+test "the largest room's figures are exact, down to one square centimeter" {
+  all = "-1000000000..1000000000"
+  plan = """
+    thickness 0
+    ground -1000000000
+    temperature heated 99
+    temperature outdoors -99
+    temperature soil 99
+    u walls outdoors 20
+    u ceiling outdoors 20
+    u ceiling outdoors 19.999 x 0..1 y 0..1 z {all}
+    room heated All
+    box x {all} y {all} z {all}
+    upgrade ceiling outdoors 0.001 price 1000000 Roof
+    upgrade walls outdoors 0.001 price 1000000 Walls
+    """
+  expect lines_for(plan)[3] == "All 6336000000000000000 - 1584000000000000000 - 7920000000000000000"
+  expect upgrades_for(plan) == [
+    "Walls 1600000000000000.0000 1600000000000000000000 6335683200000000000 252.54 6335683200000000000",
+    "Roof 400000000000000.0000 400000000000000000000 1583920800000000000 252.54 7919604000000000000",
+  ]
+}

@@ -89,7 +89,7 @@ spec fn area_of(rects: [Rect]) -> Int { rects.sum(rect => rect.exact_area()) }
 spec fn depth(rects: [Rect], spot: Spot) -> Int { rects.count(rect => rect.has(spot)) }
 
 // What's left of `rect` around a hole in it, as up to four rectangles.
-fn frame(rect: Rect, hole: Rect) -> List<Rect> {
+pub fn frame(rect: Rect, hole: Rect) -> List<Rect> {
   require rect.contains(hole)
   claim area_of(result) == rect.exact_area() - hole.exact_area()
   claim every spot: Spot {
