@@ -1,11 +1,13 @@
 // These tests run the real main on a simulated machine.
 import csv
+import random
 import tasks
 import server/scenarios { CommandResult, run_command, start_command }
+import ./heat_model { Verdict }
 import ./model { Findings, Point }
 import ./model_output { Placing }
 import ./plan { Plan }
-import ./random_plans { random_covered_plan, random_plan }
+import ./random_plans { random_covered_plan, random_plan, with_heat }
 
 const annex: [u8] = embed "../examples/annex.plan"
 const annex_report: [u8] = embed "../examples/annex.report"
@@ -536,4 +538,61 @@ fn unplaced(number: Str, axis: Int, placing: Placing) -> Int {
   offset = (number.to_int() else panic("not a number")) - placing.origin[axis]
   expect offset % placing.scale == 0
   offset / placing.scale
+}
+
+test "--heat matches the model on random plans, at any size and place" (seed: u64) {
+  set_time_limit(120s)
+  _ = checked_heat(seed)
+}
+
+test "--heat matches the model on plans that are refused, gain heat and have upgrades that overlap" {
+  set_time_limit(120s)
+  var refused = Set<Size>(), rows = List<List<Text>>()
+  for seed in 0..20 {
+    for verdict in checked_heat(u64(seed)) {
+      match verdict {
+        :refused(room) => _ = refused.add(room)
+        :report(lines) => rows += lines.map(line => line.words().map(word => Text(word)))
+      }
+    }
+  }
+
+  expect refused.size > 2
+  expect rows.any(row => row is ["voids", .., total] and total != "-")
+  expect rows.any(row => row is ["whole", .., total] and total.starts_with("-") and total != "-")
+
+  // An upgrade that saves something alone, but adds nothing to the one above it.
+  expect any at in 1..rows.size {
+    rows[at] is [name, _, _, saves, _, so_far]
+      and name.starts_with("U")
+      and saves.size > 3
+      and rows[at - 1].last() == so_far
+  }
+}
+
+// The model's survey is slow, so each is used with several sets of lines about heat.
+fn checked_heat(seed: u64) -> List<Verdict> {
+  bare = if seed % 2 == 0 { random_plan(seed) } else { random_covered_plan(seed) }
+  outcome = model.survey(bare)
+  var rng = random.new(seed), verdicts = List<Verdict>()
+  for placing in placings {
+    plan = with_heat(bare, edit rng)
+    source = model_output.source(plan, placing)
+    verdict = heat_model.verdict(plan, outcome, placing)
+    match verdict {
+      :report(lines) => expect output_for(source, shows_heat: true)
+          .lines()
+          .map(line => line.words().list().join(" "))
+        == lines
+      :refused(room) => {
+        index = source.lines().find("room heated {plan.rooms[room].name}") else panic("no room")
+        expect (output_for(source, shows_heat: true) catch e { "line {e.line else 0}" })
+          == "line {index + 1}"
+      }
+    }
+
+    verdicts.push(verdict)
+  }
+
+  verdicts
 }

@@ -215,6 +215,6 @@ pub fn points(low: Point, high: Point) -> List<Point> {
   all
 }
 
-fn moved(from: Point, step: Point, times: Int) -> Point {
+pub fn moved(from: Point, step: Point, times: Int) -> Point {
   [from[0] + step[0] * times, from[1] + step[1] * times, from[2] + step[2] * times]
 }

@@ -1,7 +1,7 @@
 // What the command should print for a plan, worked out from the model's findings alone.
 import ./geometry { Cuboid, Panel, Span }
 import ./model { Outcome, Point }
-import ./plan { Plan }
+import ./plan { Plan, Target }
 import ./surroundings { Exposure }
 
 // Enlarges and moves a small plan, so that the model also covers real sizes and map coordinates.
@@ -45,9 +45,30 @@ pub fn source(plan: Plan, placing: Placing) -> Text {
     text += "room {heating(plan, number)} {room.name}\n"
     for box in room.boxes { text += "box {placing.cuboid(box.cuboid)}\n" }
     for window in room.windows { text += "window {placing.panel(window.panel)}\n" }
+    if room.temperature is some(own) { text += "temperature {decimal(own, 1)}\n" }
+  }
+
+  for environment, degrees in plan.temperatures {
+    text += "temperature {environment.name} {decimal(degrees, 1)}\n"
+  }
+
+  for line in plan.u_lines { text += "u {placing.target(line.target, line.u)}\n" }
+  for upgrade in plan.upgrades {
+    text += "upgrade {placing.target(upgrade.target, upgrade.u)} "
+    text += "price {upgrade.price} {upgrade.name}\n"
   }
 
   text
+}
+
+fn Placing.target(self, target: Target, u: Int) -> Text {
+  box = target.box.map(box => @cuboid(box)) else ""
+  "{target.column.name} {target.facing.name} {decimal(u, 3)} {box}"
+}
+
+fn decimal(units: Int, places: Size) -> Text {
+  one = 10.pow(places)
+  "{if units < 0 { "-" } else { "" }}{units.abs() / one}.{(units.abs() % one).zero_pad(places)}"
 }
 
 pub fn heating(plan: Plan, room: Int) -> Text {

@@ -2,7 +2,10 @@
 // start from a block of 27 rooms, with some left out and the others' sides moved in a little.
 import random { Rng }
 import ./geometry { Axis, Cuboid, Panel, Rect, Span }
-import ./plan { Plan, Room, RoomBox, Terrace, Window }
+import ./plan {
+  Column, Environment, Facing, Plan, Room, RoomBox, Target, Temperature, Terrace, ULine, UValue,
+  Upgrade, Window,
+}
 import ./surface { Face, Side }
 
 pub fn random_plan(seed: u64) -> Plan {
@@ -63,6 +66,62 @@ pub fn random_covered_plan(seed: u64) -> Plan {
 
   plan = random_plan(seed)
   Plan { ..plan, thickness: max(plan.thickness, 1), covers }
+}
+
+// Adds temperatures, U-values and upgrades. They often tie, and now and then one is missing.
+pub fn with_heat(take plan: Plan, edit rng: Rng) -> Plan {
+  missing_percent = [0, 0, 15][rng.below(3)]
+  for environment in Environment.all {
+    if rng.below(100) >= missing_percent {
+      plan.temperatures[environment] = any_temperature(edit rng)
+    }
+  }
+
+  for edit room in plan.rooms {
+    if rng.below(3) == 0 { room.temperature = any_temperature(edit rng) }
+  }
+
+  for column in Column.all {
+    for facing in Facing.all {
+      if rng.below(100) < missing_percent { continue }
+      plan.u_lines.push(ULine { target: Target { column, facing }, u: any_u_value(edit rng) })
+    }
+  }
+
+  for _ in 0..rng.below(30) {
+    line = ULine { target: any_target(edit rng), u: any_u_value(edit rng) }
+    plan.u_lines.insert(rng.below(plan.u_lines.size + 1), line)
+  }
+
+  // Many are of one kind, so that they overlap.
+  favorite = any_target(edit rng)
+  for number in 0..rng.below(20) {
+    other = any_target(edit rng)
+    plan.upgrades.push(Upgrade {
+      name: "U{number}",
+      target: if rng.below(2) == 0 { other } else { Target { ..favorite, box: other.box } },
+      u: any_u_value(edit rng),
+      price: [1, 20, 20, 1 + rng.below(1_000_000)][rng.below(4)],
+    })
+  }
+
+  plan
+}
+
+fn any_temperature(edit rng: Rng) -> Temperature { [0, 200, rng.below(1981) - 990][rng.below(3)] }
+
+fn any_u_value(edit rng: Rng) -> UValue { [200, 1500, 1 + rng.below(20_000)][rng.below(3)] }
+
+fn any_target(edit rng: Rng) -> Target {
+  target = Target { column: Column.all[rng.below(4)], facing: Facing.all[rng.below(4)] }
+  if rng.below(4) == 0 { return target }
+  spans = [0, 1, 2].map(_ => if rng.below(2) == 0 {
+    any_span(edit rng, 12)
+  } else {
+    most_of_block(edit rng)
+  })
+
+  Target { ..target, box: Cuboid { x: spans[0], y: spans[1], z: spans[2] } }
 }
 
 fn most_of_block(edit rng: Rng) -> Span { Span { low: rng.below(3), high: 12 - rng.below(3) } }
