@@ -1,9 +1,45 @@
 // Finds the part of a piece that a `u` line or an upgrade is about.
 import ./geometry { Cuboid, Rect, Span }
 import ./plan { Column, Facing, Target }
-import ./surface { Face, Side }
+import ./surface { Face, Patch, Side }
 import ./surroundings { Exposure }
 import ./survey { Piece }
+
+// One square centimeter of a piece.
+pub spec data Square { patch: Patch, exposure: Exposure, gap: Int?, is_window: Bool }
+
+pub spec fn square_of(piece: Piece, patch: Patch) -> Square {
+  Square { patch, exposure: piece.exposure, gap: piece.gap, is_window: piece.is_window }
+}
+
+// Between two rooms, whatever matches one side matches the other, straight opposite.
+pub spec fn matches(target: Target, square: Square) -> Bool {
+  is_faced = match target.facing {
+    :outdoors => square.exposure is :outdoors
+    :soil => square.exposure is :soil
+    :voids => square.exposure is :void(_)
+    :rooms => square.exposure is :room(_)
+  }
+
+  is_faced
+    and (matches_side(target, square.patch, square.is_window)
+      or square.exposure is :room(_)
+        and square.gap is some(gap)
+        and matches_side(target, square.patch.across(gap), square.is_window))
+}
+
+// A patch is inside a box or on its boundary if the box has the cell on either side of it.
+spec fn matches_side(target: Target, patch: Patch, is_window: Bool) -> Bool {
+  is_in_column = match target.column {
+    :walls => not is_window and patch.side.axis != :z
+    :floor => not is_window and patch.side == :floor
+    :ceiling => not is_window and patch.side == :ceiling
+    :windows => is_window
+  }
+
+  box = target.box else return is_in_column
+  is_in_column and (box.has(patch.cell(-1)) or box.has(patch.cell(0)))
+}
 
 pub table column_of(side: Side, is_window: Bool) -> Column {
   _                                  | true  => :windows
@@ -24,6 +60,13 @@ pub fn facing_of(exposure: Exposure) -> Facing? {
 
 // The part of the piece that the target matches, if any. Between two rooms, either side will do.
 pub fn matched_part(target: Target, piece: Piece) -> Rect? {
+  claim if result is some(part) { piece.face.rect.contains(part) }
+  claim every patch: Patch {
+    if piece.face.has(patch) {
+      (result is some(part) and part.has(patch.spot)) == matches(target, square_of(piece, patch))
+    }
+  }
+
   if facing_of(piece.exposure) != target.facing { return none }
   if not is_on(target, piece.face, piece.is_window)
       and not is_on(target, far_side(piece), piece.is_window) {
@@ -52,6 +95,16 @@ fn far_side(piece: Piece) -> Face {
 
 // A box has to overlap this to match any of the piece.
 pub fn vicinity(piece: Piece) -> Cuboid {
+  claim every target: Target {
+    every patch: Patch {
+      if piece.face.has(patch)
+          and matches(target, square_of(piece, patch))
+          and target.box is some(box) {
+        box.meets(result)
+      }
+    }
+  }
+
   (near, far) = (piece.face.plane, far_side(piece).plane)
   depth = Span { low: min(near, far) - 1, high: max(near, far) + 1 }
   piece.face.rect.extruded(piece.face.side.axis, depth)

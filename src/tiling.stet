@@ -16,6 +16,7 @@ pub fn split(whole: Rect, covers: [Rect]) -> List<Tile> {
   }
 
   claim every tile in result { has_first_cover(tile, covers) }
+  claim every tile in result { whole.contains(tile.rect) }
 
   var tiles = List<Tile>(), bare: List<Rect> = [whole]
   for at, cover in covers {
@@ -26,8 +27,8 @@ pub fn split(whole: Rect, covers: [Rect]) -> List<Tile> {
         == if whole.has(spot) { 1 } else { 0 }
     }
 
-    invariant every tile in tiles { has_first_cover(tile, covers) }
-    invariant every rect in bare { is_clear_of(rect, covers[..at]) }
+    invariant every tile in tiles { has_first_cover(tile, covers) and whole.contains(tile.rect) }
+    invariant every rect in bare { is_clear_of(rect, covers[..at]) and whole.contains(rect) }
 
     if bare.is_empty() { break }
     (under, beside) = divide(bare, cover)
