@@ -1,12 +1,15 @@
 // Works out how much heat goes through each part of the heated rooms' surfaces.
+part proofs/heat
+
 import parallel
 import ./geometry { Spot }
 import ./labels
-import ./matching { column_of, facing_of, square_of }
-import ./plan { Environment, Mistake, Plan, Room, Temperature, ULine, UValue }
+import ./layout { Layout }
+import ./matching { Square, column_of, facing_of, matches, square_of }
+import ./plan { Environment, Mistake, Plan, Room, Target, Temperature, ULine, UValue }
 import ./surface { Face, Patch }
-import ./surroundings { Exposure }
-import ./survey { Piece, Survey }
+import ./surroundings { Exposure, Surroundings }
+import ./survey { Piece, Survey, depth, is_mutual, is_survey_of }
 import ./u_values { UValues, u_at }
 
 // Square centimeters, times a `UValue`, times tenths of a degree. The largest face has less than a
