@@ -54,6 +54,21 @@ pub fn Rect.overlap(self, other: Rect) -> Rect? {
   Rect { u: try @u.overlap(other.u), v: try @v.overlap(other.v) }
 }
 
+// How many of the cells from `low` up to `high` the span has.
+pub spec fn shared_length(low: Int, high: Int, span: Span) -> Int {
+  max(min(high, span.high) - max(low, span.low), 0)
+}
+
+pub spec fn shared_area(a: Rect, b: Rect) -> Int {
+  claim result >= 0
+
+  shared_length(a.u.low, a.u.high, b.u) * shared_length(a.v.low, a.v.high, b.v)
+}
+
+pub proof fn overlap_is_shared(a: Rect, b: Rect) {
+  claim shared_area(a, b) == if a.overlap(b) is some(both) { both.exact_area() } else { 0 }
+}
+
 // x runs east, y north and z up.
 pub type Axis = x | y | z
 

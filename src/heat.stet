@@ -22,9 +22,11 @@ pub const one_watt = 100_000_000
 // other side, in tenths of a degree.
 pub data Flow { piece: Piece, u: UValue, drop: Int }
 
+pub spec fn Flow.exact_loss(self) -> Int { @piece.face.rect.exact_area() * @u * @drop }
+
 // It's negative for a gain.
 pub fn Flow.loss(self) -> Power {
-  claim result == @piece.face.rect.exact_area() * @u * @drop
+  claim result == @exact_loss()
 
   @piece.face.rect.area() * @u * @drop
 }

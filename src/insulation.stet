@@ -1,30 +1,98 @@
-// The U-values of a rectangle, as upgrades lower them in parts of it.
-import ./geometry { Rect }
+// The U-values of a flow that loses heat, as upgrades lower them in parts of it.
+import ./geometry { Rect, shared_area }
+import ./heat { Flow, Power }
 import ./plan { UValue }
 import ./tiling
 
 data Part { rect: Rect, u: UValue }
 
-pub type Insulation { parts: List<Part> }
+pub type Insulation { parts: List<Part>, drop: Int } where drop > 0
 
-pub fn Insulation.new(whole: Rect, u: UValue) -> Insulation {
-  Insulation { parts: [Part { rect: whole, u }] }
+// What's still lost.
+pub spec fn Insulation.loss(self) -> Int {
+  claim result >= 0
+
+  load(@parts) * @drop
 }
 
-// Lowers the U-value to `u` under `cover`, wherever it's higher. Returns how much that takes off
-// the sum of area times U-value.
-pub fn Insulation.improve(edit self, cover: Rect, u: UValue) -> i128 {
+// What it would save to lower the U-value to `u` under `cover`.
+pub spec fn Insulation.saving(self, cover: Rect, u: Int) -> Int {
+  claim result >= 0
+
+  excess(@parts, cover, u) * @drop
+}
+
+// The same, before any upgrade.
+pub spec fn saving(flow: Flow, cover: Rect, u: Int) -> Int {
+  shared_area(flow.piece.face.rect, cover) * max(flow.u - u, 0) * flow.drop
+}
+
+spec fn load(parts: [Part]) -> Int { parts.sum(part => part.rect.exact_area() * part.u) }
+
+spec fn excess(parts: [Part], cover: Rect, u: Int) -> Int {
+  parts.sum(part => shared_area(part.rect, cover) * max(part.u - u, 0))
+}
+
+pub fn Insulation.new(flow: Flow) -> Insulation {
+  require flow.drop > 0
+  claim result.loss() == flow.exact_loss()
+  claim every cover: Rect {
+    every u: UValue { result.saving(cover, u) == saving(flow, cover, u) }
+  }
+
+  Insulation { parts: [Part { rect: flow.piece.face.rect, u: flow.u }], drop: flow.drop }
+}
+
+// Lowers the U-value to `u` under `cover`, wherever it's higher, and returns what that saves.
+pub fn Insulation.improve(edit self, cover: Rect, u: UValue) -> Power {
+  claim result == (old self).saving(cover, u) and result == (old self).loss() - @loss()
+
+  // It never leaves more for another upgrade to save.
+  claim every other: Rect {
+    every other_u: UValue { @saving(other, other_u) <= (old self).saving(other, other_u) }
+  }
+
   var parts = List<Part>(), saved: i128 = 0
-  for part in @parts {
+  for done, part in @parts {
+    invariant saved == excess(@parts[..done], cover, u)
+    invariant saved == load(@parts[..done]) - load(parts)
+    invariant every other: Rect {
+      every other_u: UValue {
+        excess(parts, other, other_u) <= excess(@parts[..done], other, other_u)
+      }
+    }
+
+    proof geometry.overlap_is_shared(part.rect, cover)
     if part.u > u and part.rect.overlap(cover) is some(hole) {
       saved += hole.area() * (part.u - u)
-      parts.push(Part { rect: hole, u })
-      parts += tiling.frame(part.rect, hole).map(rect => Part { rect, u: part.u })
+      parts += lowered(part, hole, u)
     } else {
       parts.push(part)
     }
   }
 
   @parts = parts
-  saved
+  saved * @drop
+}
+
+// The part, cut up so that the hole in it has a lower U-value.
+fn lowered(part: Part, hole: Rect, u: UValue) -> List<Part> {
+  require part.rect.contains(hole), u < part.u
+  claim load(result) == load([part]) - hole.exact_area() * (part.u - u)
+  claim every other: Rect {
+    every other_u: UValue {
+      excess(result, other, other_u) <= excess([part], other, other_u)
+    }
+  }
+
+  around = tiling.frame(part.rect, hole)
+  rest = around.map(rect => Part { rect, u: part.u })
+  prove every other: Rect {
+    every other_u: UValue {
+      excess(rest, other, other_u)
+        == around.sum(rect => shared_area(rect, other)) * max(part.u - other_u, 0)
+    }
+  }
+
+  [Part { rect: hole, u }] + rest
 }

@@ -1,6 +1,6 @@
 // Splits a rectangle by what covers it. Every split of a face goes through here: by the room's
 // other boxes, by its neighbors and by its windows.
-import ./geometry { Rect, Span, Spot }
+import ./geometry { Rect, Span, Spot, shared_area, shared_length }
 
 // `cover` is the position of the first cover that lies over the tile, or none if the tile is bare.
 pub data Tile { rect: Rect, cover: Size? }
@@ -98,6 +98,12 @@ pub fn frame(rect: Rect, hole: Rect) -> List<Rect> {
   }
 
   claim every part in result { rect.contains(part) and not part.meets(hole) }
+  claim every other: Rect {
+    result.sum(part => shared_area(part, other))
+      == shared_area(rect, other) - shared_area(hole, other)
+  } by {
+    frame_adds_up(rect, hole, other)
+  }
 
   var parts = List<Rect>()
   if Span.between(rect.v.low, hole.v.low) is some(v) { parts.push(Rect { u: rect.u, v }) }
@@ -105,4 +111,22 @@ pub fn frame(rect: Rect, hole: Rect) -> List<Rect> {
   if Span.between(rect.u.low, hole.u.low) is some(u) { parts.push(Rect { u, v: hole.v }) }
   if Span.between(hole.u.high, rect.u.high) is some(u) { parts.push(Rect { u, v: hole.v }) }
   parts
+}
+
+// The hole and the four strips around it share as much with `other` as the whole rectangle does.
+proof fn frame_adds_up(rect: Rect, hole: Rect, other: Rect) {
+  spec width = shared_length(rect.u.low, rect.u.high, other.u)
+  spec height = shared_length(hole.v.low, hole.v.high, other.v)
+  spec below = shared_length(rect.v.low, hole.v.low, other.v)
+  spec above = shared_length(hole.v.high, rect.v.high, other.v)
+  spec left = shared_length(rect.u.low, hole.u.low, other.u)
+  spec right = shared_length(hole.u.high, rect.u.high, other.u)
+
+  require rect.contains(hole)
+
+  claim width * below + width * above + left * height + right * height
+    == shared_area(rect, other) - shared_area(hole, other)
+
+  prove shared_length(rect.v.low, rect.v.high, other.v) == below + height + above
+  prove width == left + shared_length(hole.u.low, hole.u.high, other.u) + right
 }

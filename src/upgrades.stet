@@ -4,9 +4,9 @@ import parallel
 import ./geometry { Area, Rect }
 import ./heat { Flow, Power }
 import ./index { Index }
-import ./insulation { Insulation }
+import ./insulation { Insulation, saving }
 import ./matching { matched_part, vicinity }
-import ./plan { Room, Upgrade }
+import ./plan { Room, UValue, Upgrade }
 
 // Square centimeters, times the price of a square meter.
 pub type Cost = i128
@@ -21,17 +21,37 @@ pub fn Job.cost(self) -> Cost { @area * @upgrade.price }
 // `so_far` is what this job and all before it save together.
 pub data Step { job: Job, so_far: Power }
 
+// `so_far` never falls, and never exceeds the sum of the jobs' own savings.
+spec fn saves_no_watt_twice(steps: [Step]) -> Bool {
+  every at, step in steps {
+    (if at == 0 { 0 } else { steps[at - 1].so_far }) <= step.so_far
+      and step.so_far <= steps[..at + 1].sum(earlier => earlier.job.saves)
+  }
+}
+
 // The cheapest per watt comes first, and those that treat nothing last.
 pub fn rank(upgrades: [Upgrade], flows: [List<Flow>], rooms: [Room]) -> List<Step> {
-  leaks = Leaks.of(flows.flat_map(own => own.filter(flow => is_leak(flow, rooms))))
+  claim result.size == upgrades.size
+  claim saves_no_watt_twice(result)
+
+  // Together, they never save more than is lost where they could help.
+  claim every step in result {
+    step.so_far <= leaks_among(flows, rooms).sum(flow => flow.exact_loss())
+  }
+
+  leaks = Leaks.of(leaks_among(flows, rooms))
   var jobs = parallel.map(upgrades, upgrade => leaks.appraise(upgrade))
   jobs.sort_with((a, b) => is_better_buy(a, b))
   leaks.carry_out(jobs)
 }
 
-// Heat is lost here, and not to a heated room.
-fn is_leak(flow: Flow, rooms: [Room]) -> Bool {
-  flow.drop > 0 and not (flow.piece.exposure is :room(other) and rooms[other].is_heated)
+// The flows that lose heat, and not to a heated room.
+fn leaks_among(flows: [List<Flow>], rooms: [Room]) -> List<Flow> {
+  claim every flow in result { flow.drop > 0 }
+
+  flows.flat_map(own => own.filter(flow => {
+    flow.drop > 0 and not (flow.piece.exposure is :room(other) and rooms[other].is_heated)
+  }))
 }
 
 // Compares the costs per watt without dividing. The products can outgrow an i128.
@@ -47,46 +67,107 @@ type Leaks {
   flows: List<Flow>,
   vicinities: Index,  // for each flow
 }
+  claim every flow in @flows { flow.drop > 0 }
 
 fn Leaks.of(take flows: List<Flow>) -> Leaks {
+  proved require every flow in flows { flow.drop > 0 }
+
   Leaks { vicinities: Index(flows.map(flow => vicinity(flow.piece))), flows }
 }
 
-// The positions of the flows that the upgrade might match.
-fn Leaks.near(self, upgrade: Upgrade) -> List<Size> {
-  box = upgrade.target.box else return List.filled_by(@flows.size, position => Size(position))
-  @vicinities.meeting(box)
+// A part of the flow at this position that an upgrade treats, and what that saves alone.
+data Treatment { position: Size, rect: Rect, saves: Power }
+
+fn Leaks.treatments(self, upgrade: Upgrade) -> List<Treatment> {
+  claim every treatment in result {
+    @flows.get(treatment.position) is some(flow)
+      and treatment.saves == saving(flow, treatment.rect, upgrade.u)
+  }
+
+  near = if upgrade.target.box is some(box) {
+    @vicinities.meeting(box)
+  } else {
+    List.filled_by(@flows.size, position => Size(position))
+  }
+
+  near.filter_map(position => treatment_of(@flows[position], position, upgrade))
 }
 
-fn treated_part(upgrade: Upgrade, flow: Flow) -> Rect? {
-  if flow.u > upgrade.u { matched_part(upgrade.target, flow.piece) } else { none }
+fn treatment_of(flow: Flow, position: Size, upgrade: Upgrade) -> Treatment? {
+  claim if result is some(treatment) {
+    treatment.position == position and treatment.saves == saving(flow, treatment.rect, upgrade.u)
+  }
+
+  if flow.u <= upgrade.u { return none }
+  rect = try matched_part(upgrade.target, flow.piece)
+  proof geometry.overlap_is_shared(flow.piece.face.rect, rect)
+  Treatment { position, rect, saves: rect.area() * (flow.u - upgrade.u) * flow.drop }
 }
 
 fn Leaks.appraise(self, upgrade: Upgrade) -> Job {
-  var area: Area = 0, saves: Power = 0
-  for position in @near(upgrade) {
-    flow = @flows[position]
-    rect = treated_part(upgrade, flow) else continue
-    area += rect.area()
-    saves += rect.area() * (flow.u - upgrade.u) * flow.drop
-  }
+  claim result.upgrade == upgrade
+  claim result.saves == @treatments(upgrade).sum(treatment => treatment.saves)
 
-  Job { upgrade, area, saves }
+  treatments = @treatments(upgrade)
+  Job {
+    upgrade,
+    area: treatments.sum(treatment => treatment.rect.area()),
+    saves: treatments.sum(treatment => treatment.saves),
+  }
 }
 
 // Each job saves only what those before it have left.
 fn Leaks.carry_out(self, jobs: [Job]) -> List<Step> {
-  var insulation = @flows.map(flow => Insulation(flow.piece.face.rect, flow.u))
-  var steps = List<Step>(), so_far: Power = 0
-  for job in jobs {
-    for position in @near(job.upgrade) {
-      flow = @flows[position]
-      rect = treated_part(job.upgrade, flow) else continue
-      so_far += insulation[position].improve(rect, job.upgrade.u) * flow.drop
-    }
+  proved require every job in jobs {
+    job.saves == @treatments(job.upgrade).sum(treatment => treatment.saves)
+  }
 
+  claim result.size == jobs.size and saves_no_watt_twice(result)
+  claim every step in result { step.so_far <= @flows.sum(flow => flow.exact_loss()) }
+
+  var insulation = @flows.map(flow => Insulation(flow))
+  var steps = List<Step>(), so_far: Power = 0
+  for done, job in jobs {
+    invariant steps.size == done and saves_no_watt_twice(steps)
+    invariant so_far == (steps.last()?.so_far else 0)
+    invariant so_far <= steps.sum(step => step.job.saves)
+    invariant is_no_worse(insulation, @flows)
+    invariant so_far + insulation.sum(each => each.loss()) == @flows.sum(flow => flow.exact_loss())
+    invariant every step in steps { step.so_far <= so_far }
+
+    so_far += @treat(job.upgrade, edit insulation)
     steps.push(Step { job, so_far })
   }
 
   steps
+}
+
+// No upgrade could save more than it would have at first.
+spec fn is_no_worse(insulation: [Insulation], flows: [Flow]) -> Bool {
+  insulation.size == flows.size and every at, flow in flows {
+    every cover: Rect {
+      every u: UValue { insulation[at].saving(cover, u) <= saving(flow, cover, u) }
+    }
+  }
+}
+
+// Returns how much less is lost afterward.
+fn Leaks.treat(self, upgrade: Upgrade, edit insulation: List<Insulation>) -> Power {
+  proved require is_no_worse(insulation, @flows)
+  claim is_no_worse(insulation, @flows)
+  claim 0 <= result <= @treatments(upgrade).sum(treatment => treatment.saves)
+  claim result == (old insulation).sum(each => each.loss()) - insulation.sum(each => each.loss())
+
+  var saved: Power = 0
+  treatments = @treatments(upgrade)
+  for done, treatment in treatments {
+    invariant is_no_worse(insulation, @flows)
+    invariant 0 <= saved <= treatments[..done].sum(earlier => earlier.saves)
+    invariant saved
+      == (old insulation).sum(each => each.loss()) - insulation.sum(each => each.loss())
+
+    saved += insulation[treatment.position].improve(treatment.rect, upgrade.u)
+  }
+
+  saved
 }
