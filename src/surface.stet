@@ -183,7 +183,20 @@ fn bare_parts(face: Face, covers: [Rect]) -> List<Face> {
       == Int(face.has(patch) and not covers.any(cover => cover.has(patch.spot)))
   }
 
-  tiling.split(face.rect, covers)
-    .filter(tile => tile.cover is none)
-    .map(tile => Face { ..face, rect: tile.rect })
+  tiles = tiling.split(face.rect, covers)
+  prove every tile in tiles {
+    every spot: Spot {
+      if tile.rect.has(spot) {
+        (tile.cover is none) == not covers.any(cover => cover.has(spot))
+      }
+    }
+  }
+
+  bare = tiles.filter(tile => tile.cover is none)
+  prove every spot: Spot {
+    bare.count(tile => tile.rect.has(spot))
+      == Int(face.rect.has(spot) and not covers.any(cover => cover.has(spot)))
+  }
+
+  bare.map(tile => Face { ..face, rect: tile.rect })
 }
