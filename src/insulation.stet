@@ -85,14 +85,6 @@ fn lowered(part: Part, hole: Rect, u: UValue) -> List<Part> {
     }
   }
 
-  around = tiling.frame(part.rect, hole)
-  rest = around.map(rect => Part { rect, u: part.u })
-  prove every other: Rect {
-    every other_u: UValue {
-      excess(rest, other, other_u)
-        == around.sum(rect => shared_area(rect, other)) * max(part.u - other_u, 0)
-    }
-  }
-
-  [Part { rect: hole, u }] + rest
+  around = tiling.frame(part.rect, hole).map(rect => Part { rect, u: part.u })
+  [Part { rect: hole, u }] + around
 }

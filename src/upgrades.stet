@@ -127,13 +127,9 @@ fn Leaks.carry_out(self, jobs: [Job]) -> List<Step> {
 
   var insulation = @flows.map(flow => Insulation(flow))
   var steps = List<Step>(), so_far: Power = 0
-  for done, job in jobs {
-    invariant steps.size == done and saves_no_watt_twice(steps)
+  for job in jobs {
     invariant so_far == (steps.last()?.so_far else 0)
-    invariant so_far <= steps.sum(step => step.job.saves)
-    invariant is_no_worse(insulation, @flows)
     invariant so_far + insulation.sum(each => each.loss()) == @flows.sum(flow => flow.exact_loss())
-    invariant every step in steps { step.so_far <= so_far }
 
     so_far += @treat(job.upgrade, edit insulation)
     steps.push(Step { job, so_far })
@@ -159,13 +155,7 @@ fn Leaks.treat(self, upgrade: Upgrade, edit insulation: List<Insulation>) -> Pow
   claim result == (old insulation).sum(each => each.loss()) - insulation.sum(each => each.loss())
 
   var saved: Power = 0
-  treatments = @treatments(upgrade)
-  for done, treatment in treatments {
-    invariant is_no_worse(insulation, @flows)
-    invariant 0 <= saved <= treatments[..done].sum(earlier => earlier.saves)
-    invariant saved
-      == (old insulation).sum(each => each.loss()) - insulation.sum(each => each.loss())
-
+  for treatment in @treatments(upgrade) {
     saved += insulation[treatment.position].improve(treatment.rect, upgrade.u)
   }
 

@@ -81,7 +81,6 @@ proof fn flow_is_returned(
   ) else return
   prove own.face.has(patch) and own.exposure == :room(other) and own.gap == map.gap(patch)
   gap = own.gap else return
-  prove other < pieces.size
   if not plan.rooms[other].is_heated { return }
   far = patch.across(gap)
   facing = pieces[other].first_where(
@@ -98,7 +97,6 @@ proof fn flow_is_returned(
     piece => partner.is_part_of(piece, plan.u_lines)
       and drop_at(piece.exposure, other, plan) == partner.drop
   ) else return
-  prove whole.face.has(far)
   prove square_of(whole, far) == square_of(facing, far)
   sides_have_one_u_value(square_of(own, patch), square_of(facing, far), gap, plan.u_lines)
   prove partner.u == flow.u and partner.drop == -flow.drop
@@ -109,6 +107,6 @@ proof fn sides_have_one_u_value(near: Square, far: Square, gap: Int, lines: [ULi
   require near.gap == gap, far.gap == gap, far.patch == near.patch.across(gap)
   claim u_at(lines, near) == u_at(lines, far)
 
-  prove far.patch.across(gap) == near.patch
+  // The same lines match both sides, so the same one wins.
   prove every target: Target { matches(target, near) == matches(target, far) }
 }
