@@ -2,14 +2,17 @@
 
 `walls` works out which parts of every room's walls, floor and ceiling face outdoors, soil or
 another room. It prints exact areas for heating estimates, and points out enclosed voids and wells
-that may be forgotten shafts.
+that may be forgotten shafts. Given temperatures and U-values, it also works out the heat loss, and
+which insulation to buy first.
 
     stet release -o out/walls               # builds it
     out/walls examples/annex.plan           # areas by room and exposure
     out/walls --pieces examples/annex.plan  # every piece and its place, as CSV
+    out/walls --heat examples/office.plan   # heat loss in watts, and the upgrades ranked
 
 Give `-` to read the plan from standard input. It exits with 1 for a mistake in the plan, 2 for a
-bad command line or a file that can't be read, and 3 if it couldn't write its output.
+bad command line or a file that can't be read, and 3 if it couldn't write its output. `--heat` can't
+be used with `--pieces`.
 
 ## A plan
 Lengths are whole centimeters. x runs east, y north and z up. Measure each room **inside**, so that
@@ -88,6 +91,90 @@ A **cover** is a sheet with no thickness, which the cube can touch but can't cro
 one: a surface looks through it, to the nearest thing within the thickness. So a ceiling under a
 roof cover still faces outdoors. Covers may overlap, and may pass through rooms, windows and soil.
 
+## Heat loss
+A heated room's surface loses area × U × (its temperature − the one it faces) watts, which is
+negative for a gain. **Draughts and junctions aren't counted,** so a real building loses more.
+Nothing is lost where a room faces `itself`.
+
+These lines are checked with or without `--heat`, and change nothing in the report or the CSV. All
+but a room's own temperature may stand anywhere in the plan.
+
+| Line | Meaning |
+|-|-|
+| `temperature WHERE T` | In °C, from -99 to 99, with one decimal at most. WHERE is `heated`, `unheated`, `outdoors`, `soil` or `voids`, once each. |
+| `temperature T` | For the room above it, in place of `heated` or `unheated`. Once for each room. |
+| `u COLUMN FACING U` | Today's U-value in W/m²K, from 0.001 to 20, with three decimals at most. It matches `walls`, `floor`, `ceiling` or `windows`, where they face `outdoors`, `soil`, `voids` or `rooms`. |
+| `u COLUMN FACING U x A..B y C..D z E..F` | The same, for just the surface that's inside the box or on its boundary. A line with a box beats one without. Otherwise the last wins. |
+| `upgrade COLUMN FACING U price P NAME` | A job that would bring the U-value down to U. It matches like a `u` line, with any box before `price`. P is for a square meter, and is a whole number from 1 to 1,000,000. |
+
+Between two rooms, whatever matches one side matches the other, straight opposite. So `floor rooms`
+also matches the ceiling beneath.
+
+A heated room needs its own temperature, that of everything it faces, and a U-value wherever the two
+differ. If one is missing, `--heat` refuses the plan at the first such room, and says what to add.
+
+An upgrade treats what it matches where a heated room loses heat, except to a heated room, and
+today's U-value is higher than the upgrade's. It costs that area × its price.
+
+### A worked example
+This is [examples/office.plan](examples/office.plan):
+
+    # One office on a winter's day, and four jobs that would keep it warmer.
+    thickness 30
+    ground -15
+
+    temperature heated 20
+    temperature outdoors -5
+    temperature soil 10
+
+    u walls outdoors 1.5
+    u ceiling outdoors 1.2
+    u floor soil 0.7
+    u windows outdoors 4.8
+
+    room heated Office
+      box x 0..500 y 0..400 z 0..250
+      window x 100..300 y 0 z 100..200
+
+    upgrade windows outdoors 1.4 price 500 Double glazing
+    upgrade walls outdoors 0.25 x 0..500 y 400..430 z 0..250 price 120 North cladding
+    upgrade ceiling outdoors 0.2 price 60 New roof
+    upgrade walls outdoors 0.5 price 20 Cavity fill
+
+`--heat` prints:
+
+    Heat loss in watts.
+
+    Heated rooms        walls  floor  ceiling   windows   total
+      Office             1613    140      600       240    2593
+
+    All heated rooms    walls  floor  ceiling   windows   total
+      outdoors           1613      -      600       240    2453
+      soil                  -    140        -         -     140
+      voids                 -      -        -         -       -
+      unheated rooms        -      -        -         -       -
+      whole loss         1613    140      600       240    2593
+
+    Upgrades             area   cost    saves  per watt  so far
+      Cavity fill     43.0000    860     1075      0.80    1075
+      New roof        20.0000   1200      500      2.40    1575
+      North cladding  12.5000   1500      391      3.84    1653
+      Double glazing   2.0000   1000      170      5.88    1823
+
+    No enclosed voids.
+
+- **Heated rooms** come largest total first. The office has 43 m² of wall, net of its window, which
+  lose 43 × 1.5 × 25 = 1,612.5 W.
+- **All heated rooms** leaves out what they pass to each other, since that cancels.
+- **Upgrades** come cheapest per watt first, and those that treat nothing last. Cavity fill saves
+  43 × (1.5 − 0.5) × 25 = 1,075 W, and costs 43 × 20 = 860, which is 0.80 for each watt.
+- **Saves** is for an upgrade alone. **So far** is for it and all above it together, each place
+  taking the lowest U-value that treats it. The cladding saves 391 W alone, but the cavity fill has
+  already treated that wall, so it adds only 12.5 × (0.5 − 0.25) × 25 = 78 W.
+
+Ties keep the plan's order. Figures are exact until they're printed, with halves rounded away from
+zero, so a printed row or column may seem not to add up. What rounds to zero prints as `-`.
+
 ## What's proved, and what's tested
 Proved for every plan that's accepted, starting from its rooms, windows, covers and ground levels as
 they were read:
@@ -117,11 +204,24 @@ they were read:
   ceiling and windows are the areas of just those pieces. The rows add up to the whole surface. Each
   of the heated rooms' totals has just the heated rooms' pieces that face what it names.
 
+Proved for `--heat`, starting from those pieces, and the temperatures, U-values and upgrades as they
+were read:
+- **Nothing missing is taken as zero.** The plan is refused exactly when a heated room lacks its own
+  temperature, one that it faces, or a U-value for a square centimeter where they differ.
+- **Each place has the plan's figures.** Each square centimeter of a heated room where the
+  temperatures differ is counted once, with that difference and the U-value of the line that wins.
+- **What one heated room loses to another, that one gains.** For each square centimeter between
+  them, the one straight opposite has the same U-value and the opposite difference.
+- **No watt is saved twice.** "So far" never falls, and never exceeds the sum of those upgrades' own
+  savings. Nor does it exceed all that's lost where an upgrade could help. That it's no lower than it
+  should be is only tested, as are the upgrades' own figures.
+
 Where the proofs stop:
 - They know only what the plan says. A shaft that's sealed in the real building but open in the
   plan, like those in the table above, isn't a void.
 - They begin after the plan's text is read, and end with the figures of each row. Laying those out
-  as text, under the right room and heading, is only tested.
+  as text, under the right room and heading, is only tested. For `--heat`, so is adding the losses
+  up into rows and columns.
 - They cover runs that finish. That the command never crashes or hangs is only tested.
 - The cube is tried in a box around the site, and the sky is that box's highest corner. The box is
   proved to reach well past every room and cover, and above and below every ground level. The cube
@@ -130,6 +230,7 @@ Where the proofs stop:
 
 Checked on every run, before anything is printed:
 - Two rooms have the same totals for the area between them, and for how much of it is window.
+- With `--heat`, the total that one heated room loses to another is the total that that one gains.
 
 Only tested, mostly by comparing random plans with a slow model that looks at one cubic centimeter
 at a time:
@@ -139,7 +240,10 @@ at a time:
   bounds, and that its rooms are in the plan's order.
 - The report's text, with its labels, the order of its rows and columns, and its square meters. The
   CSV, and the joining of pieces for it. The random plans are also enlarged and moved far from zero.
+- The tables of `--heat`: their sums, order and rounding, what each upgrade treats, costs and saves,
+  and which room is blamed for what's missing.
 - Reading a plan. That one which can be built is accepted, that a room in pieces, a window in
   midair or a bad cover is refused, and which line is blamed.
 - The exit codes, and campuses of 9,840 and 18,000 rooms. The larger has 2,250 buildings at
-  different levels, and has to take two seconds at most, with or without roofs.
+  different levels, and has to take two seconds at most, with or without roofs. With `--heat`,
+  18,000 rooms, 2,000 boxed `u` lines and 2,000 boxed upgrades have to take three seconds at most.

@@ -11,6 +11,8 @@ import ./random_plans { random_covered_plan, random_plan, with_heat }
 
 const annex: [u8] = embed "../examples/annex.plan"
 const annex_report: [u8] = embed "../examples/annex.report"
+const office: [u8] = embed "../examples/office.plan"
+const office_report: [u8] = embed "../examples/office.report"
 
 const hut = "thickness 30\nground 0\nroom heated Hut\nbox x 0..300 y 0..200 z 0..250\n"
 
@@ -21,6 +23,13 @@ fn with_tool(scene: fn()) {
 test "the example's report" with scenarios {
   with_tool(() => {
     expect run_command("annex") == CommandResult { stdout: annex_report.utf8_lossy() }
+  })
+}
+
+test "the worked example's heat loss" with scenarios {
+  with_tool(() => {
+    expect run_command("--heat -", input: office.utf8_lossy())
+      == CommandResult { stdout: office_report.utf8_lossy() }
   })
 }
 
@@ -470,6 +479,20 @@ test "a damaged plan is surveyed or refused, with no panic or hang" (position: u
   if new_byte is some(byte) { input[index] = byte } else { input.truncate(index) }
   output = tasks.isolated(limits: tasks.Limits { cpu: :total(1s), memory: 1 << 28 }, () => {
     output_for(input) catch e { e.message }
+  })
+
+  expect not output.is_empty()
+}
+
+test "a damaged plan gets its heat loss or is refused, with no panic or hang" (
+  position: u16,
+  new_byte: u8?,
+) {
+  var input = copy office
+  index = Int(position) % input.size
+  if new_byte is some(byte) { input[index] = byte } else { input.truncate(index) }
+  output = tasks.isolated(limits: tasks.Limits { cpu: :total(1s), memory: 1 << 28 }, () => {
+    output_for(input, shows_heat: true) catch e { e.message }
   })
 
   expect not output.is_empty()
