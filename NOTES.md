@@ -34,7 +34,7 @@
 - Boxes that share only an edge or a corner aren't joined.
 - Lines end in LF or CR LF. A CR by itself is a space, so it doesn't end a comment or a name.
 - Only one mistake is reported, and it needn't be the earliest. Lines that can't be read come first.
-  Rooms that overlap come last, but for what `--heat` finds missing.
+  Rooms that overlap come late, and anything that `--heat` finds missing comes last.
 - A window has to lie wholly on its room's surface. One that faces soil or a junction is accepted,
   and is shown in that row.
 - A floor or wall that's within the thickness of the soil faces the soil, unless a room is nearer.

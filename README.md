@@ -213,8 +213,8 @@ were read:
 - **What one heated room loses to another, that one gains.** For each square centimeter between
   them, the one straight opposite has the same U-value and the opposite difference.
 - **No watt is saved twice.** "So far" never falls, and never exceeds the sum of those upgrades' own
-  savings. Nor does it exceed all that's lost where an upgrade could help. That it's no lower than it
-  should be is only tested, as are the upgrades' own figures.
+  savings. Nor does it exceed all that's lost where an upgrade could help. That it's no lower than
+  it should be is only tested, as are the upgrades' own figures.
 
 Where the proofs stop:
 - They know only what the plan says. A shaft that's sealed in the real building but open in the
@@ -243,7 +243,7 @@ at a time:
 - The tables of `--heat`: their sums, order and rounding, what each upgrade treats, costs and saves,
   and which room is blamed for what's missing.
 - Reading a plan. That one which can be built is accepted, that a room in pieces, a window in
-  midair or a bad cover is refused, and which line is blamed.
+  midair, a bad cover or a bad number is refused, and which line is blamed.
 - The exit codes, and campuses of 9,840 and 18,000 rooms. The larger has 2,250 buildings at
   different levels, and has to take two seconds at most, with or without roofs. With `--heat`,
   18,000 rooms, 2,000 boxed `u` lines and 2,000 boxed upgrades have to take three seconds at most.
