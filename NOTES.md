@@ -1,13 +1,10 @@
 # Notes
 
 ## Open questions about the spec
-- **What seals a void?** Rooms are measured inside, so the gaps between them are walls. We take any
-  gap up to the stated thickness as solid. Air is wherever a cube 1 cm wider than that fits, and it
-  is outdoors only if the cube can slide there from the sky.
-- **When does a surface face soil or outdoors "inside" a well?** What it faces may be up to the
-  thickness away. We go by where that soil or air begins, and not by where the surface is.
-- **Is `20.50` a temperature with one decimal?** We count decimals as they're written, so it's
-  refused. So are `.5`, `20.` and a price of `60.0`.
+- **With `--heat --only`, where does heat go that's passed to a heated room that isn't chosen?** The
+  ticket has no row for it, but it doesn't cancel, so leaving it out would break rule 10. We count
+  it in the whole loss, and show it in a row `other heated rooms`. That row appears only if this
+  heat doesn't come to exactly zero. No upgrade treats it.
 
 ## Rules that must always hold
 1. A room's classified pieces add up to its whole surface: no part is left out or counted twice.
@@ -21,13 +18,22 @@
 8. A space that rooms, soil and covers seal is never counted as outdoors.
 9. A cover never changes a room's whole surface, its window area, or the area between two rooms.
 10. What one heated room loses to another, that one gains, so before rounding the rooms add up to
-    the whole loss.
+    the whole loss. With `--only`, the chosen rooms do.
 11. No watt is saved twice: "so far" never falls, and never exceeds the sum of those upgrades' own
     savings.
 12. A missing temperature or U-value is never taken as zero.
 13. Watts and costs are added and compared exactly, however large. They're rounded only to print.
+14. A chosen room's areas, pieces and watts are the same as without `--only`.
+15. With `--only`, every void and well that the full report lists is either listed or counted. That
+    is how rules 3 and 7 point out those that are next to no chosen room.
 
 ## Other rules that a user would notice
+- Rooms are measured inside, so any gap up to the stated thickness is solid wall. Air is wherever a
+  cube 1 cm wider than that fits, and it is outdoors only if the cube can slide there from the sky.
+- A surface faces soil or outdoors "inside" a well if that soil or air begins there, wherever the
+  surface itself is.
+- Decimals count as they're written, so a temperature of `20.50` is refused. So are `.5`, `20.` and
+  a price of `60.0`.
 - Every length in a plan is within 1,000,000,000 cm of zero.
 - Room names have to differ by more than case, and can't hold control characters. The same goes for
   upgrades' names, but an upgrade may have a room's name.
@@ -50,12 +56,18 @@
 - A shaft can be listed both as a void and as a well, if soil fills its lower part.
 - If a plan's thickness is 0, its first cover is the line at fault.
 - The heated rooms' totals leave out junctions, even where they're windows, and what faces a heated
-  room.
+  room, apart from the row `other heated rooms` of `--heat --only`.
 - In the CSV, a name that a spreadsheet would run as a formula or change as a number, such as 007 or
   1.10, gets a ' in front. One that looks like a date, such as DEC 1, stays as it is.
-- The CSV begins with a byte-order mark if a name isn't all ASCII, so that Excel can read it.
+- The CSV begins with a byte-order mark if a name in it isn't all ASCII, so that Excel can read it.
 - The box of a `u` line or an upgrade has three ranges, like a room's, so it can't be flat.
 - All that follows an upgrade's price is its name, even if it looks like a box.
 - `--heat` names one thing that the room is missing: its own temperature, or else one that it faces,
   or else a U-value. A room that faces one with no temperature is refused at its own line.
 - A plan with no heated room needs no temperatures, and its table of heated rooms has no rows.
+- `--only` compares its text with names as they're printed, with one space between words. The text
+  may end in a space, or begin with a dash. If the option is given twice, the last one counts.
+- `--heat --only` refuses a plan for what any heated room is missing, even one that isn't chosen.
+- With `--only`, an upgrade treats only where a chosen heated room loses heat. So lining an attic's
+  floor belongs to the heated room beneath, and not to the attic.
+- With `--only`, a void that no room faces is counted as elsewhere, even if every room is chosen.
