@@ -1,5 +1,6 @@
 // Lists every piece, with its place, as CSV for a spreadsheet.
 import csv
+import ./choice { Choice }
 import ./geometry { Axis }
 import ./labels
 import ./merging
@@ -13,10 +14,11 @@ const columns: List<Text> = [
   "x_from", "x_to", "y_from", "y_to", "z_from", "z_to", "square_meters",
 ]
 
-pub fn render(rooms: [Room], survey: Survey) -> Text {
+pub fn render(rooms: [Room], survey: Survey, choice: Choice) -> Text {
   var writer = csv.Writer.for_people(',', [:words], line_ending: :lf)
   writer.write_row(columns)
   for number, room in rooms {
+    if not choice.has(room) { continue }
     for piece in tidied(survey.pieces[number]) {
       description: List<Text> = [
         room.name,

@@ -1,14 +1,16 @@
-// walls [--pieces | --heat] PLAN
+// walls [--pieces | --heat] [--only TEXT] PLAN
 //
 // Exits with 1 for a mistake in the plan, 2 for a bad command line or a plan that can't be read,
 // and 3 if output was lost.
 import cli
 import io
 import system
+import ./choice { BadChoice, Choice }
 import ./heat_report
 import ./layout { Layout }
 import ./listing
 import ./parser
+import ./plan { Mistake }
 import ./report
 import ./survey { Survey }
 
@@ -17,16 +19,31 @@ data Options {
   plan: cli.FileOrDash,  // the site's rooms, or - for standard input
   pieces: Bool,          // list every piece and its place as CSV, in place of the report
   heat: Bool,            // print the heat loss and rank the upgrades, in place of the report
+  only: cli.AnyText?,    // show just the rooms whose names begin with TEXT
 } where not (pieces and heat), "--heat can't be used with --pieces"
 
-Options is cli.Cli { plan as "PLAN" }
+Options is cli.Cli { plan as "PLAN", only as "--only TEXT" }
 
-fn output_for(source: [u8], lists_pieces: Bool = false, shows_heat: Bool = false) -> Text {
+fn output_for(
+  source: [u8],
+  lists_pieces: Bool = false,
+  shows_heat: Bool = false,
+  choice: Choice = :whole_site,
+) -> Text {
   layout = Layout.of(parser.parse(source))
   survey = Survey.of(layout)
-  if shows_heat { return heat_report.render(layout.plan, survey) }
   rooms = layout.plan.rooms
-  if lists_pieces { listing.render(rooms, survey) } else { report.render(rooms, survey) }
+  output = if shows_heat {
+    heat_report.render(layout.plan, survey)
+  } else if lists_pieces {
+    listing.render(rooms, survey, choice)
+  } else {
+    report.render(rooms, survey)
+  }
+
+  // A mistake in the plan comes first, and that includes whatever --heat finds missing.
+  choice.check(rooms)
+  output
 }
 
 fn complain(exit_code: u8, message: Str) -> u8 {
@@ -36,8 +53,13 @@ fn complain(exit_code: u8, message: Str) -> u8 {
 fn main() -> u8 {
   options = cli.read<Options>("walls") catch e { return cli.report(e) }
   source = io.reader_or_stdin(options.plan.path()).read_all() catch e { return complain(2, "{e}") }
-  output = output_for(source, options.pieces, options.heat) catch e {
-    return complain(1, if e.line is some(line) { "line {line}: {e.message}" } else { e.message })
+  choice: Choice = if options.only is some(prefix) { :only(prefix.text()) } else { :whole_site }
+  output = output_for(source, options.pieces, options.heat, choice) catch e {
+    return match e {
+      Mistake { line: some(line), message } => complain(1, "line {line}: {message}")
+      Mistake { line: none, message } => complain(1, message)
+      BadChoice { message } => complain(2, message)
+    }
   }
 
   io.with_stdout(add => add(output)) catch e { return complain(3, "the output is incomplete: {e}") }

@@ -478,7 +478,7 @@ test "a damaged plan is surveyed or refused, with no panic or hang" (position: u
   index = Int(position) % input.size
   if new_byte is some(byte) { input[index] = byte } else { input.truncate(index) }
   output = tasks.isolated(limits: tasks.Limits { cpu: :total(1s), memory: 1 << 28 }, () => {
-    output_for(input) catch e { e.message }
+    output_for(input) catch Mistake(e) { e.message }
   })
 
   expect not output.is_empty()
@@ -492,7 +492,7 @@ test "a damaged plan gets its heat loss or is refused, with no panic or hang" (
   index = Int(position) % input.size
   if new_byte is some(byte) { input[index] = byte } else { input.truncate(index) }
   output = tasks.isolated(limits: tasks.Limits { cpu: :total(1s), memory: 1 << 28 }, () => {
-    output_for(input, shows_heat: true) catch e { e.message }
+    output_for(input, shows_heat: true) catch Mistake(e) { e.message }
   })
 
   expect not output.is_empty()
@@ -609,7 +609,7 @@ fn checked_heat(seed: u64) -> List<Verdict> {
         == lines
       :refused(room) => {
         index = source.lines().find("room heated {plan.rooms[room].name}") else panic("no room")
-        expect (output_for(source, shows_heat: true) catch e { "line {e.line else 0}" })
+        expect (output_for(source, shows_heat: true) catch Mistake(e) { "line {e.line else 0}" })
           == "line {index + 1}"
       }
     }
@@ -618,4 +618,76 @@ fn checked_heat(seed: u64) -> List<Verdict> {
   }
 
   verdicts
+}
+
+const labs = """
+  thickness 30
+  ground -15
+  room heated Lab 1
+  box x 0..400 y 0..500 z 0..250
+  window x 100..300 y 0 z 100..200
+  room unheated Old Lab store
+  box x 420..620 y 0..500 z 0..250
+  room heated Lab 2
+  box x 0..400 y 0..500 z 280..530
+  room heated lab annex
+  box x 2000..2300 y 0..300 z 0..250
+
+  """
+
+test "--only lists just the chosen rooms' pieces, which still name their neighbors" with scenarios {
+  with_tool(() => {
+    expect run_command("--pieces --only 'Old Lab' -", input: labs) == CommandResult {
+      stdout: """
+        room,heating,side,faces,kind,x_from,x_to,y_from,y_to,z_from,z_to,square_meters
+        Old Lab store,unheated,west,heated room Lab 1,opaque,420,420,0,500,0,250,12.5000
+        Old Lab store,unheated,east,outdoors,opaque,620,620,0,500,0,250,12.5000
+        Old Lab store,unheated,south,outdoors,opaque,420,620,0,0,0,250,5.0000
+        Old Lab store,unheated,north,outdoors,opaque,420,620,500,500,0,250,5.0000
+        Old Lab store,unheated,floor,soil,opaque,420,620,0,500,0,0,10.0000
+        Old Lab store,unheated,ceiling,outdoors,opaque,420,620,0,500,250,250,10.0000
+
+        """,
+    }
+  })
+}
+
+test "a text that's empty or chooses no room is refused, and quoted" with scenarios {
+  mode = each("", "--pieces", "--heat")
+  with_tool(() => {
+    expect run_command("{mode} --only ffice -", input: office)
+      == CommandResult { exit_code: 2, stderr: "walls: no room's name begins with 'ffice'\n" }
+    expect run_command("{mode} --only '' -", input: office) == CommandResult {
+      exit_code: 2,
+      stderr: "walls: --only needs the beginning of a room's name, and '' is empty\n",
+    }
+  })
+}
+
+test "a word in the middle of a name chooses no room" with scenarios {
+  with_tool(() => {
+    expect run_command("--only store -", input: labs)
+      == CommandResult { exit_code: 2, stderr: "walls: no room's name begins with 'store'\n" }
+  })
+}
+
+test "a mistake anywhere in the plan is refused first, whatever is chosen" with scenarios {
+  prefix = each("Lab", "Office", "Nothing", "''")
+  shed = "room heated Shed\nbox x 2200..2500 y 0..300 z 0..250\n"
+  with_tool(() => {
+    expect run_command("--only {prefix} -", input: labs + shed) == CommandResult {
+      exit_code: 1,
+      stderr: "walls: line 13: Shed overlaps lab annex, whose box is on line 11\n",
+    }
+
+    expect run_command("--heat --only {prefix} -", input: unfinished)
+      == run_command("--heat -", input: unfinished)
+  })
+}
+
+test "the text may begin with a dash, as a name may" with scenarios {
+  with_tool(() => {
+    listing = run_command("--pieces --only -B -", input: labs.replace("lab annex", "-B1")).stdout
+    expect csv.rows(listing, ',')[1..].map(row => row[0]) == List.filled(6, "'-B1")
+  })
 }

@@ -1,0 +1,25 @@
+// Which rooms the output is about. The whole plan is checked and surveyed, whatever is chosen.
+import ./plan { Room }
+
+pub type Choice = whole_site | only(prefix: Text)
+
+// Why a choice is refused.
+pub data BadChoice { message: Text }
+
+pub fn Choice.has(self, room: Room) -> Bool {
+  match self {
+    :whole_site => true
+    :only(prefix) => room.name.starts_with(prefix)
+  }
+}
+
+pub fn Choice.check(self, rooms: [Room]) {
+  :only(prefix) = self else return
+  if prefix.is_empty() {
+    fail BadChoice { message: "--only needs the beginning of a room's name, and '' is empty" }
+  }
+
+  if not rooms.any(room => @has(room)) {
+    fail BadChoice { message: "no room's name begins with '{prefix}'" }
+  }
+}
