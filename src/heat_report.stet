@@ -15,7 +15,7 @@ pub fn render(plan: Plan, survey: Survey) -> Text {
     rows += upgrade_rows(upgrades.rank(plan.upgrades, flows, plan.rooms))
   }
 
-  report.page("Heat loss in watts.", rows, plan.rooms, survey)
+  report.page("Heat loss in watts.", rows, plan.rooms, survey, :whole_site)
 }
 
 // The largest total comes first.

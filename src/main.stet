@@ -38,7 +38,7 @@ fn output_for(
   } else if lists_pieces {
     listing.render(rooms, survey, choice)
   } else {
-    report.render(rooms, survey)
+    report.render(rooms, survey, choice)
   }
 
   // A mistake in the plan comes first, and that includes whatever --heat finds missing.

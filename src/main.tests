@@ -691,3 +691,146 @@ test "the text may begin with a dash, as a name may" with scenarios {
     expect csv.rows(listing, ',')[1..].map(row => row[0]) == List.filled(6, "'-B1")
   })
 }
+
+test "--only reports on the chosen rooms, and totals just those" with scenarios {
+  with_tool(() => {
+    expect run_command("--only Lab -", input: labs) == CommandResult {
+      stdout: """
+        Areas in square meters. Walls, floor and ceiling are net of windows.
+        Only rooms that begin with 'Lab': 2 of 4.
+
+        Lab 1 (heated)                   walls    floor  ceiling  windows    total
+          outdoors                     30.5000        -        -   2.0000  32.5000
+          soil                               -  20.0000        -        -  20.0000
+          unheated room Old Lab store  12.5000        -        -        -  12.5000
+          heated room Lab 2                  -        -  20.0000        -  20.0000
+          whole surface                43.0000  20.0000  20.0000   2.0000  85.0000
+
+        Lab 2 (heated)                   walls    floor  ceiling  windows    total
+          outdoors                     45.0000        -  20.0000        -  65.0000
+          heated room Lab 1                  -  20.0000        -        -  20.0000
+          whole surface                45.0000  20.0000  20.0000        -  85.0000
+
+        All heated rooms                 walls    floor  ceiling  windows    total
+          outdoors                     75.5000        -  20.0000   2.0000  97.5000
+          soil                               -  20.0000        -        -  20.0000
+          voids                              -        -        -        -        -
+          unheated rooms               12.5000        -        -        -  12.5000
+
+        No enclosed voids.
+
+        """,
+    }
+  })
+}
+
+// Arts and Music each stand around a void, and the gym around a well.
+const courts = """
+  thickness 30
+  ground -15
+  room heated Arts
+  box x 0..500 y 0..200 z 0..250
+  box x 0..500 y 300..500 z 0..250
+  box x 0..200 y 0..500 z 0..250
+  box x 300..500 y 0..500 z 0..250
+  cover x 0..500 y 0..500 z 280
+  room heated Music
+  box x 1000..1500 y 0..200 z 0..250
+  box x 1000..1500 y 300..500 z 0..250
+  box x 1000..1200 y 0..500 z 0..250
+  box x 1300..1500 y 0..500 z 0..250
+  cover x 1000..1500 y 0..500 z 280
+  room heated Gym
+  box x 2000..2500 y 0..200 z 0..250
+  box x 2000..2500 y 300..500 z 0..250
+  box x 2000..2200 y 0..500 z 0..250
+  box x 2300..2500 y 0..500 z 0..250
+  room heated Lodge
+  box x 3000..3300 y 0..300 z 0..250
+
+  """
+
+test "--only lists a chosen room's void by its own number, and counts the other shafts" {
+  expect output_for(courts, choice: :only("Music")) == """
+    Areas in square meters. Walls, floor and ceiling are net of windows.
+    Only rooms that begin with 'Music': 1 of 4.
+
+    Music (heated)      walls    floor  ceiling  windows     total
+      outdoors        50.0000        -  24.0000        -   74.0000
+      soil                  -  24.0000        -        -   24.0000
+      void 2          10.0000        -        -        -   10.0000
+      whole surface   60.0000  24.0000  24.0000        -  108.0000
+
+    All heated rooms    walls    floor  ceiling  windows     total
+      outdoors        50.0000        -  24.0000        -   74.0000
+      soil                  -  24.0000        -        -   24.0000
+      voids           10.0000        -        -        -   10.0000
+      unheated rooms        -        -        -        -         -
+
+    Enclosed voids, which may be forgotten shafts:
+      void 2 lies within x 1200..1300 y 200..300 z -15..280, next to Music
+    Elsewhere on the site: voids 1, wells 1.
+
+    """
+}
+
+test "--only doesn't say that there are no voids if they're all elsewhere" {
+  expect output_for(courts, choice: :only("Gym")) == """
+    Areas in square meters. Walls, floor and ceiling are net of windows.
+    Only rooms that begin with 'Gym': 1 of 4.
+
+    Gym (heated)        walls    floor  ceiling  windows     total
+      outdoors        60.0000        -  24.0000        -   84.0000
+      soil                  -  24.0000        -        -   24.0000
+      whole surface   60.0000  24.0000  24.0000        -  108.0000
+
+    All heated rooms    walls    floor  ceiling  windows     total
+      outdoors        60.0000        -  24.0000        -   84.0000
+      soil                  -  24.0000        -        -   24.0000
+      voids                 -        -        -        -         -
+      unheated rooms        -        -        -        -         -
+
+    Wells, open above or below, which may be forgotten shafts:
+      well 1 lies within x 2200..2300 y 200..300 z -30..280, next to Gym
+    Elsewhere on the site: voids 2, wells 0.
+
+    """
+}
+
+// The lines that follow the report's tables.
+fn notes_for(plan: Str, prefix: Str) -> List<Text> {
+  lines = output_for(plan, choice: :only(prefix)).lines().map(line => Text(line))
+  copy lines[1 + (lines.find_last_where(line => line.is_empty()) else panic("no tables"))..]
+}
+
+test "--only leaves out both headings if no shaft is next to a chosen room" {
+  expect notes_for(courts, "Lodge") == ["Elsewhere on the site: voids 2, wells 1."]
+  expect notes_for(
+    around_shaft(ground: -15) + "room heated Far\nbox x 2000..2100 y 0..99 z 0..99",
+    "Far",
+  ) == ["No enclosed voids.", "Elsewhere on the site: voids 0, wells 1."]
+}
+
+test "a listed void or well still names the rooms that aren't chosen" {
+  expect notes_for(around_shaft(ground: -15), "Lab") == [
+    "No enclosed voids.",
+    wells_heading,
+    "  well 1 lies within x 300..440 y 230..370 z -30..310, next to Office, Lab",
+  ]
+
+  expect notes_for(around_shaft(ground: -15) + roof, "Lab") == [
+    "Enclosed voids, which may be forgotten shafts:",
+    "  void 1 lies within x 300..440 y 230..370 z -15..310, next to Office, Lab",
+  ]
+}
+
+test "a void that no room faces is counted, even if every room is chosen" {
+  tank = """
+    cover x 9000 y 0..100 z 0..500
+    cover x 9100 y 0..100 z 0..500
+    cover x 9000..9100 y 0 z 0..500
+    cover x 9000..9100 y 100 z 0..500
+    cover x 9000..9100 y 0..100 z 500
+    """
+  expect notes_for(hut + tank, "Hut") == ["Elsewhere on the site: voids 1, wells 0."]
+}

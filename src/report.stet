@@ -1,14 +1,16 @@
 // The report for people: areas by room and exposure, the heated rooms' totals, voids and wells.
 import unicode
+import ./choice { Choice }
 import ./labels
 import ./plan { Room }
 import ./surroundings { Exposure }
 import ./survey { Piece, Survey, Well }
 import ./totals { Areas }
 
-pub fn render(rooms: [Room], survey: Survey) -> Text {
+pub fn render(rooms: [Room], survey: Survey, choice: Choice) -> Text {
   var rows = List<List<Text>>()
   for number, room in rooms {
+    if not choice.has(room) { continue }
     pieces = survey.pieces[number]
     rows += heading("{room.name} ({labels.heating(room)})")
     for row in totals.by_exposure(pieces) {
@@ -19,18 +21,26 @@ pub fn render(rooms: [Room], survey: Survey) -> Text {
   }
 
   rows += heading("All heated rooms")
-  for loss in Loss.all { rows.push(cells(loss.label, heat_loss(loss, rooms, survey))) }
+  for loss in Loss.all {
+    rows.push(cells(loss.label, heat_loss(loss, rooms, survey, choice)))
+  }
 
-  page("Areas in square meters. Walls, floor and ceiling are net of windows.", rows, rooms, survey)
+  title = "Areas in square meters. Walls, floor and ceiling are net of windows."
+  page(title, rows, rooms, survey, choice)
 }
 
 // The title, the rows in columns, and then the voids and wells.
-pub fn page(title: Str, rows: [List<Text>], rooms: [Room], survey: Survey) -> Text {
+pub fn page(title: Str, rows: [List<Text>], rooms: [Room], survey: Survey, choice: Choice) -> Text {
   "{title}\n"
+    + choice_note(rooms, choice)
     + unicode.format_table(rows, [:left, :right, :right, :right, :right, :right])
     + "\n"
-    + void_notes(rooms, survey)
-    + well_notes(rooms, survey.wells)
+    + shaft_notes(rooms, survey, choice)
+}
+
+fn choice_note(rooms: [Room], choice: Choice) -> Text {
+  :only(prefix) = choice else return ""
+  "Only rooms that begin with '{prefix}': {rooms.count(room => choice.has(room))} of {rooms.size}.\n"
 }
 
 // What a heated room can lose heat to.
@@ -52,10 +62,11 @@ pub fn loss_to(exposure: Exposure, rooms: [Room]) -> Loss? {
 }
 
 // The pieces of the first `count` rooms that belong in this row of the heated rooms' totals.
-spec fn losing(loss: Loss, rooms: [Room], survey: Survey, count: Int) -> [Piece] {
+spec fn losing(loss: Loss, rooms: [Room], survey: Survey, choice: Choice, count: Int) -> [Piece] {
   range_list(0, count).flat_map(number => {
     if rooms.get(number) is some(room)
         and room.is_heated
+        and choice.has(room)
         and survey.pieces.get(number) is some(own) {
       own.filter(piece => is_loss(loss, piece.exposure, rooms))
     } else {
@@ -74,23 +85,55 @@ spec fn is_loss(loss: Loss, exposure: Exposure, rooms: [Room]) -> Bool {
   }
 }
 
-fn heat_loss(loss: Loss, rooms: [Room], survey: Survey) -> Areas {
-  claim result.tallies(losing(loss, rooms, survey, rooms.size))
+fn heat_loss(loss: Loss, rooms: [Room], survey: Survey, choice: Choice) -> Areas {
+  claim result.tallies(losing(loss, rooms, survey, choice, rooms.size))
 
   var pieces = List<Piece>()
   for number, room in rooms {
-    invariant pieces == losing(loss, rooms, survey, number)
+    invariant pieces == losing(loss, rooms, survey, choice, number)
 
-    if not room.is_heated { continue }
+    if not room.is_heated or not choice.has(room) { continue }
     pieces += survey.pieces[number].filter(piece => loss_to(piece.exposure, rooms) == loss)
   }
 
   Areas.of(pieces)
 }
 
-// Says where each void is, and which rooms face it.
-fn void_notes(rooms: [Room], survey: Survey) -> Text {
+// Each void and well is either listed or counted.
+fn shaft_notes(rooms: [Room], survey: Survey, choice: Choice) -> Text {
+  voids = listed_voids(rooms, survey, choice)
+  wells = listed_wells(rooms, survey.wells, choice)
+  notes = void_notes(rooms, survey, voids) + well_notes(rooms, survey.wells, wells)
+  (other_voids, other_wells) = (survey.voids.size - voids.size, survey.wells.size - wells.size)
+  if other_voids == 0 and other_wells == 0 { return notes }
+  notes + "Elsewhere on the site: voids {other_voids}, wells {other_wells}.\n"
+}
+
+// The positions of the voids that a chosen room faces. The whole site also has those that none
+// does.
+fn listed_voids(rooms: [Room], survey: Survey, choice: Choice) -> List<Size> {
+  var is_listed = List.filled(survey.voids.size, choice is :whole_site)
+  for number, room in rooms {
+    if not choice.has(room) { continue }
+    for piece in survey.pieces[number] {
+      if piece.exposure is :void(void) { is_listed[void] = true }
+    }
+  }
+
+  positions(survey.voids.size).filter(void => is_listed[void])
+}
+
+// The positions of the wells that are next to a chosen room.
+fn listed_wells(rooms: [Room], wells: [Well], choice: Choice) -> List<Size> {
+  positions(wells.size).filter(at => wells[at].rooms.any(room => choice.has(rooms[room])))
+}
+
+fn positions(count: Size) -> List<Size> { List.filled_by(count, at => Size(at)) }
+
+// Says where each listed void is, and which rooms face it.
+fn void_notes(rooms: [Room], survey: Survey, listed: [Size]) -> Text {
   if survey.voids.is_empty() { return "No enclosed voids.\n" }
+  if listed.is_empty() { return "" }
 
   var names = List.filled(survey.voids.size, Set<Text>())
   for number, room in rooms {
@@ -100,8 +143,8 @@ fn void_notes(rooms: [Room], survey: Survey) -> Text {
   }
 
   var notes = "Enclosed voids, which may be forgotten shafts:\n"
-  for void, bounds in survey.voids {
-    notes += "  {labels.void(void)} lies within {labels.cuboid(bounds)}"
+  for void in listed {
+    notes += "  {labels.void(void)} lies within {labels.cuboid(survey.voids[void])}"
     if not names[void].is_empty() { notes += ", next to {names[void].keys().join(", ")}" }
     notes += "\n"
   }
@@ -109,12 +152,13 @@ fn void_notes(rooms: [Room], survey: Survey) -> Text {
   notes
 }
 
-// Says where each well is, and which rooms are next to it.
-fn well_notes(rooms: [Room], wells: [Well]) -> Text {
-  if wells.is_empty() { return "" }
+// Says where each listed well is, and which rooms are next to it.
+fn well_notes(rooms: [Room], wells: [Well], listed: [Size]) -> Text {
+  if listed.is_empty() { return "" }
 
   var notes = "Wells, open above or below, which may be forgotten shafts:\n"
-  for at, well in wells {
+  for at in listed {
+    well = wells[at]
     names = well.rooms.map(room => rooms[room].name).join(", ")
     notes += "  well {at + 1} lies within {labels.cuboid(well.bounds)}, next to {names}\n"
   }
