@@ -1,5 +1,6 @@
 // The report for --heat: each heated room's loss, what they all lose to, and the upgrades.
 import big { Integer }
+import ./choice { Choice }
 import ./heat { Flow, Power, one_watt }
 import ./labels
 import ./matching { column_of }
@@ -8,40 +9,60 @@ import ./report { Loss, heading, loss_to }
 import ./survey { Survey }
 import ./upgrades { Job, Step, one_coin }
 
-pub fn render(plan: Plan, survey: Survey) -> Text {
-  flows = heat.flows_of(plan, survey)
-  var rows = room_rows(plan.rooms, flows) + total_rows(plan.rooms, flows)
+pub fn render(plan: Plan, survey: Survey, choice: Choice) -> Text {
+  flows = chosen_flows(heat.flows_of(plan, survey), plan.rooms, choice)
+  var rows = room_rows(plan.rooms, flows, choice) + total_rows(plan.rooms, flows, choice)
   if not plan.upgrades.is_empty() {
-    rows += upgrade_rows(upgrades.rank(plan.upgrades, flows, plan.rooms))
+    var steps = upgrades.rank(plan.upgrades, flows, plan.rooms)
+    if choice is :only(_) { steps.retain(step => step.job.area > 0) }
+    if not steps.is_empty() { rows += upgrade_rows(steps) }
   }
 
-  report.page("Heat loss in watts.", rows, plan.rooms, survey, :whole_site)
+  report.page("Heat loss in watts.", rows, plan.rooms, survey, choice)
+}
+
+// A chosen room keeps its flows, and any other has none.
+fn chosen_flows(take flows: List<List<Flow>>, rooms: [Room], choice: Choice) -> List<List<Flow>> {
+  for number, room in rooms {
+    if not choice.has(room) { flows[number].clear() }
+  }
+
+  flows
 }
 
 // The largest total comes first.
-fn room_rows(rooms: [Room], flows: [List<Flow>]) -> List<List<Text>> {
+fn room_rows(rooms: [Room], flows: [List<Flow>], choice: Choice) -> List<List<Text>> {
   var losses = List<(Text, Watts)>()
   for number, room in rooms {
-    if room.is_heated { losses.push((room.name, Watts.of(flows[number]))) }
+    if room.is_heated and choice.has(room) { losses.push((room.name, Watts.of(flows[number]))) }
   }
 
   losses.sort_by(((_, watts)) => -watts.total())
   heading("Heated rooms") + losses.map(((name, watts)) => cells(name, watts))
 }
 
-fn total_rows(rooms: [Room], flows: [List<Flow>]) -> List<List<Text>> {
-  var parts = [Watts {}; 4], whole = Watts {}
+// What chosen heated rooms pass to each other cancels. What they pass to other heated rooms
+// needn't, and then they only add up to the whole loss if it has that too.
+fn total_rows(rooms: [Room], flows: [List<Flow>], choice: Choice) -> List<List<Text>> {
+  var parts = [Watts {}; 4], whole = Watts {}, passed_on = Watts {}
   for own in flows {
     for flow in own {
-      loss = loss_to(flow.piece.exposure, rooms) else continue
-      parts[Int(loss)].add(flow)
-      whole.add(flow)
+      if loss_to(flow.piece.exposure, rooms) is some(loss) {
+        parts[Int(loss)].add(flow)
+        whole.add(flow)
+      } else if flow.piece.exposure is :room(other) and not choice.has(rooms[other]) {
+        passed_on.add(flow)
+      }
     }
   }
 
-  heading("All heated rooms")
-    + Loss.all.map(loss => cells(loss.label, parts[Int(loss)]))
-    + [cells("whole loss", whole)]
+  var rows = heading("All heated rooms") + Loss.all.map(loss => cells(loss.label, parts[Int(loss)]))
+  if passed_on.total() != 0 {
+    rows.push(cells("other heated rooms", passed_on))
+    for column, power in passed_on.columns { whole.columns[column] += power }
+  }
+
+  rows + [cells("whole loss", whole)]
 }
 
 fn upgrade_rows(steps: [Step]) -> List<List<Text>> {

@@ -1,14 +1,14 @@
 import ./layout { Layout }
 import ./parser
 
-fn report_for(source: Str) -> Text {
+fn report_for(source: Str, choice: Choice = :whole_site) -> Text {
   layout = Layout.of(parser.parse(source))
-  render(layout.plan, Survey.of(layout))
+  render(layout.plan, Survey.of(layout), choice)
 }
 
 // With one space between words.
-fn lines_for(source: Str) -> List<Text> {
-  report_for(source).lines().map(line => line.words().list().join(" "))
+fn lines_for(source: Str, choice: Choice = :whole_site) -> List<Text> {
+  report_for(source, choice).lines().map(line => line.words().list().join(" "))
 }
 
 test "boxes give parts of a wall and a floor their own U-values" {
@@ -314,4 +314,69 @@ test "the largest room's figures are exact, down to one square centimeter" {
     "Walls 1600000000000000.0000 1600000000000000000000 6335683200000000000 252.54 6335683200000000000",
     "Roof 400000000000000.0000 400000000000000000000 1583920800000000000 252.54 7919604000000000000",
   ]
+}
+
+// Three floors of 16 square meters, each with 40 of outer wall. The wing has the upper two.
+fn floors(hall: Int, wing_1: Int, wing_2: Int) -> Text {
+  """
+    thickness 30
+    ground -15
+    temperature outdoors 0
+    temperature soil 10
+    u walls outdoors 1
+    u ceiling outdoors 0.5
+    u floor soil 0.5
+    u floor rooms 2
+    room heated Hall
+    temperature {hall}
+    box x 0..400 y 0..400 z 0..250
+    room heated Wing 1
+    temperature {wing_1}
+    box x 0..400 y 0..400 z 280..530
+    room heated Wing 2
+    temperature {wing_2}
+    box x 0..400 y 0..400 z 560..810
+    upgrade floor rooms 0.5 price 10 Quilt
+    """
+}
+
+test "chosen rooms add up to the whole loss, even if they warm a heated room that isn't chosen" {
+  expect report_for(floors(hall: 15, wing_1: 20, wing_2: 18), :only("Wing")) == """
+    Heat loss in watts.
+    Only rooms that begin with 'Wing': 2 of 3.
+
+    Heated rooms          walls  floor  ceiling  windows  total
+      Wing 1                800    160       64        -   1024
+      Wing 2                720    -64      144        -    800
+
+    All heated rooms      walls  floor  ceiling  windows  total
+      outdoors             1520      -      144        -   1664
+      soil                    -      -        -        -      -
+      voids                   -      -        -        -      -
+      unheated rooms          -      -        -        -      -
+      other heated rooms      -    160        -        -    160
+      whole loss           1520    160      144        -   1824
+
+    No enclosed voids.
+
+    """
+}
+
+test "heat that's gained from a heated room that isn't chosen lowers the whole loss" {
+  lines = lines_for(floors(hall: 15, wing_1: 20, wing_2: 18), :only("Hall"))
+  expect lines.has("Hall 600 40 -160 - 480")
+  expect lines.has("other heated rooms - - -160 - -160")
+  expect lines.has("whole loss 600 40 -160 - 480")
+}
+
+test "other heated rooms get no row if what's passed to them comes to nothing" {
+  (below, above) = each((20, 20), (15, 25))
+  lines = lines_for(floors(hall: below, wing_1: 20, wing_2: above), :only("Wing 1"))
+  expect lines[10..12] == ["unheated rooms - - - - -", "whole loss 800 - - - 800"]
+}
+
+test "lining a floor belongs to the heated room beneath, and not to the attic" {
+  plan = floors(hall: 20, wing_1: 20, wing_2: 10).replace("heated Wing 2", "unheated Attic")
+  expect lines_for(plan, :only("Wing")).has("Quilt 16.0000 160 240 0.67 240")
+  expect not report_for(plan, :only("Attic")).contains("Upgrades")
 }

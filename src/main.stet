@@ -34,7 +34,7 @@ fn output_for(
   survey = Survey.of(layout)
   rooms = layout.plan.rooms
   output = if shows_heat {
-    heat_report.render(layout.plan, survey)
+    heat_report.render(layout.plan, survey, choice)
   } else if lists_pieces {
     listing.render(rooms, survey, choice)
   } else {

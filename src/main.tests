@@ -834,3 +834,68 @@ test "a void that no room faces is counted, even if every room is chosen" {
     """
   expect notes_for(hut + tank, "Hut") == ["Elsewhere on the site: voids 1, wells 0."]
 }
+
+const labs_heat = """
+  temperature heated 20
+  temperature unheated 8
+  temperature outdoors -5
+  temperature soil 10
+  u walls outdoors 1.5
+  u ceiling outdoors 1.2
+  u floor soil 0.7
+  u windows outdoors 4.8
+  u walls rooms 2
+  upgrade ceiling outdoors 0.2 price 60 New roof
+  upgrade walls outdoors 0.25 x 1990..2310 y -10..310 z 0..250 price 120 Annex cladding
+  upgrade walls outdoors 0.5 price 20 Cavity fill
+
+  """
+
+test "--heat --only ranks the upgrades on the chosen rooms, without those that treat none"
+    with scenarios {
+  with_tool(() => {
+    expect run_command("--heat --only Lab -", input: labs + labs_heat) == CommandResult {
+      stdout: """
+        Heat loss in watts.
+        Only rooms that begin with 'Lab': 2 of 4.
+
+        Heated rooms        walls  floor  ceiling   windows   total
+          Lab 2              1688      -      600         -    2288
+          Lab 1              1444    140        -       240    1824
+
+        All heated rooms    walls  floor  ceiling   windows   total
+          outdoors           2831      -      600       240    3671
+          soil                  -    140        -         -     140
+          voids                 -      -        -         -       -
+          unheated rooms      300      -        -         -     300
+          whole loss         3131    140      600       240    4111
+
+        Upgrades             area   cost    saves  per watt  so far
+          Cavity fill     75.5000   1510     1888      0.80    1888
+          New roof        20.0000   1200      500      2.40    2388
+
+        No enclosed voids.
+
+        """,
+    }
+  })
+}
+
+test "--heat --only has no heated rooms and no upgrades if just an unheated room is chosen" {
+  expect output_for(labs + labs_heat, shows_heat: true, choice: :only("Old")) == """
+    Heat loss in watts.
+    Only rooms that begin with 'Old': 1 of 4.
+
+    Heated rooms      walls  floor  ceiling  windows  total
+
+    All heated rooms  walls  floor  ceiling  windows  total
+      outdoors            -      -        -        -      -
+      soil                -      -        -        -      -
+      voids               -      -        -        -      -
+      unheated rooms      -      -        -        -      -
+      whole loss          -      -        -        -      -
+
+    No enclosed voids.
+
+    """
+}
