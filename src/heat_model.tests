@@ -2,7 +2,7 @@
 // time. It shares only types with the real code.
 import ./geometry { Cuboid }
 import ./model { Findings, Outcome, Point }
-import ./model_output { Placing }
+import ./model_output { Placing, is_chosen }
 import ./plan { Plan, Target, Upgrade }
 import ./surroundings { Exposure }
 
@@ -10,12 +10,20 @@ import ./surroundings { Exposure }
 data Side { cell: Point, step: Point, column: Text }
 
 // A square centimeter of a heated room. Between two rooms, it has two sides.
-data Square { room: Size, label: Text, facing: Text, sides: List<Side>, drop: Int = 0, u: Int = 0 }
+data Square {
+  room: Size,
+  exposure: Exposure,
+  label: Text,
+  facing: Text,
+  sides: List<Side>,
+  drop: Int = 0,
+  u: Int = 0,
+}
 
 // The report's lines with one space between words, or the first room that's missing something.
 pub type Verdict = report(List<Text>) | refused(room: Size)
 
-pub fn verdict(plan: Plan, outcome: Outcome, placing: Placing) -> Verdict {
+pub fn verdict(plan: Plan, outcome: Outcome, placing: Placing, only: Str?) -> Verdict {
   var squares = List<Square>()
   for number, room in plan.rooms {
     if room.is_heated {
@@ -23,8 +31,12 @@ pub fn verdict(plan: Plan, outcome: Outcome, placing: Placing) -> Verdict {
     }
   }
 
-  var lines: List<Text> = ["Heat loss in watts.", "", "Heated rooms {columns.join(" ")} total"]
-  heated = List.filled_by(plan.rooms.size, room => room).filter(room => plan.rooms[room].is_heated)
+  squares.retain(square => is_chosen(plan, square.room, only))
+  var lines: List<Text> = ["Heat loss in watts."]
+  lines += model_output.subtitle(plan, only) + ["", "Heated rooms {columns.join(" ")} total"]
+  heated = List
+    .filled_by(plan.rooms.size, room => room)
+    .filter(room => plan.rooms[room].is_heated and is_chosen(plan, room, only))
   for room in heated.sorted_by(room => -loss(squares.filter(square => square.room == room))) {
     lines.push(row(plan.rooms[room].name, squares.filter(square => square.room == room), placing))
   }
@@ -36,10 +48,27 @@ pub fn verdict(plan: Plan, outcome: Outcome, placing: Placing) -> Verdict {
     lines.push(row(title, outward.filter(square => square.facing == facing), placing))
   }
 
-  lines.push(row("whole loss", outward, placing))
-  lines += upgrade_lines(plan.upgrades, outward.filter(square => square.drop > 0), placing)
+  // The rooms have to add up to the whole loss, and this row is there only if they wouldn't.
+  var whole = copy outward
+  if loss(squares) != loss(outward) {
+    passed_on = squares.filter(square => {
+      square.exposure is :room(other)
+        and plan.rooms[other].is_heated
+        and not is_chosen(plan, other, only)
+    })
 
-  areas = model_output.report(plan, outcome, placing)
+    lines.push(row("other heated rooms", passed_on, placing))
+    whole += passed_on
+  }
+
+  expect loss(whole) == loss(squares)
+  lines.push(row("whole loss", whole, placing))
+  losing = outward.filter(square => square.drop > 0)
+  upgrades =
+    plan.upgrades.filter(upgrade => only is none or losing.any(square => treats(upgrade, square)))
+  lines += upgrade_lines(upgrades, losing, placing)
+
+  areas = model_output.report(plan, outcome, placing, only)
   :report(lines + areas[areas.find_last_where(line => line.is_empty()) else panic("no notes")..])
 }
 
@@ -53,6 +82,7 @@ fn squares_of(room: Size, plan: Plan, findings: Findings) -> List<Square>? {
     if owner != room or exposure == :junction or exposure == :room(room) { continue }
     var square = Square {
       room,
+      exposure,
       label: model_output.label(plan, room, exposure),
       facing: facing_name(exposure),
       sides: [side(cell, step, is_window)],

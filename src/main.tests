@@ -7,7 +7,7 @@ import ./heat_model { Verdict }
 import ./model { Findings, Point }
 import ./model_output { Placing }
 import ./plan { Plan }
-import ./random_plans { random_covered_plan, random_plan, with_heat }
+import ./random_plans { any_prefix, random_covered_plan, random_plan, with_heat }
 
 const annex: [u8] = embed "../examples/annex.plan"
 const annex_report: [u8] = embed "../examples/annex.report"
@@ -524,11 +524,20 @@ fn check_output(plan: Plan, seed: u64) {
   outcome = model.survey(plan)
   placing = placings[Int(seed % 3)]
   source = model_output.source(plan, placing)
-  expect output_for(source).lines().map(line => line.words().list().join(" "))
-    == model_output.report(plan, outcome, placing)
+  expect squeezed(output_for(source)) == model_output.report(plan, outcome, placing, only: none)
+  listing = output_for(source, lists_pieces: true)
+  check_listing(listing, plan, outcome.findings, placing)
 
-  check_listing(output_for(source, lists_pieces: true), plan, outcome.findings, placing)
+  var rng = random.new(seed)
+  prefix = any_prefix(plan, edit rng)
+  expect squeezed(output_for(source, choice: :only(prefix)))
+    == model_output.report(plan, outcome, placing, prefix)
+  expect output_for(source, lists_pieces: true, choice: :only(prefix)).lines()[1..]
+    == listing.lines()[1..].filter(line => line.trim_prefix("\"").starts_with(prefix))
 }
+
+// The lines, with one space between words.
+fn squeezed(output: Str) -> List<Text> { output.lines().map(line => line.words().list().join(" ")) }
 
 // The rows have each square that the model found, once, and describe it as the model does.
 fn check_listing(listing: Str, plan: Plan, findings: Findings, placing: Placing) {
@@ -594,23 +603,25 @@ test "--heat matches the model on plans that are refused, gain heat and have upg
 }
 
 // The model's survey is slow, so each is used with several sets of lines about heat.
-fn checked_heat(seed: u64) -> List<Verdict> {
+fn checked_heat(seed: u64, has_choice: Bool = false) -> List<Verdict> {
   bare = if seed % 2 == 0 { random_plan(seed) } else { random_covered_plan(seed) }
   outcome = model.survey(bare)
   var rng = random.new(seed), verdicts = List<Verdict>()
   for placing in placings {
     plan = with_heat(bare, edit rng)
     source = model_output.source(plan, placing)
-    verdict = heat_model.verdict(plan, outcome, placing)
+    only: Text? = if has_choice { any_prefix(plan, edit rng) } else { none }
+    choice: Choice = if only is some(prefix) { :only(prefix) } else { :whole_site }
+    output = output_for(source, shows_heat: true, choice: choice) catch Mistake(e) {
+      "line {e.line else 0}"
+    }
+
+    verdict = heat_model.verdict(plan, outcome, placing, only)
     match verdict {
-      :report(lines) => expect output_for(source, shows_heat: true)
-          .lines()
-          .map(line => line.words().list().join(" "))
-        == lines
+      :report(lines) => expect squeezed(output) == lines
       :refused(room) => {
         index = source.lines().find("room heated {plan.rooms[room].name}") else panic("no room")
-        expect (output_for(source, shows_heat: true) catch Mistake(e) { "line {e.line else 0}" })
-          == "line {index + 1}"
+        expect output == "line {index + 1}"
       }
     }
 
@@ -898,4 +909,65 @@ test "--heat --only has no heated rooms and no upgrades if just an unheated room
     No enclosed voids.
 
     """
+}
+
+test "--heat --only matches the model on random plans" (seed: u64) {
+  set_time_limit(120s)
+  _ = checked_heat(seed, has_choice: true)
+}
+
+test "--heat --only matches the model on plans with other heated rooms, and shafts elsewhere" {
+  set_time_limit(120s)
+  var reports = List<List<Text>>()
+  for seed in 0..20 {
+    for verdict in checked_heat(u64(seed), has_choice: true) {
+      if verdict is :report(lines) { reports.push(lines) }
+    }
+  }
+
+  for start in ["other heated rooms", "Upgrades", "void ", "well ", "Elsewhere"] {
+    expect 0 < reports.count(lines => lines.any(line => line.starts_with(start))) < reports.size
+  }
+}
+
+// These two compare the command with itself, and use no model.
+test "a chosen room has the same watts as without --only, and they add up to the whole loss" (
+  seed: u64,
+) {
+  set_time_limit(120s)
+  var rng = random.new(seed)
+  plan = with_heat(random_plan(seed), edit rng)
+  prefix = any_prefix(plan, edit rng)
+
+  // A square centimeter becomes 10,000 square meters, so no watt is rounded.
+  source = model_output.source(plan, Placing { scale: 10_000, origin: [0, 0, 0] })
+  full = squeezed(output_for(source, shows_heat: true) catch Mistake(_) { return })
+  chosen = squeezed(output_for(source, shows_heat: true, choice: :only(prefix)))
+  rooms = chosen.filter(line => line.starts_with("R"))
+  expect rooms == full.filter(line => line.starts_with(prefix))
+  expect [rooms.sum(line => total_watts(line))]
+    == chosen.filter(line => line.starts_with("whole loss")).map(line => total_watts(line))
+}
+
+fn total_watts(row: Str) -> Int {
+  total = row.words().last() else panic("an empty row")
+  if total == "-" { 0 } else { total.to_int() else panic("not a number") }
+}
+
+test "each void and well of the full report is either listed or counted" (seed: u64) {
+  set_time_limit(120s)
+  var rng = random.new(seed)
+  plan = random_covered_plan(seed)
+  source = model_output.source(plan, placings[0])
+  full = squeezed(output_for(source)).filter(line => line.contains(" lies within "))
+  chosen = squeezed(output_for(source, choice: :only(any_prefix(plan, edit rng))))
+  expect chosen.all(line => full.has(line) or not line.contains(" lies within "))
+
+  unlisted = full.filter(line => not chosen.has(line))
+  voids = unlisted.count(line => line.starts_with("void"))
+  if unlisted.is_empty() {
+    expect not chosen.any(line => line.starts_with("Elsewhere"))
+  } else {
+    expect chosen.last() == "Elsewhere on the site: voids {voids}, wells {unlisted.size - voids}."
+  }
 }

@@ -89,8 +89,21 @@ pub fn label(plan: Plan, room: Int, exposure: Exposure) -> Text {
 // One square centimeter. The columns are walls, floor, ceiling and windows.
 data Square { room: Size, exposure: Exposure, column: Int }
 
+// `only` is the text after --only, if any.
+pub fn is_chosen(plan: Plan, room: Int, only: Str?) -> Bool {
+  prefix = only else return true
+  plan.rooms[room].name.first_bytes(prefix.size) == prefix
+}
+
+// The line that --only adds below the title.
+pub fn subtitle(plan: Plan, only: Str?) -> List<Text> {
+  prefix = only else return []
+  chosen = List.filled_by(plan.rooms.size, room => is_chosen(plan, room, only)).count(yes => yes)
+  ["Only rooms that begin with '{prefix}': {chosen} of {plan.rooms.size}."]
+}
+
 // The report's lines, with one space between words.
-pub fn report(plan: Plan, outcome: Outcome, placing: Placing) -> List<Text> {
+pub fn report(plan: Plan, outcome: Outcome, placing: Placing, only: Str?) -> List<Text> {
   voids = outcome.voids
   squares = outcome.findings.map(((_, step), (room, exposure, is_window)) => {
     column = if is_window { 3 } else { [1, 0, 2][step[2] + 1] }
@@ -104,7 +117,9 @@ pub fn report(plan: Plan, outcome: Outcome, placing: Placing) -> List<Text> {
 
   columns = "walls floor ceiling windows total"
   var lines: List<Text> = ["Areas in square meters. Walls, floor and ceiling are net of windows."]
+  lines += subtitle(plan, only)
   for number, room in plan.rooms {
+    if not is_chosen(plan, number, only) { continue }
     own = squares.filter(square => square.room == number)
     lines += ["", "{room.name} ({heating(plan, number)}) {columns}"]
     for exposure in exposures {
@@ -117,7 +132,9 @@ pub fn report(plan: Plan, outcome: Outcome, placing: Placing) -> List<Text> {
     lines.push(row("whole surface", own, placing))
   }
 
-  heated = squares.filter(square => plan.rooms[square.room].is_heated)
+  heated = squares.filter(
+    square => plan.rooms[square.room].is_heated and is_chosen(plan, square.room, only)
+  )
   lines += ["", "All heated rooms {columns}"]
   for (title, start) in [
     ("outdoors", "outdoors"),
@@ -131,22 +148,37 @@ pub fn report(plan: Plan, outcome: Outcome, placing: Placing) -> List<Text> {
 
   lines.push("")
   if voids.is_empty() { lines.push("No enclosed voids.") }
+  var other_voids = 0, other_wells = 0
   for number, bounds in voids {
-    if number == 0 { lines.push("Enclosed voids, which may be forgotten shafts:") }
     rooms =
       Set.of(squares.filter(square => square.exposure == :void(number)).map(square => square.room))
+    if only is not none and not rooms.any(room => is_chosen(plan, room, only)) {
+      other_voids += 1
+      continue
+    }
+
+    if number == other_voids { lines.push("Enclosed voids, which may be forgotten shafts:") }
     names = rooms.keys().sorted().map(room => plan.rooms[room].name)
     next_to = if names.is_empty() { "" } else { ", next to {names.join(", ")}" }
     lines.push("void {number + 1} lies within {placing.cuboid(bounds)}{next_to}")
   }
 
   for number, (bounds, rooms) in outcome.wells {
-    if number == 0 {
+    if not rooms.any(room => is_chosen(plan, room, only)) {
+      other_wells += 1
+      continue
+    }
+
+    if number == other_wells {
       lines.push("Wells, open above or below, which may be forgotten shafts:")
     }
 
     names = rooms.map(room => plan.rooms[room].name).join(", ")
     lines.push("well {number + 1} lies within {placing.cuboid(bounds)}, next to {names}")
+  }
+
+  if other_voids + other_wells > 0 {
+    lines.push("Elsewhere on the site: voids {other_voids}, wells {other_wells}.")
   }
 
   lines

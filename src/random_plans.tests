@@ -108,6 +108,13 @@ pub fn with_heat(take plan: Plan, edit rng: Rng) -> Plan {
   plan
 }
 
+// A text for --only. Rooms are named R0, R1 and so on, so it chooses one, about ten, or all of
+// them.
+pub fn any_prefix(plan: Plan, edit rng: Rng) -> Text {
+  name = plan.rooms[rng.below(plan.rooms.size)].name
+  name.first_bytes([1, 2, 2, 2, 3][rng.below(5)])
+}
+
 fn any_temperature(edit rng: Rng) -> Temperature { [0, 200, rng.below(1981) - 990][rng.below(3)] }
 
 fn any_u_value(edit rng: Rng) -> UValue { [200, 1500, 1 + rng.below(20_000)][rng.below(3)] }
