@@ -35,10 +35,10 @@ write_plan() {
   }' > campus
 }
 
-# A busy machine gets three tries.
+# Takes any more options. A busy machine gets three tries.
 heat_loss() {
   for try in 1 2 3; do
-    if timeout 3 "$PROGRAM" --heat campus > report; then return; fi
+    if timeout 3 "$PROGRAM" --heat "$@" campus > report; then return; fi
   done
   echo "the campus failed or took more than three seconds, $try times"
   exit 1
@@ -62,3 +62,11 @@ expect_watts 9555900 6370600
 write_plan 40 5 10 9
 heat_loss
 expect_watts 3043590 2029060
+
+# One building has a fortieth of that, and 50 of the upgrades.
+heat_loss --only R7-
+test "$(sed -n 2p report)" = "Only rooms that begin with 'R7-': 450 of 18000."
+test "$(grep -c '^  R' report)" = 450
+test "$(grep -c '^  Job ' report)" = 50
+test "$(awk '$1 == "outdoors" { print $2 }' report)" = 76090
+test "$(awk '$1 == "Job" { so_far = $NF } END { print so_far }' report)" = 50727

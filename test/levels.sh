@@ -23,10 +23,10 @@ write_plan() {
   }' > campus
 }
 
-# A busy machine gets three tries.
+# Takes any options. A busy machine gets three tries.
 survey() {
   for try in 1 2 3; do
-    if timeout 2 "$PROGRAM" campus > report; then return; fi
+    if timeout 2 "$PROGRAM" "$@" campus > report; then return; fi
   done
   echo "the campus failed or took more than two seconds, $try times"
   exit 1
@@ -44,3 +44,10 @@ survey
 test "$(grep -c '^  void .* next to ' report)" = 2250
 test "$(grep -c '^  well ' report)" = 0
 grep -A 1 '^All heated rooms' report | tr -s ' ' | grep -q '^ outdoors 364500.0000 - 360000.0000 '
+
+# One building keeps its own void, and the others' are counted.
+grep ' next to R7-' report > expected
+echo 'Elsewhere on the site: voids 2249, wells 0.' >> expected
+survey --only R7-
+tail -n 2 report | diff expected -
+test "$(grep -c '^R' report)" = 8
