@@ -7,6 +7,13 @@ pub type Choice = whole_site | only(prefix: Text)
 pub data BadChoice { message: Text }
 
 pub fn Choice.has(self, room: Room) -> Bool {
+  // Every other claim about a choice rests on this one.
+  claim result == match self {
+    :whole_site => true
+    :only(prefix) =>
+      prefix.size <= room.name.size and room.name.bytes[..prefix.size] == prefix.bytes
+  }
+
   match self {
     :whole_site => true
     :only(prefix) => room.name.starts_with(prefix)
@@ -14,6 +21,9 @@ pub fn Choice.has(self, room: Room) -> Bool {
 }
 
 pub fn Choice.check(self, rooms: [Room]) {
+  claim fails
+    == (self is :only(prefix) and (prefix.is_empty() or every room in rooms { not @has(room) }))
+
   :only(prefix) = self else return
   if prefix.is_empty() {
     fail BadChoice { message: "--only needs the beginning of a room's name, and '' is empty" }

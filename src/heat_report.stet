@@ -23,6 +23,11 @@ pub fn render(plan: Plan, survey: Survey, choice: Choice) -> Text {
 
 // A chosen room keeps its flows, and any other has none.
 fn chosen_flows(take flows: List<List<Flow>>, rooms: [Room], choice: Choice) -> List<List<Flow>> {
+  require flows.size == rooms.size
+  claim result.size == rooms.size and every number, room in rooms {
+    if choice.has(room) { result[number] == (old flows)[number] } else { result[number].is_empty() }
+  }
+
   for number, room in rooms {
     if not choice.has(room) { flows[number].clear() }
   }

@@ -112,8 +112,17 @@ fn shaft_notes(rooms: [Room], survey: Survey, choice: Choice) -> Text {
 // The positions of the voids that a chosen room faces. The whole site also has those that none
 // does.
 fn listed_voids(rooms: [Room], survey: Survey, choice: Choice) -> List<Size> {
+  claim is_selection(result, survey.voids.size)
+  claim every void in 0..survey.voids.size {
+    result.has(void) == (choice is :whole_site or is_faced(void, rooms, survey, choice))
+  }
+
   var is_listed = List.filled(survey.voids.size, choice is :whole_site)
   for number, room in rooms {
+    invariant every void in 0..survey.voids.size {
+      is_listed[void] == (choice is :whole_site or is_faced(void, rooms[..number], survey, choice))
+    }
+
     if not choice.has(room) { continue }
     for piece in survey.pieces[number] {
       if piece.exposure is :void(void) { is_listed[void] = true }
@@ -123,9 +132,31 @@ fn listed_voids(rooms: [Room], survey: Survey, choice: Choice) -> List<Size> {
   positions(survey.voids.size).filter(void => is_listed[void])
 }
 
+// One of these rooms is chosen, and has a piece that faces the void.
+spec fn is_faced(void: Int, rooms: [Room], survey: Survey, choice: Choice) -> Bool {
+  any number, room in rooms {
+    choice.has(room)
+      and survey.pieces.get(number) is some(own)
+      and any piece in own { piece.exposure is :void(faced) and faced == void }
+  }
+}
+
 // The positions of the wells that are next to a chosen room.
 fn listed_wells(rooms: [Room], wells: [Well], choice: Choice) -> List<Size> {
+  require wells.all(well => well.rooms.all(room => room < rooms.size))
+  claim is_selection(result, wells.size)
+  claim every at, well in wells {
+    result.has(at) == any room in well.rooms { choice.has(rooms[room]) }
+  }
+
   positions(wells.size).filter(at => wells[at].rooms.any(room => choice.has(rooms[room])))
+}
+
+// No position is out of range or repeated, so those that are left out number `count - listed.size`.
+spec fn is_selection(listed: [Size], count: Int) -> Bool {
+  every i, at in listed {
+    at < count and every j in 0..i { listed[j] < at }
+  }
 }
 
 fn positions(count: Size) -> List<Size> { List.filled_by(count, at => Size(at)) }
