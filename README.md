@@ -5,10 +5,11 @@ another room. It prints exact areas for heating estimates, and points out enclos
 that may be forgotten shafts. Given temperatures and U-values, it also works out the heat loss, and
 which insulation to buy first.
 
-    stet release -o out/walls               # builds it
-    out/walls examples/annex.plan           # areas by room and exposure
-    out/walls --pieces examples/annex.plan  # every piece and its place, as CSV
-    out/walls --heat examples/office.plan   # heat loss in watts, and the upgrades ranked
+    stet release -o out/walls                 # builds it
+    out/walls examples/annex.plan             # areas by room and exposure
+    out/walls --pieces examples/annex.plan    # every piece and its place, as CSV
+    out/walls --heat examples/office.plan     # heat loss in watts, and the upgrades ranked
+    out/walls --only Lab examples/annex.plan  # just the rooms whose names begin with Lab
 
 Give `-` to read the plan from standard input. It exits with 1 for a mistake in the plan, 2 for a
 bad command line or a file that can't be read, and 3 if it couldn't write its output. `--heat` can't
@@ -175,6 +176,30 @@ This is [examples/office.plan](examples/office.plan):
 Ties keep the plan's order. Figures are exact until they're printed, with halves rounded away from
 zero, so a printed row or column may seem not to add up. What rounds to zero prints as `-`.
 
+## One building
+`--only TEXT` chooses the rooms whose names begin with TEXT, exactly as written, capitals included.
+It works with the report, `--pieces` and `--heat`. `Lab` also chooses `Labor ward`, and `'Lab '`
+doesn't.
+
+    out/walls --heat --only Lab campus.plan
+
+The whole plan is still checked, and refused for a mistake anywhere. After that, a TEXT that's empty
+or chooses no room exits with 2. The report and `--heat` gain a second line, which counts heated and
+unheated rooms:
+
+    Only rooms that begin with 'Lab': 2 of 4.
+
+- **Only chosen rooms** get a table, a row or CSV lines. Their figures are the same as without
+  `--only`, and they still name the neighbors that they face.
+- **All heated rooms** counts just the chosen ones. With `--heat`, what they pass to heated rooms
+  that aren't chosen needn't cancel. If it doesn't, it gets a row `other heated rooms` and counts in
+  the whole loss, so that the rooms still add up to that.
+- **Upgrades** treat just the chosen rooms' surfaces, and are costed and ranked on that. Those that
+  treat none are left out.
+- **Voids and wells** next to a chosen room are listed, with their usual numbers and neighbors. A
+  last line counts any others, as in `Elsewhere on the site: voids 2, wells 0.` "No enclosed voids."
+  is always about the whole site.
+
 ## What's proved, and what's tested
 Proved for every plan that's accepted, starting from its rooms, windows, covers and ground levels as
 they were read:
@@ -202,7 +227,8 @@ they were read:
   window there, or the room opposite lists one on its side, however many times they do.
 - **Each area is in the right place.** Each of a room's exposures has one row, whose walls, floor,
   ceiling and windows are the areas of just those pieces. The rows add up to the whole surface. Each
-  of the heated rooms' totals has just the heated rooms' pieces that face what it names.
+  of the heated rooms' totals has just the heated rooms' pieces that face what it names, and with
+  `--only`, just the chosen ones'.
 
 Proved for `--heat`, starting from those pieces, and the temperatures, U-values and upgrades as they
 were read:
@@ -215,6 +241,14 @@ were read:
 - **No watt is saved twice.** "So far" never falls, and never exceeds the sum of those upgrades' own
   savings. Nor does it exceed all that's lost where an upgrade could help. That it's no lower than
   it should be is only tested, as are the upgrades' own figures.
+
+Proved for `--only`, starting from the whole site's pieces, voids, wells and losses:
+- **The right rooms are chosen:** those whose names begin with the text, byte for byte. The text is
+  refused exactly when it's empty or chooses none.
+- **A chosen room keeps its losses,** place by place, and no other room has any left to be added up
+  or treated.
+- **A void or well is picked for the list** exactly when it's next to a chosen room, and only once.
+  Printing those, and the count of the rest, is only tested.
 
 Where the proofs stop:
 - They know only what the plan says. A shaft that's sealed in the real building but open in the
@@ -242,8 +276,12 @@ at a time:
   CSV, and the joining of pieces for it. The random plans are also enlarged and moved far from zero.
 - The tables of `--heat`: their sums, order and rounding, what each upgrade treats, costs and saves,
   and which room is blamed for what's missing.
+- What `--only` prints: that a chosen room's areas, pieces and watts are as without it, that the
+  chosen rooms add up to the whole loss, that each void and well is listed or counted, and which
+  upgrades are left out.
 - Reading a plan. That one which can be built is accepted, that a room in pieces, a window in
   midair, a bad cover or a bad number is refused, and which line is blamed.
 - The exit codes, and campuses of 9,840 and 18,000 rooms. The larger has 2,250 buildings at
   different levels, and has to take two seconds at most, with or without roofs. With `--heat`,
   18,000 rooms, 2,000 boxed `u` lines and 2,000 boxed upgrades have to take three seconds at most.
+  `--only` is held to the same limits.
