@@ -215,20 +215,21 @@ they were read:
   void if the cube can't. A piece that looks into a void names one, whose bounds take in the place
   that it looks at. All of a void is within listed bounds, even if no room faces it.
 - **A walled-in shaft is pointed out.** Wherever a room looks into a space where rooms and covers
-  trap the cube, the piece names a void, or a listed well names the room. Either's bounds take in
-  the place that it looks at. Each well names a room, and only rooms that face outdoors or soil in
-  such a space, within its bounds.
-- **Covers change no surface, window or shared area.** Each square centimeter of a room's surface
-  faces the same room, if any, and is window or not, whatever covers the plan has.
+  trap the cube, the piece names a void, or a listed well names the room. The place that the room
+  looks at is within that void's or well's bounds. Each well names at least one room, and only rooms
+  that face outdoors or soil in such a space, within its bounds.
+- **Covers change no room's whole surface, windows or shared area.** Each square centimeter faces
+  the same room, if any, and is window or not, whatever covers the plan has. A cover can change what
+  the rest faces, even to a junction, which loses no heat.
 - **Soil** is what's under the ground's level, where the cube could get from outside if only rooms
-  and covers were in its way. Air that they close in on all sides is never soil. It's a void,
-  however deep it lies.
+  and covers were in its way. Air that rooms and covers close in on all sides is never soil. It's a
+  void, however deep it lies.
 - **A window is subtracted once.** A square centimeter is window exactly when its own room lists a
   window there, or the room opposite lists one on its side, however many times they do.
 - **Each area is in the right place.** Each of a room's exposures has one row, whose walls, floor,
   ceiling and windows are the areas of just those pieces. The rows add up to the whole surface. Each
-  of the heated rooms' totals has just the heated rooms' pieces that face what it names, and with
-  `--only`, just the chosen ones'.
+  row of "All heated rooms" adds up the heated rooms' pieces that face what it names. With `--only`,
+  it takes just the chosen rooms.
 
 Proved for `--heat`, starting from those pieces, and the temperatures, U-values and upgrades as they
 were read:
@@ -236,26 +237,29 @@ were read:
   temperature, one that it faces, or a U-value for a square centimeter where they differ.
 - **Each place has the plan's figures.** Each square centimeter of a heated room where the
   temperatures differ is counted once, with that difference and the U-value of the line that wins.
+  Junctions are left out.
 - **What one heated room loses to another, that one gains.** For each square centimeter between
   them, the one straight opposite has the same U-value and the opposite difference.
-- **No watt is saved twice.** "So far" never falls, and never exceeds the sum of those upgrades' own
-  savings. Nor does it exceed all that's lost where an upgrade could help. That it's no lower than
-  it should be is only tested, as are the upgrades' own figures.
+- **No watt is saved twice,** which is proved only in part. "So far" never falls, and never exceeds
+  the sum of those upgrades' own savings, or all that's lost through the surfaces picked as
+  treatable. Picking those surfaces is only tested. So are each upgrade's own figures, and the exact
+  "so far": that where upgrades overlap, just the lowest U-value counts.
 
 Proved for `--only`, starting from the whole site's pieces, voids, wells and losses:
 - **The right rooms are chosen:** those whose names begin with the text, byte for byte. The text is
   refused exactly when it's empty or chooses none.
-- **A chosen room keeps its losses,** place by place, and no other room has any left to be added up
-  or treated.
+- **A chosen room keeps its losses,** place by place, and every other room's are dropped.
 - **A void or well is picked for the list** exactly when it's next to a chosen room, and only once.
   Printing those, and the count of the rest, is only tested.
 
 Where the proofs stop:
 - They know only what the plan says. A shaft that's sealed in the real building but open in the
   plan, like those in the table above, isn't a void.
+- They see only spaces that the cube fits in. A shaft that's no wider than the thickness counts as
+  wall, and isn't listed as a void or a well.
 - They begin after the plan's text is read, and end with the figures of each row. Laying those out
-  as text, under the right room and heading, is only tested. For `--heat`, so is adding the losses
-  up into rows and columns.
+  as text, under the right room and heading, is only tested. So are joining the pieces into the
+  CSV's lines, and adding the losses up into the watts that `--heat` prints.
 - They cover runs that finish. That the command never crashes or hangs is only tested.
 - The cube is tried in a box around the site, and the sky is that box's highest corner. The box is
   proved to reach well past every room and cover, and above and below every ground level. The cube
@@ -275,7 +279,7 @@ at a time:
 - The report's text, with its labels, the order of its rows and columns, and its square meters. The
   CSV, and the joining of pieces for it. The random plans are also enlarged and moved far from zero.
 - The tables of `--heat`: their sums, order and rounding, what each upgrade treats, costs and saves,
-  and which room is blamed for what's missing.
+  the exact "so far", and which room is blamed for what's missing.
 - What `--only` prints: that a chosen room's areas, pieces and watts are as without it, that the
   chosen rooms add up to the whole loss, that each void and well is listed or counted, and which
   upgrades are left out.
