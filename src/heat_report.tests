@@ -380,3 +380,90 @@ test "lining a floor belongs to the heated room beneath, and not to the attic" {
   expect lines_for(plan, :only("Wing")).has("Quilt 16.0000 160 240 0.67 240")
   expect not report_for(plan, :only("Attic")).contains("Upgrades")
 }
+
+// README.md's worked example, without its upgrades.
+const office = """
+  thickness 30
+  ground -15
+  temperature heated 20
+  temperature outdoors -5
+  temperature soil 10
+  u walls outdoors 1.5
+  u ceiling outdoors 1.2
+  u floor soil 0.7
+  u windows outdoors 4.8
+  room heated Office
+  box x 0..500 y 0..400 z 0..250
+  window x 100..300 y 0 z 100..200
+
+  """
+
+const cellar = """
+  temperature unheated 5
+  room unheated Cellar
+  box x 0..500 y 0..400 z -250..-20
+
+  """
+
+test "a floor over a cellar and a ceiling under a loft each keep their own U-value and upgrade" {
+  attic = "room unheated Attic\nbox x 0..500 y 0..400 z 270..450\n"
+  values = each("u floor rooms 2\nu ceiling rooms 0.2\n", "u ceiling rooms 0.2\nu floor rooms 2\n")
+  loft = "upgrade ceiling rooms 0.1 price 30 Loft"
+  expect report_for(office + cellar + attic + values + loft) == """
+    Heat loss in watts.
+
+    Heated rooms        walls  floor  ceiling   windows   total
+      Office             1613    600       60       240    2513
+
+    All heated rooms    walls  floor  ceiling   windows   total
+      outdoors           1613      -        -       240    1853
+      soil                  -      -        -         -       -
+      voids                 -      -        -         -       -
+      unheated rooms        -    600       60         -     660
+      whole loss         1613    600       60       240    2513
+
+    Upgrades             area   cost    saves  per watt  so far
+      Loft            20.0000    600       30     20.00      30
+
+    No enclosed voids.
+
+    """
+}
+
+test "a box counts before the heated room's own side, and between heated rooms the last line wins" {
+  lines = """
+    room heated Studio
+    temperature 15
+    box x 0..500 y 0..400 z 270..520
+    room unheated Attic
+    box x 0..500 y 0..400 z 540..700
+    u ceiling rooms 0.2
+    u floor rooms 2
+    u floor rooms 1 x 0..100 y 0..400 z 530..550
+    u ceiling rooms 0.5 x 0..50 y 0..400 z 500..530
+    u floor rooms 3 x 0..50 y 0..400 z 530..550
+    upgrade floor rooms 0.4 x 0..250 y 0..400 z -30..10 price 24 200mm wool for rooms 1..2
+    upgrade floor rooms 0.1 x 0..500 y 0..400 z 530..550 price 30 50 mm attic boards
+    """
+  expect report_for(office + cellar + lines) == """
+    Heat loss in watts.
+
+    Heated rooms                   walls  floor  ceiling   windows   total
+      Office                        1613    600      200       240    2653
+      Studio                        1350   -200       62         -    1212
+
+    All heated rooms               walls  floor  ceiling   windows   total
+      outdoors                      2963      -        -       240    3203
+      soil                             -      -        -         -       -
+      voids                            -      -        -         -       -
+      unheated rooms                   -    600       62         -     662
+      whole loss                    2963    600       62       240    3865
+
+    Upgrades                        area   cost    saves  per watt  so far
+      200mm wool for rooms 1..2  10.0000    240      240      1.00     240
+      50 mm attic boards               -      -        -         -     240
+
+    No enclosed voids.
+
+    """
+}
