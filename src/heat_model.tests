@@ -9,7 +9,7 @@ import ./surroundings { Exposure }
 // One side of a square centimeter: a room's cell, the step that leaves it, and its column's name.
 data Side { cell: Point, step: Point, column: Text }
 
-// A square centimeter of a heated room. Between two rooms, it has two sides.
+// A square centimeter of a heated room. Between two rooms, it has two sides, its own first.
 data Square {
   room: Size,
   exposure: Exposure,
@@ -97,8 +97,11 @@ fn squares_of(room: Size, plan: Plan, findings: Findings) -> List<Square>? {
       square.sides.push(side(far, back, is_window))
     }
 
-    lines = plan.u_lines.filter(line => matches(line.target, square))
-    square.u = (try (lines.last_where(line => line.target.box is not none) else lines.last())).u
+    // The best line is sorted last, and a tie keeps the plan's order.
+    lines = plan.u_lines
+      .filter(line => matches(line.target, square))
+      .sorted_by(line => (line.target.box is not none, is_preferred(line.target, square)))
+    square.u = (try lines.last()).u
     squares.push(square)
   }
 
@@ -137,6 +140,17 @@ fn matches(target: Target, square: Square) -> Bool {
   target.facing.name == square.facing and square.sides.any(side => {
     target.column.name == side.column and (target.box.map(box => holds(box, side)) else true)
   })
+}
+
+// The square faces an unheated room, and the target matches the heated room's floor or ceiling.
+fn is_preferred(target: Target, square: Square) -> Bool {
+  square.label.starts_with("unheated")
+    and target.column is :floor | :ceiling
+    and matches_own_side(target, square)
+}
+
+fn matches_own_side(target: Target, square: Square) -> Bool {
+  matches(target, Square { ..square, sides: [square.sides[0]] })
 }
 
 // Both of the square's far corners are in the box, or on its boundary.
@@ -191,7 +205,11 @@ fn upgrade_lines(upgrades: [Upgrade], losing: [Square], placing: Placing) -> Lis
 }
 
 fn treats(upgrade: Upgrade, square: Square) -> Bool {
-  square.u > upgrade.u and matches(upgrade.target, square)
+  square.u > upgrade.u and if upgrade.target.column is :floor | :ceiling {
+    matches_own_side(upgrade.target, square)
+  } else {
+    matches(upgrade.target, square)
+  }
 }
 
 // Each square takes the lowest U-value that treats it.

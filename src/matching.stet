@@ -29,7 +29,7 @@ pub spec fn matches(target: Target, square: Square) -> Bool {
 }
 
 // A patch is inside a box or on its boundary if the box has the cell on either side of it.
-spec fn matches_side(target: Target, patch: Patch, is_window: Bool) -> Bool {
+pub spec fn matches_side(target: Target, patch: Patch, is_window: Bool) -> Bool {
   is_in_column = match target.column {
     :walls => not is_window and patch.side.axis != :z
     :floor => not is_window and patch.side == :floor

@@ -5,8 +5,9 @@ import ./geometry { Area, Rect }
 import ./heat { Flow, Power }
 import ./index { Index }
 import ./insulation { Insulation, saving }
-import ./matching { matched_part, vicinity }
+import ./matching { matched_part, matches, matches_side, square_of, vicinity }
 import ./plan { Room, UValue, Upgrade }
+import ./surface { Patch }
 
 // Square centimeters, times the price of a square meter.
 pub type Cost = i128
@@ -93,7 +94,22 @@ fn Leaks.treatments(self, upgrade: Upgrade) -> List<Treatment> {
   near.filter_map(position => treatment_of(@flows[position], position, upgrade))
 }
 
+// An upgrade for a floor or a ceiling has to match the heated room's own surface. For a wall or a
+// window, either side will do.
+spec fn treats(upgrade: Upgrade, flow: Flow, patch: Patch) -> Bool {
+  upgrade.u < flow.u
+    and matches(upgrade.target, square_of(flow.piece, patch))
+    and (upgrade.target.column is :walls | :windows
+      or matches_side(upgrade.target, patch, flow.piece.is_window))
+}
+
 fn treatment_of(flow: Flow, position: Size, upgrade: Upgrade) -> Treatment? {
+  claim every patch: Patch {
+    if flow.piece.face.has(patch) {
+      (result is some(treatment) and treatment.rect.has(patch.spot)) == treats(upgrade, flow, patch)
+    }
+  }
+
   claim if result is some(treatment) {
     treatment.position == position and treatment.saves == saving(flow, treatment.rect, upgrade.u)
   }
