@@ -68,6 +68,6 @@
 - `--only` compares its text with names as they're printed, with one space between words. The text
   may end in a space, or begin with a dash. If the option is given twice, the last one counts.
 - `--heat --only` refuses a plan for what any heated room is missing, even one that isn't chosen.
-- With `--only`, an upgrade treats only where a chosen heated room loses heat. So lining an attic's
-  floor belongs to the heated room beneath, and not to the attic.
+- With `--only`, an upgrade treats only where a chosen heated room loses heat. So lining a loft
+  belongs to the heated room beneath, and not to the attic.
 - With `--only`, a void that no room faces is counted as elsewhere, even if every room is chosen.

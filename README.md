@@ -105,17 +105,22 @@ but a room's own temperature may stand anywhere in the plan.
 | `temperature WHERE T` | In °C, from -99 to 99, with one decimal at most. WHERE is `heated`, `unheated`, `outdoors`, `soil` or `voids`, once each. |
 | `temperature T` | For the room above it, in place of `heated` or `unheated`. Once for each room. |
 | `u COLUMN FACING U` | Today's U-value in W/m²K, from 0.001 to 20, with three decimals at most. It matches `walls`, `floor`, `ceiling` or `windows`, where they face `outdoors`, `soil`, `voids` or `rooms`. |
-| `u COLUMN FACING U x A..B y C..D z E..F` | The same, for just the surface that's inside the box or on its boundary. A line with a box beats one without. Otherwise the last wins. |
+| `u COLUMN FACING U x A..B y C..D z E..F` | The same, for just the surface that's inside the box or on its boundary. A line with a box beats one without. Otherwise the last wins, except next to an unheated room, as below. |
 | `upgrade COLUMN FACING U price P NAME` | A job that would bring the U-value down to U. It matches like a `u` line, with any box before `price`. P is for a square meter, and is a whole number from 1 to 1,000,000. |
 
-Between two rooms, whatever matches one side matches the other, straight opposite. So `floor rooms`
-also matches the ceiling beneath.
+Between two rooms, a line that matches one side matches the other, straight opposite. So
+`u floor rooms` also matches the ceiling beneath. But between a heated and an unheated room, a `u`
+line that matches the heated room's floor or ceiling beats one that matches only the side opposite.
+A box still counts first. So `u floor rooms 2` and `u ceiling rooms 0.2` give an office a bare floor
+over its cellar and an insulated loft, in either order.
 
 A heated room needs its own temperature, that of everything it faces, and a U-value wherever the two
 differ. If one is missing, `--heat` refuses the plan at the first such room, and says what to add.
 
 An upgrade treats what it matches where a heated room loses heat, except to a heated room, and
-today's U-value is higher than the upgrade's. It costs that area × its price.
+today's U-value is higher than the upgrade's. It costs that area × its price. One for `floor` or
+`ceiling` treats only where it matches the heated room's own surface. So **lining a loft is always
+`ceiling rooms`, and a cellar's soffit is `floor rooms`.**
 
 ### A worked example
 This is [examples/office.plan](examples/office.plan):
@@ -244,6 +249,9 @@ were read:
   the sum of those upgrades' own savings, or all that's lost through the surfaces picked as
   treatable. Picking those surfaces is only tested. So are each upgrade's own figures, and the exact
   "so far": that where upgrades overlap, just the lowest U-value counts.
+- **An upgrade for a floor or ceiling never treats the side opposite.** Of each surface that it's
+  tried on, an upgrade treats just the square centimeters that the rules above give it. Finding the
+  surfaces to try is only tested.
 
 Proved for `--only`, starting from the whole site's pieces, voids, wells and losses:
 - **The right rooms are chosen:** those whose names begin with the text, byte for byte. The text is

@@ -6,7 +6,7 @@ import ./geometry { Spot }
 import ./labels
 import ./layout { Layout }
 import ./matching { Square, column_of, facing_of, matches, square_of }
-import ./plan { Environment, Mistake, Plan, Room, Target, Temperature, ULine, UValue }
+import ./plan { Environment, Mistake, Plan, Room, Target, Temperature, UValue }
 import ./surface { Face, Patch }
 import ./surroundings { Exposure, Surroundings }
 import ./survey { Piece, Survey, depth, is_mutual, is_survey_of }
@@ -49,27 +49,28 @@ spec fn drop_at(exposure: Exposure, room: Int, plan: Plan) -> Int? {
   }
 }
 
-spec fn has_u_values(piece: Piece, lines: [ULine]) -> Bool {
+spec fn has_u_values(piece: Piece, plan: Plan) -> Bool {
   every patch: Patch {
-    if piece.face.has(patch) { u_at(lines, square_of(piece, patch)) is not none }
+    if piece.face.has(patch) {
+      u_at(plan.u_lines, square_of(piece, patch), plan.rooms) is not none
+    }
   }
 }
 
 // The plan gives the room's temperature, each that it faces, and a U-value wherever they differ.
 spec fn has_all_it_needs(room: Int, pieces: [Piece], plan: Plan) -> Bool {
   temperature_in(room, plan) is not none and every piece in pieces {
-    drop_at(piece.exposure, room, plan) is some(drop)
-      and (drop == 0 or has_u_values(piece, plan.u_lines))
+    drop_at(piece.exposure, room, plan) is some(drop) and (drop == 0 or has_u_values(piece, plan))
   }
 }
 
 // The flow lies in the piece, and has the U-value that the lines give all of it.
-spec fn Flow.is_part_of(self, whole: Piece, lines: [ULine]) -> Bool {
+spec fn Flow.is_part_of(self, whole: Piece, plan: Plan) -> Bool {
   every patch: Patch {
     if @piece.face.has(patch) {
       whole.face.has(patch)
         and square_of(@piece, patch) == square_of(whole, patch)
-        and u_at(lines, square_of(whole, patch)) == @u
+        and u_at(plan.u_lines, square_of(whole, patch), plan.rooms) == @u
     }
   }
 }
@@ -82,7 +83,7 @@ spec fn are_flows_of(flows: [Flow], room: Int, pieces: [Piece], plan: Plan) -> B
   })
     and every flow in flows {
       flow.drop != 0 and any piece in pieces {
-        flow.is_part_of(piece, plan.u_lines) and drop_at(piece.exposure, room, plan) == flow.drop
+        flow.is_part_of(piece, plan) and drop_at(piece.exposure, room, plan) == flow.drop
       }
     }
 }
@@ -167,15 +168,16 @@ fn room_flows(room: Size, pieces: [Piece], plan: Plan, values: UValues) -> List<
   var flows = List<Flow>()
   for at, piece in pieces {
     if drops[at] != 0 {
-      flows += piece_flows(plan.rooms[room], piece, drops[at], values)
+      flows += piece_flows(plan.rooms[room], piece, drops[at], plan, values)
     }
   }
 
   flows
 }
 
-fn piece_flows(room: Room, whole: Piece, drop: Int, values: UValues) -> List<Flow> {
-  claim succeeds == has_u_values(whole, values.lines)
+fn piece_flows(room: Room, whole: Piece, drop: Int, plan: Plan, values: UValues) -> List<Flow> {
+  proved require values.lines == plan.u_lines
+  claim succeeds == has_u_values(whole, plan)
   claim if succeeds {
     every patch: Patch {
       result.count(flow => flow.piece.face.has(patch)) == Int(whole.face.has(patch))
@@ -183,10 +185,10 @@ fn piece_flows(room: Room, whole: Piece, drop: Int, values: UValues) -> List<Flo
   }
 
   claim if succeeds {
-    every flow in result { flow.drop == drop and flow.is_part_of(whole, values.lines) }
+    every flow in result { flow.drop == drop and flow.is_part_of(whole, plan) }
   }
 
-  parts = values.split(whole)
+  parts = values.split(whole, plan.rooms)
   prove every part in parts {
     corner = Patch {
       side: whole.face.side,
@@ -194,7 +196,17 @@ fn piece_flows(room: Room, whole: Piece, drop: Int, values: UValues) -> List<Flo
       spot: Spot { u: part.rect.u.low, v: part.rect.v.low },
     }
 
-    whole.face.has(corner) and part.u == u_at(values.lines, square_of(whole, corner))
+    whole.face.has(corner) and part.u == u_at(plan.u_lines, square_of(whole, corner), plan.rooms)
+  }
+
+  prove every patch: Patch {
+    if whole.face.has(patch) {
+      any part in parts {
+        part.u == u_at(plan.u_lines, square_of(whole, patch), plan.rooms)
+      }
+    }
+  } by {
+    prove parts.count(part => part.rect.has(patch.spot)) > 0
   }
 
   var flows = List<Flow>()

@@ -205,11 +205,12 @@ fn upgrade_lines(upgrades: [Upgrade], losing: [Square], placing: Placing) -> Lis
 }
 
 fn treats(upgrade: Upgrade, square: Square) -> Bool {
-  square.u > upgrade.u and if upgrade.target.column is :floor | :ceiling {
-    matches_own_side(upgrade.target, square)
-  } else {
-    matches(upgrade.target, square)
-  }
+  square.u > upgrade.u
+    and if upgrade.target.column is :floor | :ceiling {
+      matches_own_side(upgrade.target, square)
+    } else {
+      matches(upgrade.target, square)
+    }
 }
 
 // Each square takes the lowest U-value that treats it.

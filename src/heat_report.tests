@@ -253,12 +253,12 @@ test "upgrades are compared before rounding, and those that treat nothing come l
       whole loss          900    100      656         -    1656
 
     Upgrades             area   cost    saves  per watt  so far
-      Thin quilt      16.0000    256      512      0.50     512
-      Attic            8.0000    144      288      0.50     544
-      Cladding B      45.0000   2700      720      3.75    1264
-      Cladding A      45.0000   2700      719      3.75    1264
-      Same floor            -      -        -         -    1264
-      Attic roof            -      -        -         -    1264
+      Attic            8.0000    144      288      0.50     288
+      Cladding B      45.0000   2700      720      3.75    1008
+      Cladding A      45.0000   2700      719      3.75    1008
+      Same floor            -      -        -         -    1008
+      Thin quilt            -      -        -         -    1008
+      Attic roof            -      -        -         -    1008
 
     No enclosed voids.
 
@@ -336,7 +336,7 @@ fn floors(hall: Int, wing_1: Int, wing_2: Int) -> Text {
     room heated Wing 2
     temperature {wing_2}
     box x 0..400 y 0..400 z 560..810
-    upgrade floor rooms 0.5 price 10 Quilt
+    upgrade ceiling rooms 0.5 price 10 Quilt
     """
 }
 
@@ -375,7 +375,7 @@ test "other heated rooms get no row if what's passed to them comes to nothing" {
   expect lines[10..12] == ["unheated rooms - - - - -", "whole loss 800 - - - 800"]
 }
 
-test "lining a floor belongs to the heated room beneath, and not to the attic" {
+test "lining a loft belongs to the heated room beneath, and not to the attic" {
   plan = floors(hall: 20, wing_1: 20, wing_2: 10).replace("heated Wing 2", "unheated Attic")
   expect lines_for(plan, :only("Wing")).has("Quilt 16.0000 160 240 0.67 240")
   expect not report_for(plan, :only("Attic")).contains("Upgrades")

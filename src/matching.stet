@@ -77,6 +77,11 @@ pub fn matched_part(target: Target, piece: Piece) -> Rect? {
   piece.face.rect.overlap(box.across(piece.face.side.axis))
 }
 
+// A target that matches from another column is about the floor above or the ceiling beneath.
+pub fn is_own_column(target: Target, piece: Piece) -> Bool {
+  target.column == column_of(piece.face.side, piece.is_window)
+}
+
 // The face is in the target's column, and its plane is inside any box or on its boundary.
 fn is_on(target: Target, face: Face, is_window: Bool) -> Bool {
   if column_of(face.side, is_window) != target.column { return false }

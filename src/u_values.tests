@@ -20,7 +20,9 @@ fn areas(lines: [Str], room: Size, side: Side) -> List<(Int, Area)> {
   values = UValues.of(layout.plan.u_lines)
   var totals = Map<Int, Area>()
   for piece in Survey.of(layout).pieces[room].filter(piece => piece.face.side == side) {
-    for part in values.split(piece) { totals.get_or_insert(part.u else 0, 0) += part.rect.area() }
+    for part in values.split(piece, layout.plan.rooms) {
+      totals.get_or_insert(part.u else 0, 0) += part.rect.area()
+    }
   }
 
   totals.map((u, area) => (u, area)).sorted()
@@ -58,7 +60,7 @@ test "a line with a box beats one without, and otherwise the last wins" {
   expect areas(lines, 0, :south) == [(1000, 150 * 250), (2000, 150 * 250), (4000, 100 * 250)]
 }
 
-test "between two rooms, what matches one side matches the other" {
+test "between two heated rooms, what matches one side matches the other" {
   (room, side) = each((Size(0), Side.ceiling), (Size(1), Side.floor))
   expect areas(["u floor rooms 1", "u ceiling rooms 2"], room, side) == [(2000, 400 * 400)]
   for (column, z) in [("floor", "280..300"), ("ceiling", "200..250")] {

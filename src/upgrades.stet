@@ -5,7 +5,7 @@ import ./geometry { Area, Rect }
 import ./heat { Flow, Power }
 import ./index { Index }
 import ./insulation { Insulation, saving }
-import ./matching { matched_part, matches, matches_side, square_of, vicinity }
+import ./matching { is_own_column, matched_part, matches, matches_side, square_of, vicinity }
 import ./plan { Room, UValue, Upgrade }
 import ./surface { Patch }
 
@@ -114,7 +114,7 @@ fn treatment_of(flow: Flow, position: Size, upgrade: Upgrade) -> Treatment? {
     treatment.position == position and treatment.saves == saving(flow, treatment.rect, upgrade.u)
   }
 
-  if flow.u <= upgrade.u { return none }
+  if flow.u <= upgrade.u or not is_own_column(upgrade.target, flow.piece) { return none }
   rect = try matched_part(upgrade.target, flow.piece)
   proof geometry.overlap_is_shared(flow.piece.face.rect, rect)
   Treatment { position, rect, saves: rect.area() * (flow.u - upgrade.u) * flow.drop }

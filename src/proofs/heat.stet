@@ -76,8 +76,7 @@ proof fn flow_is_returned(
 
   :room(other) = flow.piece.exposure else return
   own = pieces[room].first_where(
-    piece => flow.is_part_of(piece, plan.u_lines)
-      and drop_at(piece.exposure, room, plan) == flow.drop
+    piece => flow.is_part_of(piece, plan) and drop_at(piece.exposure, room, plan) == flow.drop
   ) else return
   prove own.face.has(patch) and own.exposure == :room(other) and own.gap == map.gap(patch)
   gap = own.gap else return
@@ -94,19 +93,24 @@ proof fn flow_is_returned(
   prove flows[other].count(each => each.piece.face.has(far)) > 0
   partner = flows[other].first_where(each => each.piece.face.has(far)) else return
   whole = pieces[other].first_where(
-    piece => partner.is_part_of(piece, plan.u_lines)
+    piece => partner.is_part_of(piece, plan)
       and drop_at(piece.exposure, other, plan) == partner.drop
   ) else return
   prove square_of(whole, far) == square_of(facing, far)
-  sides_have_one_u_value(square_of(own, patch), square_of(facing, far), gap, plan.u_lines)
+  sides_have_one_u_value(square_of(own, patch), square_of(facing, far), gap, plan)
   prove partner.u == flow.u and partner.drop == -flow.drop
 }
 
-proof fn sides_have_one_u_value(near: Square, far: Square, gap: Int, lines: [ULine]) {
-  require near.exposure is :room(_), far.exposure is :room(_), near.is_window == far.is_window
-  require near.gap == gap, far.gap == gap, far.patch == near.patch.across(gap)
-  claim u_at(lines, near) == u_at(lines, far)
+spec fn faces_heated_room(square: Square, rooms: [Room]) -> Bool {
+  square.exposure is :room(other) and rooms.get(other) is some(room) and room.is_heated
+}
 
-  // The same lines match both sides, so the same one wins.
+proof fn sides_have_one_u_value(near: Square, far: Square, gap: Int, plan: Plan) {
+  require faces_heated_room(near, plan.rooms), faces_heated_room(far, plan.rooms)
+  require near.is_window == far.is_window
+  require near.gap == gap, far.gap == gap, far.patch == near.patch.across(gap)
+  claim u_at(plan.u_lines, near, plan.rooms) == u_at(plan.u_lines, far, plan.rooms)
+
+  // The same lines match both sides, and neither side prefers any, so the same one wins.
   prove every target: Target { matches(target, near) == matches(target, far) }
 }
