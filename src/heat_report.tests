@@ -467,3 +467,59 @@ test "a box counts before the heated room's own side, and between heated rooms t
 
     """
 }
+
+// The cube doesn't fit under the slab, so the floor above it is a junction.
+fn office_over_slab(east: Int) -> Text {
+  office.replace("ground -15", "ground -45")
+    + "u floor outdoors 0.7\ncover x 0..{east} y 0..400 z -20\n"
+}
+
+test "a floor that a cover turns into a junction loses nothing, and is pointed out" {
+  expect report_for(office_over_slab(east: 500)) == """
+    Heat loss in watts.
+
+    Heated rooms      walls  floor  ceiling  windows  total
+      Office           1613      -      600      240   2453
+
+    All heated rooms  walls  floor  ceiling  windows  total
+      outdoors         1613      -      600      240   2453
+      soil                -      -        -        -      -
+      voids               -      -        -        -      -
+      unheated rooms      -      -        -        -      -
+      whole loss       1613      -      600      240   2453
+
+    Not counted: 20.0000 square meters of junction. Office has the most, 20.0000.
+    No enclosed voids.
+
+    """
+}
+
+test "only the chosen heated rooms' junctions are added up, and a tie goes to the earlier room" {
+  labs = """
+    room heated Lab 2
+    box x 1000..1300 y 0..400 z 0..250
+    room heated Lab 1
+    box x 2000..2300 y 0..400 z 0..250
+    room unheated Lab store
+    box x 3000..3600 y 0..400 z 0..250
+    """
+  expect report_for(office_over_slab(east: 4000) + labs, :only("Lab")) == """
+    Heat loss in watts.
+    Only rooms that begin with 'Lab': 3 of 4.
+
+    Heated rooms      walls  floor  ceiling  windows  total
+      Lab 2            1313      -      360        -   1673
+      Lab 1            1313      -      360        -   1673
+
+    All heated rooms  walls  floor  ceiling  windows  total
+      outdoors         2625      -      720        -   3345
+      soil                -      -        -        -      -
+      voids               -      -        -        -      -
+      unheated rooms      -      -        -        -      -
+      whole loss       2625      -      720        -   3345
+
+    Not counted: 24.0000 square meters of junction. Lab 2 has the most, 12.0000.
+    No enclosed voids.
+
+    """
+}
