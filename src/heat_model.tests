@@ -69,7 +69,29 @@ pub fn verdict(plan: Plan, outcome: Outcome, placing: Placing, only: Str?) -> Ve
   lines += upgrade_lines(upgrades, losing, placing)
 
   areas = model_output.report(plan, outcome, placing, only)
-  :report(lines + areas[areas.find_last_where(line => line.is_empty()) else panic("no notes")..])
+  blank = areas.find_last_where(line => line.is_empty()) else panic("no notes")
+  :report(
+    lines + [""] + junction_lines(heated, plan, outcome.findings, placing) + areas[blank + 1..]
+  )
+}
+
+// The line on what these rooms' watts leave out, if there's anything.
+fn junction_lines(rooms: [Int], plan: Plan, findings: Findings, placing: Placing) -> List<Text> {
+  var total = 0, most = 0, name = ""
+  for room in rooms {
+    count = findings.count((_, (owner, exposure, _)) => owner == room and exposure == :junction)
+    total += count
+    if count > most {
+      most = count
+      name = plan.rooms[room].name
+    }
+  }
+
+  if total == 0 { return [] }
+  [
+    "Not counted: {placing.area(total)} square meters of junction. "
+      + "{name} has the most, {placing.area(most)}.",
+  ]
 }
 
 const columns: List<Text> = ["walls", "floor", "ceiling", "windows"]

@@ -6,7 +6,7 @@ import server/scenarios { CommandResult, run_command, start_command }
 import ./heat_model { Verdict }
 import ./model { Findings, Point }
 import ./model_output { Placing }
-import ./plan { Plan }
+import ./plan { Column, Environment, Facing, Plan }
 import ./random_plans { any_prefix, random_covered_plan, random_plan, with_heat }
 
 const annex: [u8] = embed "../examples/annex.plan"
@@ -970,4 +970,35 @@ test "each void and well of the full report is either listed or counted" (seed: 
   } else {
     expect chosen.last() == "Elsewhere on the site: voids {voids}, wells {unlisted.size - voids}."
   }
+}
+
+// With one U-value and one difference in temperature, the watts show how much area was counted.
+test "all of a heated room's surface either loses heat, or is said not to be counted" (seed: u64) {
+  set_time_limit(120s)
+  plan = random_covered_plan(seed)
+  var rng = random.new(seed)
+  room = plan.rooms[rng.below(plan.rooms.size)].name
+
+  // A square centimeter becomes a square meter, which loses one watt.
+  var source = model_output.source(plan, Placing { scale: 100, origin: [0, 0, 0] })
+    .replace("room heated", "room unheated")
+    .replace("room unheated {room}\n", "room heated Hall\n")
+  for environment in Environment.all {
+    source += "temperature {environment.name} {Int(environment == :heated)}\n"
+  }
+
+  for column in Column.all {
+    for facing in Facing.all { source += "u {column.name} {facing.name} 1\n" }
+  }
+
+  areas = squeezed(output_for(source, choice: :only("Hall")).replace(".0000", ""))
+  heat = squeezed(output_for(source, shows_heat: true).replace(".0000", ""))
+  left_out = heat.filter_map(line => line.strip_prefix("Not counted: ")?.cut(' ').0.to_int())
+  expect row_total(heat, "whole loss") + left_out.sum()
+    == row_total(areas, "whole surface") - row_total(areas, "itself")
+}
+
+// What the rows with this label come to, or 0 if there's none.
+fn row_total(lines: [Text], label: Str) -> Int {
+  lines.filter(line => line.starts_with(label)).sum(line => total_watts(line))
 }
