@@ -26,6 +26,7 @@
 14. A chosen room's areas, pieces and watts are the same as without `--only`.
 15. With `--only`, every void and well that the full report lists is either listed or counted. That
     is how rules 3 and 7 point out those that are next to no chosen room.
+16. `--heat` always says how much junction its heated rooms have, if any.
 
 ## Other rules that a user would notice
 - Rooms are measured inside, so any gap up to the stated thickness is solid wall. Air is wherever a

@@ -92,10 +92,18 @@ A **cover** is a sheet with no thickness, which the cube can touch but can't cro
 one: a surface looks through it, to the nearest thing within the thickness. So a ceiling under a
 roof cover still faces outdoors. Covers may overlap, and may pass through rooms, windows and soil.
 
+Covers have a limit: **one can turn a whole floor or ceiling into a junction, which loses no heat.**
+That happens where it leaves the cube no room on either side of it, as a slab at `z -20` does
+between a floor at `z 0` and `ground -45`. The plan can't tell what such a floor faces, so `--heat`
+leaves it out, and says how much it left out.
+
 ## Heat loss
 A heated room's surface loses area × U × (its temperature − the one it faces) watts, which is
 negative for a gain. **Draughts and junctions aren't counted,** so a real building loses more.
-Nothing is lost where a room faces `itself`.
+Nothing is lost where a room faces `itself`. If the heated rooms have any junctions, a line above
+the voids and wells adds them up, windows included. In a tie, it names the earlier room.
+
+    Not counted: 20.0000 square meters of junction. Office has the most, 20.0000.
 
 These lines are checked with or without `--heat`, and change nothing in the report or the CSV. All
 but a room's own temperature may stand anywhere in the plan.
@@ -199,6 +207,7 @@ unheated rooms:
 - **All heated rooms** counts just the chosen ones. With `--heat`, what they pass to heated rooms
   that aren't chosen needn't cancel. If it doesn't, it gets a row `other heated rooms` and counts in
   the whole loss, so that the rooms still add up to that.
+- **Not counted** adds up just the chosen heated rooms' junctions.
 - **Upgrades** treat just the chosen rooms' surfaces, and are costed and ranked on that. Those that
   treat none are left out.
 - **Voids and wells** next to a chosen room are listed, with their usual numbers and neighbors. A
@@ -243,6 +252,9 @@ were read:
 - **Each place has the plan's figures.** Each square centimeter of a heated room where the
   temperatures differ is counted once, with that difference and the U-value of the line that wins.
   Junctions are left out.
+- **The junctions that are left out are added up.** The total is the area of all the heated rooms'
+  junctions, or the chosen ones' with `--only`, and the room that's picked is the first with the
+  most. There are no such figures only if that area is zero. Printing their line is only tested.
 - **What one heated room loses to another, that one gains.** For each square centimeter between
   them, the one straight opposite has the same U-value and the opposite difference.
 - **No watt is saved twice,** which is proved only in part. "So far" never falls, and never exceeds

@@ -1,12 +1,14 @@
 // The report for --heat: each heated room's loss, what they all lose to, and the upgrades.
 import big { Integer }
 import ./choice { Choice }
+import ./geometry { Area }
 import ./heat { Flow, Power, one_watt }
 import ./labels
 import ./matching { column_of }
 import ./plan { Plan, Room }
 import ./report { Loss, heading, loss_to }
-import ./survey { Survey }
+import ./survey { Piece, Survey, area_of_pieces }
+import ./totals { Areas }
 import ./upgrades { Job, Step, one_coin }
 
 pub fn render(plan: Plan, survey: Survey, choice: Choice) -> Text {
@@ -18,7 +20,66 @@ pub fn render(plan: Plan, survey: Survey, choice: Choice) -> Text {
     if not steps.is_empty() { rows += upgrade_rows(steps) }
   }
 
-  report.page("Heat loss in watts.", rows, plan.rooms, survey, choice)
+  note = junction_note(plan.rooms, survey, choice)
+  report.page("Heat loss in watts.", rows, plan.rooms, survey, choice, note)
+}
+
+// A junction loses nothing, and a cover can turn a whole floor into one.
+fn junction_note(rooms: [Room], survey: Survey, choice: Choice) -> Text {
+  found = junctions(rooms, survey.pieces, choice) else return ""
+  "Not counted: {labels.square_meters(found.total)} square meters of junction. "
+    + "{rooms[found.room].name} has the most, {labels.square_meters(found.most)}.\n"
+}
+
+// `room` is the position of the first room that has the most.
+data Junctions { total: Area, room: Size, most: Area }
+
+// The area of each room's junctions, with their windows, if it's heated and chosen.
+spec fn junction_areas(rooms: [Room], pieces: [List<Piece>], choice: Choice) -> [Int] {
+  range_list(0, rooms.size).map(number => {
+    if rooms.get(number) is some(room)
+        and room.is_heated
+        and choice.has(room)
+        and pieces.get(number) is some(own) {
+      area_of_pieces(own.filter(piece => piece.exposure is :junction))
+    } else {
+      0
+    }
+  })
+}
+
+spec fn is_first_largest(found: Junctions, areas: [Int]) -> Bool {
+  found.most > 0 and areas.get(found.room) == found.most and every number, area in areas {
+    if number < found.room { area < found.most } else { area <= found.most }
+  }
+}
+
+// None if the chosen heated rooms have no junction.
+fn junctions(rooms: [Room], pieces: [List<Piece>], choice: Choice) -> Junctions? {
+  spec areas = junction_areas(rooms, pieces, choice)
+
+  require pieces.size == rooms.size
+  claim (result?.total else 0) == areas.sum()
+  claim if result is some(found) { is_first_largest(found, areas) }
+
+  var found = Junctions { total: 0, room: 0, most: 0 }
+  for number, room in rooms {
+    invariant found.total == areas[..number].sum() and found.total >= found.most
+    invariant if found.total == 0 {
+      found.most == 0
+    } else {
+      is_first_largest(found, areas[..number])
+    }
+
+    invariant every area in areas[..number] { area <= found.most }
+
+    if not room.is_heated or not choice.has(room) { continue }
+    area = Areas.of(pieces[number].filter(piece => piece.exposure is :junction)).total()
+    found.total += area
+    if area > found.most { found = Junctions { ..found, room: number, most: area } }
+  }
+
+  if found.total == 0 { none } else { found }
 }
 
 // A chosen room keeps its flows, and any other has none.

@@ -211,6 +211,7 @@ test "an upgrade treats no wall that gains heat, or that loses it to a heated ro
     Upgrades                 area   cost    saves  per watt  so far
       Line the partitions  4.7500    143      114      1.25     114
 
+    Not counted: 0.5000 square meters of junction. Lab has the most, 0.5000.
     No enclosed voids.
 
     """

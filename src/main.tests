@@ -925,7 +925,7 @@ test "--heat --only matches the model on plans with other heated rooms, and shaf
     }
   }
 
-  for start in ["other heated rooms", "Upgrades", "void ", "well ", "Elsewhere"] {
+  for start in ["other heated rooms", "Upgrades", "Not counted", "void ", "well ", "Elsewhere"] {
     expect 0 < reports.count(lines => lines.any(line => line.starts_with(start))) < reports.size
   }
 }

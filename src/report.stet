@@ -29,12 +29,20 @@ pub fn render(rooms: [Room], survey: Survey, choice: Choice) -> Text {
   page(title, rows, rooms, survey, choice)
 }
 
-// The title, the rows in columns, and then the voids and wells.
-pub fn page(title: Str, rows: [List<Text>], rooms: [Room], survey: Survey, choice: Choice) -> Text {
+// The title, the rows in columns, any note on them, and then the voids and wells.
+pub fn page(
+  title: Str,
+  rows: [List<Text>],
+  rooms: [Room],
+  survey: Survey,
+  choice: Choice,
+  note: Str = "",
+) -> Text {
   "{title}\n"
     + choice_note(rooms, choice)
     + unicode.format_table(rows, [:left, :right, :right, :right, :right, :right])
     + "\n"
+    + note
     + shaft_notes(rooms, survey, choice)
 }
 
