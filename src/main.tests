@@ -1002,3 +1002,23 @@ test "all of a heated room's surface either loses heat, or is said not to be cou
 fn row_total(lines: [Text], label: Str) -> Int {
   lines.filter(line => line.starts_with(label)).sum(line => total_watts(line))
 }
+
+test "a slip after an upgrade's price is refused, with how to write it" with scenarios {
+  command = each("-", "--heat -", "--pieces -")
+  plan = office.utf8_lossy()
+  with_tool(() => {
+    expect run_command(command, input: plan.replace("price 500", "price 1 200")) == CommandResult {
+      exit_code: 1,
+      stderr: "walls: line 18: '200' looks like part of the price, so it can't begin the name. "
+        + "Write a price with no spaces, as in 'price 1200', and a size with its unit, as in '200mm'\n",
+    }
+
+    box = "x 0..500 y 400..430 z 0..250"
+    late = plan.replace("{box} price 120 North cladding", "price 120 North cladding {box}")
+    expect run_command(command, input: late) == CommandResult {
+      exit_code: 1,
+      stderr: "walls: line 19: 'x 0..500' looks like part of a box, so it can't be in the name. "
+        + "Write the box before 'price'\n",
+    }
+  })
+}
