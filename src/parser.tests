@@ -1,3 +1,6 @@
+import ./helpers { SmallCuboid }
+import ./labels
+
 const heading = "thickness 30\nground 0\nroom heated Hall\n"
 
 fn refusal(source: [u8]) -> Text {
@@ -177,4 +180,53 @@ test "a temperature or an upgrade's name can't be given twice" {
     == "6: the temperature of Hall is already given"
   expect refusal("upgrade walls soil 1 price 5 New  roof\nupgrade floor soil 2 price 6 NEW ROOF")
     == "2: the upgrade on line 1 has the same name"
+}
+
+// This knows nothing of which names are refused.
+test "an upgrade with a grouped price or a misplaced box is read as it was meant, or refused" (
+  price: Price,
+  is_grouped: Bool,
+  small: SmallCuboid?,
+  place: u8,
+) {
+  box = small.map(drawn => drawn.cuboid().grown(3, 0))
+  written = if is_grouped { price.with_commas().replace(",", " ") } else { "{price}" }
+  var words: List<Text> = ["price {written}", "North", "cladding"]
+  if box is some(cuboid) { words.insert(Int(place % 4), labels.cuboid(cuboid)) }
+
+  plan = parse("{hall}upgrade walls soil 1 {words.join(" ")}") catch e {
+    expect e.line == 5
+    expect written.contains(" ") or box is not none and place % 4 > 0
+    return
+  }
+
+  target = Target { column: :walls, facing: :soil, box }
+  expect plan.upgrades == [Upgrade { name: "North cladding", target, u: 1000, price }]
+}
+
+test "an upgrade's name is refused just for three digits at its start, or an axis and a range" {
+  digits: List<Text> = ["000", "200", "999"]
+  axes: List<Text> = ["x", "y", "z"]
+  ranges: List<Text> = ["0..5", "-30..500", "-9..-3", "+1..+2", "5..0", "0..99999999999999999999"]
+  others =
+    "50 2000 -20 +20 1.5 200mm ２００ X xy rooms price 1.. ..2 -..- 1...2 1..2..3 1.5..2 1..2m"
+  words = digits + axes + ranges + others.words().map(word => Text(word))
+  for first in words {
+    for second in words {
+      is_box = axes.has(first) and ranges.has(second)
+      expect is_refused("{first} {second}") == (is_box or digits.has(first))
+      expect is_refused("Wool {first} {second}") == is_box
+      expect not is_refused("Wool {first} by {second}")
+    }
+
+    expect is_refused(first) == digits.has(first)
+  }
+}
+
+fn is_refused(name: Str) -> Bool {
+  refusal("{hall}upgrade walls soil 1 price 5 {name}") != "accepted"
+}
+
+test "a room's name may have what an upgrade's can't" {
+  expect parse(hall.replace("Hall", "200 x 1..2")).rooms[0].name == "200 x 1..2"
 }
