@@ -62,7 +62,8 @@
   1.10, gets a ' in front. One that looks like a date, such as DEC 1, stays as it is.
 - The CSV begins with a byte-order mark if a name in it isn't all ASCII, so that Excel can read it.
 - The box of a `u` line or an upgrade has three ranges, like a room's, so it can't be flat.
-- All that follows an upgrade's price is its name, even if it looks like a box.
+- In an upgrade's name, a range after `x`, `y` or `z` is refused even if it's backward or too long
+  for a box. It has to be a word by itself, so `x 1..2m` is allowed. A room's name has no such rule.
 - `--heat` names one thing that the room is missing: its own temperature, or else one that it faces,
   or else a U-value. A room that faces one with no temperature is refused at its own line.
 - A plan with no heated room needs no temperatures, and its table of heated rooms has no rows.

@@ -116,6 +116,11 @@ but a room's own temperature may stand anywhere in the plan.
 | `u COLUMN FACING U x A..B y C..D z E..F` | The same, for just the surface that's inside the box or on its boundary. A line with a box beats one without. Otherwise the last wins, except next to an unheated room, as below. |
 | `upgrade COLUMN FACING U price P NAME` | A job that would bring the U-value down to U. It matches like a `u` line, with any box before `price`. P is for a square meter, and is a whole number from 1 to 1,000,000. |
 
+An upgrade's name is the rest of its line. So that a slip can't hide there, the plan is refused if
+the name begins with a word of exactly three digits, as in `price 1 200 Glazing`, or has `x`, `y` or
+`z` followed by a range of whole numbers, as a box does. `200mm wool for rooms 1..2` and
+`50 mm attic boards` are fine.
+
 Between two rooms, a line that matches one side matches the other, straight opposite. So
 `u floor rooms` also matches the ceiling beneath. But between a heated and an unheated room, a `u`
 line that matches the heated room's floor or ceiling beats one that matches only the side opposite.
@@ -304,7 +309,8 @@ at a time:
   chosen rooms add up to the whole loss, that each void and well is listed or counted, and which
   upgrades are left out.
 - Reading a plan. That one which can be built is accepted, that a room in pieces, a window in
-  midair, a bad cover or a bad number is refused, and which line is blamed.
+  midair, a bad cover, a bad number or a slip after a price is refused, and which line is
+  blamed.
 - The exit codes, and campuses of 9,840 and 18,000 rooms. The larger has 2,250 buildings at
   different levels, and has to take two seconds at most, with or without roofs. With `--heat`,
   18,000 rooms, 2,000 boxed `u` lines and 2,000 boxed upgrades have to take three seconds at most.

@@ -1,6 +1,6 @@
 // Reads a plan's text. README.md describes the format.
 import unicode
-import ./geometry { Cuboid, Panel, Rect, Span }
+import ./geometry { Axis, Cuboid, Panel, Rect, Span }
 import ./plan {
   Column, Environment, Facing, Mistake, Plan, Price, Room, RoomBox, Target, Temperature, Terrace,
   Thickness, ULine, UValue, Upgrade, Window, max_length,
@@ -176,8 +176,40 @@ fn parse_upgrade(column: Str, facing: Str, u: Str, rest: [Str]) -> Upgrade {
     target: parse_target(column, facing, box),
     u: parse_u_value(u),
     price: parse_price(price),
-    name: parse_name(after_box[2..]),
+    name: parse_upgrade_name(after_box[2..]),
   }
+}
+
+// The name is all that follows the price, so it would hide the rest of a price, or a late box.
+fn parse_upgrade_name(words: [Str]) -> Text {
+  name = parse_name(words)
+  if words[0].size == 3 and is_digits(words[0]) {
+    refuse(
+      "'{words[0]}' looks like part of the price, so it can't begin the name. "
+        + "Write a price with no spaces, as in 'price 1200', and a size with its unit, as in '200mm'"
+    )
+  }
+
+  for at in 1..words.size {
+    if Axis.from_name(words[at - 1]) is not none and looks_like_range(words[at]) {
+      refuse(
+        "'{words[at - 1]} {words[at]}' looks like part of a box, so it can't be in the name. "
+          + "Write the box before 'price'"
+      )
+    }
+  }
+
+  name
+}
+
+// Even one that's backward or too long for a box.
+fn looks_like_range(word: Str) -> Bool {
+  (low, some(high)) = word.cut_text("..") else return false
+  [low, high].all(end => is_digits(end.strip_prefix("-") else end.trim_prefix("+")))
+}
+
+fn is_digits(word: Str) -> Bool {
+  not word.is_empty() and word.bytes.all(byte => byte.is_digit())
 }
 
 // The box that the words begin with, if any, and the words that are left.
