@@ -230,3 +230,38 @@ fn is_refused(name: Str) -> Bool {
 test "a room's name may have what an upgrade's can't" {
   expect parse(hall.replace("Hall", "200 x 1..2")).rooms[0].name == "200 x 1..2"
 }
+
+table Ending | text: Str {
+  lf         | "\n"
+  cr         | "\r"
+  cr_lf      | "\r\n"
+}
+
+table Filler | text: Str {
+  nothing    | ""
+  spaces     | "  "
+  comment    | "# next door"
+}
+
+// A plan holds its rooms' and boxes' line numbers, so this compares those too.
+test "a plan reads the same however each of its lines ends" (
+  endings: [Ending; 8],
+  fillers: [List<(Filler, Ending)>; 8],
+) {
+  statements = "{hall}window x 0 y 0..1 z 0..1\nupgrade walls soil 1 price 5 Lining\n"
+    + "room heated Lab\nbox x 1..2 y 0..1 z 0..1"
+  var plain = "", mixed = ""
+  for at, statement in statements.lines() {
+    plain += "{statement}\n"
+    mixed += statement + endings[at].text
+    for (filler, ending) in fillers[at] {
+      // An LF straight after a CR makes one ending with it, and no line of its own.
+      line = filler.text + ending.text
+      if not (mixed.ends_with("\r") and line == "\n") { plain += "{filler.text}\n" }
+      mixed += line
+    }
+  }
+
+  expect parse(mixed) == parse(plain)
+  expect refusal(mixed + "door") == refusal(plain + "door")
+}
