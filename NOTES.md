@@ -39,7 +39,7 @@
 - Room names have to differ by more than case, and can't hold control characters. The same goes for
   upgrades' names, but an upgrade may have a room's name.
 - Boxes that share only an edge or a corner aren't joined.
-- Lines end in LF or CR LF. A CR by itself is a space, so it doesn't end a comment or a name.
+- A line ends in LF, CR LF or a CR by itself, and each counts once in line numbers.
 - Only one mistake is reported, and it needn't be the earliest. Lines that can't be read come first.
   Rooms that overlap come late, and anything that `--heat` finds missing comes last.
 - A window has to lie wholly on its room's surface. One that faces soil or a junction is accepted,

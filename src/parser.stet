@@ -36,8 +36,10 @@ type Draft {
 }
 
 pub fn parse(source: [u8]) -> Plan {
+  // A line ends in LF, CR LF or a CR by itself.
+  text = (source.strip_prefix("\u{feff}") else source).replace("\r\n", "\n").replace("\r", "\n")
   var draft = Draft {}, line = 0
-  for bytes in (source.strip_prefix("\u{feff}") else source).split('\n') {
+  for bytes in text.split('\n') {
     line += 1
     trimmed = bytes.trim()
     if trimmed.is_empty() or trimmed.starts_with("#") { continue }
