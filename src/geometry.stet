@@ -122,6 +122,13 @@ pub spec fn is_in(cell: Cell, cuboids: [Cuboid]) -> Bool {
   any cuboid in cuboids { cuboid.has(cell) }
 }
 
+// No two of the cuboids overlap, or are the same.
+pub spec fn are_separate(cuboids: [Cuboid]) -> Bool {
+  every at, cuboid in cuboids {
+    every earlier in 0..at { not cuboids[earlier].meets(cuboid) }
+  }
+}
+
 pub fn Cuboid.contains(self, other: Cuboid) -> Bool {
   @x.contains(other.x) and @y.contains(other.y) and @z.contains(other.z)
 }

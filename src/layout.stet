@@ -1,6 +1,6 @@
 // Checks that a plan could be built, and works out its rooms' shapes.
 import graph
-import ./geometry { Cell, Cuboid, Panel, is_in }
+import ./geometry { Cell, Cuboid, Panel, are_separate, is_in }
 import ./index { Index }
 import ./plan { Mistake, Plan, Room, RoomBox }
 import ./surface { Face, Side, is_surface_of }
@@ -18,6 +18,9 @@ pub type Layout {
   claim every number, room in @plan.rooms { is_surface_of(@surfaces[number], room.shape()) }
   claim are_boxes_of(@plan.rooms, @boxes.cuboids, @owners)
   claim are_apart(@plan.rooms)
+
+  // So a search for what's in one place finds one box, however many the plan has there.
+  claim are_separate(@boxes.cuboids)
 
 // The boxes, each with its owner, make up just these rooms.
 pub spec fn are_boxes_of(rooms: [Room], boxes: [Cuboid], owners: [Size]) -> Bool {

@@ -7,7 +7,7 @@ import ./heat_model { Verdict }
 import ./model { Findings, Point }
 import ./model_output { Placing }
 import ./plan { Column, Environment, Facing, Plan }
-import ./random_plans { any_prefix, random_covered_plan, random_plan, with_heat }
+import ./random_plans { any_prefix, random_covered_plan, random_plan, recut, with_heat }
 
 const annex: [u8] = embed "../examples/annex.plan"
 const annex_report: [u8] = embed "../examples/annex.report"
@@ -1054,4 +1054,20 @@ test "a room after a comment that ends in a lone CR isn't lost" {
 
 test "a lone CR counts in line numbers, and CR LF counts once" {
   expect output_for("# a\r# b\r\n\r\r\n\n\rdoor") fails Mistake { line: some(7), .. }
+}
+
+test "how a room is cut into boxes changes none of its figures" (seed: u64) {
+  set_time_limit(120s)
+  var rng = random.new(seed)
+  plan =
+    with_heat(if seed % 2 == 0 { random_plan(seed) } else { random_covered_plan(seed) }, edit rng)
+  placing = placings[rng.below(3)]
+  expect all_outputs(model_output.source(recut(plan, edit rng), placing))
+    == all_outputs(model_output.source(plan, placing))
+}
+
+// If --heat refuses the plan, it gives the name of the room that's at fault.
+fn all_outputs(source: Str) -> List<Text> {
+  heat = output_for(source, shows_heat: true) catch Mistake(e) { Text(e.message.cut(' ').0) }
+  [output_for(source), output_for(source, lists_pieces: true), heat]
 }

@@ -108,6 +108,27 @@ pub fn with_heat(take plan: Plan, edit rng: Rng) -> Plan {
   plan
 }
 
+// The same rooms from other boxes, which may overlap, repeat or lie inside each other.
+pub fn recut(take plan: Plan, edit rng: Rng) -> Plan {
+  for edit room in plan.rooms {
+    for _ in 0..rng.below(8) {
+      whole = room.boxes.remove(rng.below(room.boxes.size)).cuboid
+      axis = Axis.all[rng.below(3)]
+      span = whole.along(axis)
+      shared = span_in(edit rng, span)
+      early_end = [shared.low, shared.high][rng.below(2)]
+      for part in [Span.between(span.low, early_end), Span.between(shared.low, span.high)] {
+        cuboid = whole.across(axis).extruded(axis, part else continue)
+        room.boxes.push(RoomBox { cuboid, line: 0 })
+      }
+    }
+
+    rng.shuffle(edit room.boxes)
+  }
+
+  plan
+}
+
 // A text for --only. Rooms are named R0, R1 and so on, so it chooses one, about ten, or all of
 // them.
 pub fn any_prefix(plan: Plan, edit rng: Rng) -> Text {

@@ -51,3 +51,54 @@ shape='the dome'
 dome 15 | write_plan
 survey
 expect_areas 2500.5480 1245.0600 3745.6080
+
+# The same shapes as boxes that don't overlap, and a corridor at an angle in both ways.
+hall_layers() {
+  hall "$1" | awk '{ print $1, $2, $3, $4, ($6 > 301 ? $6 - 1 : 0), $6 }'
+}
+
+dome_columns() {
+  dome "$1" | awk -v step="$1" '{
+    print $1, $1 + step, $3, $3 + step, 0, $6; print $1, $1 + step, $4 - step, $4, 0, $6
+    print $2 - step, $2, $3, $3 + step, 0, $6; print $2 - step, $2, $4 - step, $4, 0, $6
+  }'
+}
+
+corridor() {
+  awk -v steps="$1" 'BEGIN { for (i = 0; i < steps; i++) print i, i + 500, i, i + 500, 0, 300 }'
+}
+
+corridor_slices() {
+  awk -v steps="$1" 'BEGIN {
+    for (x = 0; x < steps + 499; x++)
+      print x, x + 1, (x < 499 ? 0 : x - 499), (x < steps ? x : steps - 1) + 500, 0, 300
+  }'
+}
+
+# Takes how many times to turn the boxes, so that x becomes z, and puts them in another order.
+turned_and_shuffled() {
+  awk -v turns="$1" '{
+    for (n = 0; n < turns; n++) $0 = $3 " " $4 " " $5 " " $6 " " $1 " " $2
+    print NR * 7919 % 10007, $0
+  }' | sort -n | cut -d ' ' -f 2-
+}
+
+# Takes a shape with overlaps, the same without, and their size. However it's turned, both ways to
+# cut it have to be quick, and to give the same pieces.
+compare_cuts() {
+  for turns in 0 1 2; do
+    shape="$2, turned $turns times,"
+    "$2" "$3" | turned_and_shuffled $turns | write_plan
+    survey --pieces
+    mv report expected
+
+    shape="$1, turned $turns times,"
+    "$1" "$3" | turned_and_shuffled $turns | write_plan
+    survey --pieces
+    cmp expected report
+  done
+}
+
+compare_cuts hall hall_layers 700
+compare_cuts dome dome_columns 25
+compare_cuts corridor corridor_slices 3000
