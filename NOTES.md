@@ -27,6 +27,7 @@
 15. With `--only`, every void and well that the full report lists is either listed or counted. That
     is how rules 3 and 7 point out those that are next to no chosen room.
 16. `--heat` always says how much junction its heated rooms have, if any.
+17. How a room is cut into boxes changes none of its figures.
 
 ## Other rules that a user would notice
 - Rooms are measured inside, so any gap up to the stated thickness is solid wall. Air is wherever a
@@ -65,7 +66,8 @@
 - In an upgrade's name, a range after `x`, `y` or `z` is refused even if it's backward or too long
   for a box. It has to be a word by itself, so `x 1..2m` is allowed. A room's name has no such rule.
 - `--heat` names one thing that the room is missing: its own temperature, or else one that it faces,
-  or else a U-value. A room that faces one with no temperature is refused at its own line.
+  or else a U-value. A room that faces one with no temperature is refused at its own line. If
+  several things of one kind are missing, which is named can depend on the room's boxes.
 - A plan with no heated room needs no temperatures, and its table of heated rooms has no rows.
 - `--only` compares its text with names as they're printed, with one space between words. The text
   may end in a space, or begin with a dash. If the option is given twice, the last one counts.

@@ -308,10 +308,13 @@ at a time:
 - What `--only` prints: that a chosen room's areas, pieces and watts are as without it, that the
   chosen rooms add up to the whole loss, that each void and well is listed or counted, and which
   upgrades are left out.
+- That cutting a room into other boxes, which may overlap, changes nothing in the report, the CSV or
+  the figures of `--heat`.
 - Reading a plan. That one which can be built is accepted, that a room in pieces, a window in
   midair, a bad cover, a bad number or a slip after a price is refused, and which line is
   blamed.
 - The exit codes, and campuses of 9,840 and 18,000 rooms. The larger has 2,250 buildings at
   different levels, and has to take two seconds at most, with or without roofs. With `--heat`,
   18,000 rooms, 2,000 boxed `u` lines and 2,000 boxed upgrades have to take three seconds at most.
-  `--only` is held to the same limits.
+  `--only` is held to the same limits. A hipped roof of 1,500 overlapping boxes, and a dome of
+  13,834, have to take five seconds at most.

@@ -27,6 +27,8 @@ pub fn Span.grown(self, down: Size, up: Size) -> Span {
   Span { low: @low - down, high: @high + up }
 }
 
+fn Span.lowest_cell(self) -> Span { Span { low: @low, high: @low + 1 } }
+
 pub fn Span.hull(self, other: Span) -> Span {
   Span { low: min(@low, other.low), high: max(@high, other.high) }
 }
@@ -143,6 +145,13 @@ pub fn Cuboid.overlap(self, other: Cuboid) -> Cuboid? {
 
 // As a key, it sorts from west to east, then south to north, then upward.
 pub fn Cuboid.lowest_corner(self) -> (Int, Int, Int) { (@x.low, @y.low, @z.low) }
+
+// The cubic centimeter at that corner.
+pub fn Cuboid.lowest_cell(self) -> Cuboid {
+  Cuboid { x: @x.lowest_cell(), y: @y.lowest_cell(), z: @z.lowest_cell() }
+}
+
+pub fn Cuboid.volume(self) -> i128 { @across(:z).area() * (@z.high - @z.low) }
 
 // Moves the low end of each span down, and the high end up.
 pub fn Cuboid.grown(self, down: Size, up: Size) -> Cuboid {

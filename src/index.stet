@@ -1,6 +1,6 @@
 // Finds the cuboids in a part of the site without looking at all of them.
 import parallel
-import ./geometry { Axis, Cuboid, hull }
+import ./geometry { Axis, Cuboid, are_separate, hull }
 
 // A bounding volume hierarchy.
 pub type Index { pub readonly cuboids: List<Cuboid>, root: Node? }
@@ -94,6 +94,19 @@ pub fn Index.meeting_any(self, regions: [Cuboid]) -> List<Size> {
 
   @meeting(hull(regions))
     .filter(position => regions.any(region => @cuboids[position].meets(region)))
+}
+
+// The position of the first cuboid that overlaps an earlier one.
+pub fn Index.first_overlap(self) -> Size? {
+  claim if result is none { are_separate(@cuboids) }
+
+  for position, cuboid in @cuboids {
+    invariant are_separate(@cuboids[..position])
+
+    if @meeting(cuboid).any(other => other < position) { return position }
+  }
+
+  none
 }
 
 fn Index.collect(self, node: Node, region: Cuboid, edit found: List<Size>) {

@@ -2,7 +2,8 @@
 import graph
 import ./geometry { Cell, Cuboid, Panel, are_separate, is_in }
 import ./index { Index }
-import ./plan { Mistake, Plan, Room, RoomBox }
+import ./partition
+import ./plan { Mistake, Plan, Room }
 import ./surface { Face, Side, is_surface_of }
 import ./tiling
 
@@ -11,24 +12,30 @@ import ./tiling
 pub type Layout {
   pub readonly plan: Plan,
   pub readonly surfaces: List<List<Face>>,  // for each room
-  pub readonly boxes: Index,                // of all the rooms
-  pub readonly owners: List<Size>,          // for each of those boxes, its room
+  pub readonly parts: Index,                // of all the rooms
+  pub readonly owners: List<Size>,          // for each of those parts, its room
 }
   claim @surfaces.size == @plan.rooms.size
   claim every number, room in @plan.rooms { is_surface_of(@surfaces[number], room.shape()) }
-  claim are_boxes_of(@plan.rooms, @boxes.cuboids, @owners)
+  claim are_parts_of(@plan.rooms, @parts.cuboids, @owners)
   claim are_apart(@plan.rooms)
 
-  // So a search for what's in one place finds one box, however many the plan has there.
-  claim are_separate(@boxes.cuboids)
+  // So a search for what's in one place finds one part, however many boxes the plan has there.
+  claim are_separate(@parts.cuboids)
 
-// The boxes, each with its owner, make up just these rooms.
-pub spec fn are_boxes_of(rooms: [Room], boxes: [Cuboid], owners: [Size]) -> Bool {
-  owners.size == boxes.size
-    and (every at, owner in owners { owner < rooms.size and rooms[owner].shape().has(boxes[at]) })
+// The parts, each with its owner, have just the cells of these rooms.
+pub spec fn are_parts_of(rooms: [Room], parts: [Cuboid], owners: [Size]) -> Bool {
+  owners.size == parts.size
+    and (every at, owner in owners {
+      owner < rooms.size and every cell: Cell {
+        if parts[at].has(cell) { is_in(cell, rooms[owner].shape()) }
+      }
+    })
     and every number, room in rooms {
-      every cuboid in room.shape() {
-        any at, owner in owners { owner == number and boxes[at] == cuboid }
+      every cell: Cell {
+        if is_in(cell, room.shape()) {
+          any at, owner in owners { owner == number and parts[at].has(cell) }
+        }
       }
     }
 }
@@ -47,43 +54,55 @@ pub spec fn are_apart(rooms: [Room]) -> Bool {
 pub fn Layout.of(take plan: Plan) -> Layout {
   claim if succeeds { result.plan == plan }
 
-  var surfaces = List<List<Face>>(), all_boxes = List<RoomBox>(), owners = List<Size>()
+  var surfaces = List<List<Face>>(), all_parts = List<Cuboid>(), owners = List<Size>()
   for number, room in plan.rooms {
     invariant surfaces.size == number
-    invariant are_boxes_of(plan.rooms[..number], all_boxes.map(box => box.cuboid), owners)
+    invariant are_parts_of(plan.rooms[..number], all_parts, owners)
 
-    own_boxes = Index(room.boxes.map(box => box.cuboid))
-    check_joined(room, own_boxes)
-    faces = surface.faces(own_boxes)
+    own_parts = partition.parts_of(room.boxes.map(box => box.cuboid))
+    check_joined(room, own_parts)
+    faces = surface.faces(own_parts)
     check_windows(room, faces)
     surfaces.push(faces)
-    all_boxes.extend(room.boxes)
-    owners.grow_by(room.boxes.size, number)
+    all_parts.extend(own_parts.cuboids)
+    owners.grow_by(own_parts.cuboids.size, number)
   }
 
-  boxes = Index(all_boxes.map(box => box.cuboid))
-  for position, box in all_boxes {
+  parts = Index(all_parts)
+  if parts.first_overlap() is some(position) {
     owner = owners[position]
-    other = boxes.meeting(box.cuboid).first_where(found => owners[found] < owner) else continue
-    fail Mistake {
+    fail overlap(plan.rooms[owner], plan.rooms[..owner])
+  }
+
+  Layout { plan, surfaces, parts, owners }
+}
+
+// Blames the room's first box that overlaps a box of an earlier room, and names the first of those.
+fn overlap(room: Room, earlier: [Room]) -> Mistake {
+  others = earlier.flat_map(other => other.boxes.map(box => (other.name, box)))
+  places = Index(others.map(((_, box)) => box.cuboid))
+  for box in room.boxes {
+    (name, other) = others[places.meeting(box.cuboid).first() else continue]
+    return Mistake {
       line: box.line,
-      message: "{plan.rooms[owner].name} overlaps {plan.rooms[owners[other]].name}, "
-        + "whose box is on line {all_boxes[other].line}",
+      message: "{room.name} overlaps {name}, whose box is on line {other.line}",
     }
   }
 
-  Layout { plan, surfaces, boxes, owners }
+  panic("a room's part can only overlap another room's")
 }
 
 // A gap between a room's boxes is most likely a typing slip, which would add two false walls.
-fn check_joined(room: Room, boxes: Index) {
+fn check_joined(room: Room, parts: Index) {
   var groups = graph.UnionFind.new()
-  for position, cuboid in boxes.cuboids {
-    for other in joined_to(cuboid, boxes) { _ = groups.union(position, other) }
+  for position, part in parts.cuboids {
+    for other in joined_to(part, parts) { _ = groups.union(position, other) }
   }
 
+  // All of a box is in one group, so any of its cells can say which.
+  labels = room.boxes.map(box => groups.find(parts.meeting(box.cuboid.lowest_cell())[0]))
   for position, box in room.boxes {
-    if groups.find(position) != groups.find(0) {
+    if labels[position] != labels[0] {
       fail Mistake {
         line: box.line,
         message: "this box isn't joined to the first box of {room.name}",
@@ -92,9 +111,9 @@ fn check_joined(room: Room, boxes: Index) {
   }
 }
 
-// Boxes are joined if they overlap or share part of a face. An edge isn't enough.
-fn joined_to(cuboid: Cuboid, boxes: Index) -> List<Size> {
-  boxes.meeting(cuboid) + Side.all.flat_map(side => boxes.meeting(Face.of(cuboid, side).beyond(1)))
+// Parts are joined if they share some of a face. An edge isn't enough.
+fn joined_to(part: Cuboid, parts: Index) -> List<Size> {
+  Side.all.flat_map(side => parts.meeting(Face.of(part, side).beyond(1)))
 }
 
 fn check_windows(room: Room, faces: [Face]) {

@@ -18,6 +18,17 @@ test "rooms may touch, but not overlap" {
     == "6: Lab overlaps Hall, whose box is on line 4"
 }
 
+test "an overlap names the plan's own boxes, even where a room's boxes overlap each other" {
+  expect verdict([
+    "box x 400..600 y 0..400 z 0..300",
+    "box x 0..700 y 0..400 z 0..300",
+    "room heated Lab",
+    "box x 700..900 y 0..400 z 0..300",
+    "box x 599..800 y 0..9 z 0..9",
+    "box x 499..900 y 0..400 z 0..300",
+  ]) == "9: Lab overlaps Hall, whose box is on line 5"
+}
+
 test "a room's boxes have to be joined, in any order" {
   refused = "5: this box isn't joined to the first box of Hall"
   expect verdict(["box x 0..500 y 0..400 z 0..300"]) == "accepted"

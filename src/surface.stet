@@ -1,5 +1,5 @@
 // The faces of a room that's made of several boxes.
-import ./geometry { Axis, Cell, Cuboid, Rect, Span, Spot, is_in }
+import ./geometry { Axis, Cell, Cuboid, Rect, Span, Spot, are_separate, is_in }
 import ./index { Index }
 import ./tiling
 
@@ -109,8 +109,9 @@ pub fn Face.gap_to(self, cuboid: Cuboid) -> Int {
   max(if @side.is_high { span.low - @plane } else { @plane - span.high }, 0)
 }
 
-// The surface of the boxes' union, as faces that don't overlap.
+// The surface of the boxes' union. Neither the boxes nor the faces overlap.
 pub fn faces(boxes: Index) -> List<Face> {
+  proved require are_separate(boxes.cuboids)
   claim is_surface_of(result, boxes.cuboids)
 
   var surface = List<Face>()
@@ -126,12 +127,9 @@ pub fn faces(boxes: Index) -> List<Face> {
   surface
 }
 
-// A patch of the surface belongs to the first box that's behind it.
+// A patch of the surface belongs to the box that's behind it.
 spec fn belongs_to(patch: Patch, boxes: [Cuboid], position: Size) -> Bool {
-  position < boxes.size
-    and boxes[position].has(patch.cell(-1))
-    and not is_in(patch.cell(-1), boxes[..position])
-    and not is_in(patch.cell(0), boxes)
+  position < boxes.size and boxes[position].has(patch.cell(-1)) and not is_in(patch.cell(0), boxes)
 }
 
 fn own_faces(boxes: Index, position: Size) -> List<Face> {
@@ -140,7 +138,6 @@ fn own_faces(boxes: Index, position: Size) -> List<Face> {
   }
 
   cuboid = boxes.cuboids[position]
-  earlier = boxes.meeting(cuboid).filter(other => other < position)
   var surface = List<Face>()
   for at, side in Side.all {
     invariant every patch: Patch {
@@ -150,10 +147,8 @@ fn own_faces(boxes: Index, position: Size) -> List<Face> {
 
     face = Face.of(cuboid, side)
 
-    // There's no surface where the room carries on, and a face that two boxes have in common
-    // belongs to the first.
+    // There's no surface where the room carries on.
     openings = boxes.meeting(face.beyond(1))
-    flush = earlier.filter(other => Face.of(boxes.cuboids[other], side).plane == face.plane)
     prove every patch: Patch {
       if face.has(patch) {
         is_in(patch.cell(0), boxes.cuboids)
@@ -161,14 +156,7 @@ fn own_faces(boxes: Index, position: Size) -> List<Face> {
       }
     }
 
-    prove every patch: Patch {
-      if face.has(patch) and not is_in(patch.cell(0), boxes.cuboids) {
-        is_in(patch.cell(-1), boxes.cuboids[..position])
-          == flush.any(other => boxes.cuboids[other].across(side.axis).has(patch.spot))
-      }
-    }
-
-    covers = (openings + flush).map(other => boxes.cuboids[other].across(side.axis))
+    covers = openings.map(other => boxes.cuboids[other].across(side.axis))
 
     surface += bare_parts(face, covers)
   }

@@ -1,4 +1,5 @@
 import ./helpers { SmallCuboid }
+import ./partition
 
 const steps = [(-1, 0, 0), (1, 0, 0), (0, -1, 0), (0, 1, 0), (0, 0, -1), (0, 0, 1)]
 
@@ -15,7 +16,7 @@ test "a room has a face wherever one of its cells is next to one that isn't" (
     }
   }
 
-  surface = faces(Index(cuboids))
+  surface = faces(partition.parts_of(cuboids))
   for side in Side.all {
     (dx, dy, dz) = steps[Int(side)]
     exposed = cells.count(((x, y, z)) => not cells.has((x + dx, y + dy, z + dz)))

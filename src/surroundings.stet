@@ -81,7 +81,7 @@ pub spec fn Surroundings.has_rooms(self, rooms: [Room]) -> Bool {
 
 // Where the probe could go if only rooms and covers were in its way.
 pub spec fn Surroundings.unbuilt(self, layout: Layout) -> Course {
-  Course { ..@course, obstacles: layout.boxes.cuboids }
+  Course { ..@course, obstacles: layout.parts.cuboids }
 }
 
 // All of a space that rooms and covers alone close off is a void, wherever the ground is.
@@ -162,7 +162,7 @@ pub spec fn takes_in(site: Cuboid, rooms: [Cuboid], plan: Plan) -> Bool {
 pub fn Surroundings.of(layout: Layout) -> Surroundings {
   claim result.thickness == layout.plan.thickness and result.course.thickness == result.thickness
   claim result.course.sheets == layout.plan.covers
-  claim takes_in(result.course.site, layout.boxes.cuboids, layout.plan)
+  claim takes_in(result.course.site, layout.parts.cuboids, layout.plan)
   claim result.has_rooms(layout.plan.rooms)
   claim result.has_soil(layout)
   claim result.has_air()
@@ -170,7 +170,7 @@ pub fn Surroundings.of(layout: Layout) -> Surroundings {
   claim result.has_wells(layout)
 
   plan = layout.plan
-  rooms = layout.boxes.cuboids
+  rooms = layout.parts.cuboids
   site = site_around(rooms, plan)
 
   // Soil only fills what's open to the outside, so a basement's walls and voids stay what they are.
@@ -208,7 +208,7 @@ spec fn first_at(zones: [Zone], cell: Cell) -> Exposure? {
 // Voids come before the outdoors, so that they win the corners where the two overlap.
 fn zones_of(layout: Layout, soil: [Cuboid], air: Spaces) -> List<Zone> {
   claim every cell: Cell {
-    if layout.boxes.cuboids.find_where(box => box.has(cell)) is some(box) {
+    if layout.parts.cuboids.find_where(box => box.has(cell)) is some(box) {
       first_at(result, cell) == :room(layout.owners[box])
     } else if is_in(cell, soil) {
       first_at(result, cell) == :soil
@@ -223,7 +223,7 @@ fn zones_of(layout: Layout, soil: [Cuboid], air: Spaces) -> List<Zone> {
     }
   }
 
-  boxes = layout.boxes.cuboids
+  boxes = layout.parts.cuboids
   rooms =
     List.filled_by(boxes.size, at => Zone { cuboid: boxes[at], exposure: :room(layout.owners[at]) })
   var voids = List<Zone>()

@@ -5,7 +5,7 @@ import ./surface { Side }
 fn nearest(side: Side, lines: Str) -> (Exposure, Int) {
   hut = "thickness 30\nroom heated Hut\nbox x 0..300 y 0..300 z 0..250\n"
   layout = Layout.of(parser.parse(hut + lines))
-  neighbor = Surroundings.of(layout).neighbors(Face.of(layout.boxes.cuboids[0], side))[0]
+  neighbor = Surroundings.of(layout).neighbors(Face.of(layout.parts.cuboids[0], side))[0]
   (neighbor.exposure, neighbor.gap)
 }
 

@@ -61,11 +61,11 @@ proof fn shafts_are_pointed_out(survey: Survey, layout: Layout, map: Surrounding
   claim survey.points_out_shafts(map, map.unbuilt(layout))
 
   prove every cell: Cell {
-    if map.unbuilt(layout).is_in_well(cell) { not is_in(cell, layout.boxes.cuboids) }
+    if map.unbuilt(layout).is_in_well(cell) { not is_in(cell, layout.parts.cuboids) }
   }
 
   prove every cell: Cell {
-    if map.at(cell) is some(:room(_)) { is_in(cell, layout.boxes.cuboids) }
+    if map.at(cell) is some(:room(_)) { is_in(cell, layout.parts.cuboids) }
   }
 
   prove every room, own in survey.pieces {
@@ -101,7 +101,7 @@ proof fn faces_same_room(
 
   :room(other) = first.faced_by(patch) else return
   gap = first.gap(patch) else return
-  prove is_in(patch.cell(-1), layout.boxes.cuboids) and is_in(patch.cell(gap), layout.boxes.cuboids)
+  prove is_in(patch.cell(-1), layout.parts.cuboids) and is_in(patch.cell(gap), layout.parts.cuboids)
   prove is_in(patch.cell(-1), second.course.obstacles)
     and is_in(patch.cell(gap), second.course.obstacles)
   prove second.at(patch.cell(gap)) == :room(other)

@@ -1,0 +1,28 @@
+import ./helpers { SmallCuboid }
+import ./geometry { Span }
+
+test "each cell of the boxes is in one part, and no other cell is in any" (
+  boxes: List<SmallCuboid>,
+  has_far_box: Bool,
+) {
+  var cuboids = boxes.map(small => small.cuboid())
+
+  // With this one, no box is large.
+  far = Span { low: 90, high: 91 }
+  if has_far_box { cuboids.push(Cuboid { x: far, y: far, z: far }) }
+
+  parts = parts_of(cuboids).cuboids
+  expect parts.flat_map(part => cells_of(part)).sorted()
+    == Set.of(cuboids.flat_map(cuboid => cells_of(cuboid))).keys().sorted()
+}
+
+fn cells_of(cuboid: Cuboid) -> List<(Int, Int, Int)> {
+  var cells = List<(Int, Int, Int)>()
+  for x in cuboid.x.low..cuboid.x.high {
+    for y in cuboid.y.low..cuboid.y.high {
+      for z in cuboid.z.low..cuboid.z.high { cells.push((x, y, z)) }
+    }
+  }
+
+  cells
+}
