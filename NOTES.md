@@ -1,10 +1,7 @@
 # Notes
 
 ## Open questions about the spec
-- **With `--heat --only`, where does heat go that's passed to a heated room that isn't chosen?** The
-  ticket has no row for it, but it doesn't cancel, so leaving it out would break rule 10. We count
-  it in the whole loss, and show it in a row `other heated rooms`. That row appears only if this
-  heat doesn't come to exactly zero. No upgrade treats it.
+None.
 
 ## Rules that must always hold
 1. A room's classified pieces add up to its whole surface: no part is left out or counted twice.
