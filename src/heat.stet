@@ -205,8 +205,6 @@ fn piece_flows(room: Room, whole: Piece, drop: Int, plan: Plan, values: UValues)
         part.u == u_at(plan.u_lines, square_of(whole, patch), plan.rooms)
       }
     }
-  } by {
-    prove parts.count(part => part.rect.has(patch.spot)) > 0
   }
 
   var flows = List<Flow>()

@@ -101,8 +101,6 @@ pub fn Index.first_overlap(self) -> Size? {
   claim if result is none { are_separate(@cuboids) }
 
   for position, cuboid in @cuboids {
-    invariant are_separate(@cuboids[..position])
-
     if @meeting(cuboid).any(other => other < position) { return position }
   }
 

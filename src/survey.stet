@@ -372,9 +372,6 @@ fn classify(room: Size, face: Face, surroundings: Surroundings, glazing: Windows
 
     gap = tile.cover.map(at => neighbors[at].gap)
     spec part = Face { ..face, rect: tile.rect }
-    prove every patch: Patch {
-      if part.has(patch) { face.has(patch) }
-    }
 
     prove every patch: Patch {
       if part.has(patch) {

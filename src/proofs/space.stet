@@ -252,7 +252,6 @@ pub proof fn voids_stay_sealed(before: Course, after: Course) {
   } by {
     prove every obstacle in after.obstacles { not is_hit(obstacle, position, after.thickness) } by {
       cell = nearest_in(obstacle, position)
-      prove is_in(cell, after.obstacles)
       prove not before.covers(position, cell)  // Or the obstacle would reach into the void.
     }
   }
