@@ -266,9 +266,9 @@ were read:
   the sum of those upgrades' own savings, or all that's lost through the surfaces picked as
   treatable. Picking those surfaces is only tested. So are each upgrade's own figures, and the exact
   "so far": that where upgrades overlap, just the lowest U-value counts.
-- **An upgrade for a floor or ceiling never treats the side opposite.** Of each surface that it's
-  tried on, an upgrade treats just the square centimeters that the rules above give it. Finding the
-  surfaces to try is only tested.
+- **Lining a loft doesn't treat the floor.** Of each surface that it's tried on, an upgrade treats
+  just the square centimeters that it matches, if today's U-value is higher. One for a floor or
+  ceiling has to match the heated room's own side. Finding the surfaces to try is only tested.
 
 Proved for `--only`, starting from the whole site's pieces, voids, wells and losses:
 - **The right rooms are chosen:** those whose names begin with the text, byte for byte. The text is
