@@ -6,13 +6,8 @@ import cli
 import io
 import system
 import ./choice { BadChoice, Choice }
-import ./heat_report
-import ./layout { Layout }
-import ./listing
-import ./parser
+import ./output { Mode, output_for }
 import ./plan { Mistake }
-import ./report
-import ./survey { Survey }
 
 // Works out how much of each room's walls, floor and ceiling faces outdoors, soil or another room.
 data Options {
@@ -24,26 +19,12 @@ data Options {
 
 Options is cli.Cli { plan as "PLAN", only as "--only TEXT" }
 
-fn output_for(
-  source: [u8],
-  lists_pieces: Bool = false,
-  shows_heat: Bool = false,
-  choice: Choice = :whole_site,
-) -> Text {
-  layout = Layout.of(parser.parse(source))
-  survey = Survey.of(layout)
-  rooms = layout.plan.rooms
-  output = if shows_heat {
-    heat_report.render(layout.plan, survey, choice)
-  } else if lists_pieces {
-    listing.render(rooms, survey, choice)
-  } else {
-    report.render(rooms, survey, choice)
-  }
+fn Options.mode(self) -> Mode {
+  if @pieces { :pieces } else if @heat { :heat } else { :areas }
+}
 
-  // A mistake in the plan comes first, and that includes whatever --heat finds missing.
-  choice.check(rooms)
-  output
+fn Options.choice(self) -> Choice {
+  if @only is some(prefix) { :only(prefix.text()) } else { :whole_site }
 }
 
 fn complain(exit_code: u8, message: Str) -> u8 {
@@ -53,8 +34,7 @@ fn complain(exit_code: u8, message: Str) -> u8 {
 fn main() -> u8 {
   options = cli.read<Options>("walls") catch e { return cli.report(e) }
   source = io.reader_or_stdin(options.plan.path()).read_all() catch e { return complain(2, "{e}") }
-  choice: Choice = if options.only is some(prefix) { :only(prefix.text()) } else { :whole_site }
-  output = output_for(source, options.pieces, options.heat, choice) catch e {
+  output = output_for(source, options.mode(), options.choice()) catch e {
     return match e {
       Mistake { line: some(line), message } => complain(1, "line {line}: {message}")
       Mistake { line: none, message } => complain(1, message)

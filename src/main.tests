@@ -340,13 +340,13 @@ test "--pieces splits a face only where something changes" with scenarios {
 }
 
 test "a room's name can't run as a formula in a spreadsheet" {
-  rows = csv.rows(output_for(hut.replace("Hut", "=1+2"), lists_pieces: true), ',')
+  rows = csv.rows(output_for(hut.replace("Hut", "=1+2"), :pieces), ',')
   expect rows[1..].map(row => row[0]) == List.filled(6, "'=1+2")
 }
 
 test "a CSV with a name that isn't ASCII tells a spreadsheet that it's UTF-8" {
   name = each("Büro", "Café 2", "教室")
-  listing = output_for(hut.replace("Hut", name), lists_pieces: true)
+  listing = output_for(hut.replace("Hut", name), :pieces)
   expect listing.starts_with("\u{feff}room,")
   expect csv.rows(listing, ',')[1..].map(row => row[0]) == List<Text>.filled(6, name)
 }
@@ -434,8 +434,7 @@ test "only --heat refuses a plan that's missing a U-value" with scenarios {
 test "the lines about heat don't change the CSV" {
   bare = unfinished.lines()
     .filter(line => not line.starts_with("temperature") and not line.starts_with("u "))
-  expect output_for(unfinished, lists_pieces: true)
-    == output_for(bare.join("\n"), lists_pieces: true)
+  expect output_for(unfinished, :pieces) == output_for(bare.join("\n"), :pieces)
 }
 
 test "a bad U-value is refused with or without --heat" with scenarios {
@@ -492,7 +491,7 @@ test "a damaged plan gets its heat loss or is refused, with no panic or hang" (
   index = Int(position) % input.size
   if new_byte is some(byte) { input[index] = byte } else { input.truncate(index) }
   output = tasks.isolated(limits: tasks.Limits { cpu: :total(1s), memory: 1 << 28 }, () => {
-    output_for(input, shows_heat: true) catch Mistake(e) { e.message }
+    output_for(input, :heat) catch Mistake(e) { e.message }
   })
 
   expect not output.is_empty()
@@ -525,14 +524,14 @@ fn check_output(plan: Plan, seed: u64) {
   placing = placings[Int(seed % 3)]
   source = model_output.source(plan, placing)
   expect squeezed(output_for(source)) == model_output.report(plan, outcome, placing, only: none)
-  listing = output_for(source, lists_pieces: true)
+  listing = output_for(source, :pieces)
   check_listing(listing, plan, outcome.findings, placing)
 
   var rng = random.new(seed)
   prefix = any_prefix(plan, edit rng)
   expect squeezed(output_for(source, choice: :only(prefix)))
     == model_output.report(plan, outcome, placing, prefix)
-  expect output_for(source, lists_pieces: true, choice: :only(prefix)).lines()[1..]
+  expect output_for(source, :pieces, :only(prefix)).lines()[1..]
     == listing.lines()[1..].filter(line => line.trim_prefix("\"").starts_with(prefix))
 }
 
@@ -612,9 +611,7 @@ fn checked_heat(seed: u64, has_choice: Bool = false) -> List<Verdict> {
     source = model_output.source(plan, placing)
     only: Text? = if has_choice { any_prefix(plan, edit rng) } else { none }
     choice: Choice = if only is some(prefix) { :only(prefix) } else { :whole_site }
-    output = output_for(source, shows_heat: true, choice: choice) catch Mistake(e) {
-      "line {e.line else 0}"
-    }
+    output = output_for(source, :heat, choice) catch Mistake(e) { "line {e.line else 0}" }
 
     verdict = heat_model.verdict(plan, outcome, placing, only)
     match verdict {
@@ -893,7 +890,7 @@ test "--heat --only ranks the upgrades on the chosen rooms, without those that t
 }
 
 test "--heat --only has no heated rooms and no upgrades if just an unheated room is chosen" {
-  expect output_for(labs + labs_heat, shows_heat: true, choice: :only("Old")) == """
+  expect output_for(labs + labs_heat, :heat, :only("Old")) == """
     Heat loss in watts.
     Only rooms that begin with 'Old': 1 of 4.
 
@@ -941,8 +938,8 @@ test "a chosen room has the same watts as without --only, and they add up to the
 
   // A square centimeter becomes 10,000 square meters, so no watt is rounded.
   source = model_output.source(plan, Placing { scale: 10_000, origin: [0, 0, 0] })
-  full = squeezed(output_for(source, shows_heat: true) catch Mistake(_) { return })
-  chosen = squeezed(output_for(source, shows_heat: true, choice: :only(prefix)))
+  full = squeezed(output_for(source, :heat) catch Mistake(_) { return })
+  chosen = squeezed(output_for(source, :heat, :only(prefix)))
   rooms = chosen.filter(line => line.starts_with("R"))
   expect rooms == full.filter(line => line.starts_with(prefix))
   expect [rooms.sum(line => total_watts(line))]
@@ -992,7 +989,7 @@ test "all of a heated room's surface either loses heat, or is said not to be cou
   }
 
   areas = squeezed(output_for(source, choice: :only("Hall")).replace(".0000", ""))
-  heat = squeezed(output_for(source, shows_heat: true).replace(".0000", ""))
+  heat = squeezed(output_for(source, :heat).replace(".0000", ""))
   left_out = heat.filter_map(line => line.strip_prefix("Not counted: ")?.cut(' ').0.to_int())
   expect row_total(heat, "whole loss") + left_out.sum()
     == row_total(areas, "whole surface") - row_total(areas, "itself")
@@ -1068,6 +1065,6 @@ test "how a room is cut into boxes changes none of its figures" (seed: u64) {
 
 // If --heat refuses the plan, it gives the name of the room that's at fault.
 fn all_outputs(source: Str) -> List<Text> {
-  heat = output_for(source, shows_heat: true) catch Mistake(e) { Text(e.message.cut(' ').0) }
-  [output_for(source), output_for(source, lists_pieces: true), heat]
+  heat = output_for(source, :heat) catch Mistake(e) { Text(e.message.cut(' ').0) }
+  [output_for(source), output_for(source, :pieces), heat]
 }
