@@ -1,3 +1,4 @@
+import ./helpers { refusal }
 import ./layout { Layout }
 import ./parser
 
@@ -8,11 +9,6 @@ fn flows_for(lines: [Str]) -> List<List<Flow>> {
 
 fn watts(lines: [Str]) -> List<Power> {
   flows_for(lines).map(own => own.sum(flow => flow.loss()) / one_watt)
-}
-
-fn refusal(lines: [Str]) -> Text {
-  _ = flows_for(lines) catch e { return "{e.line else 0}: {e.message}" }
-  "accepted"
 }
 
 // The hall has 30 square meters of outer wall, and 10 next to the lab. Its floor has 16.
@@ -58,25 +54,36 @@ test "junctions and a room's own partitions lose nothing" {
 
 test "a missing temperature is refused at the first heated room that needs it" {
   hint = "has no temperature. Add a line that begins 'temperature"
-  expect refusal([site, store, hall]) == "5: Hall {hint} heated'"
-  expect refusal([site, hall, mild.replace("temperature outdoors", "#")])
-    == "3: Hall faces outdoors, which {hint} outdoors'"
-  expect refusal([site, hall, mild.replace("temperature soil", "#")])
-    == "3: Hall faces soil, which {hint} soil'"
-  expect refusal([site, hall, mild, "ground -99 x 100..200 y 100..200"])
-    == "3: Hall faces void 1, which {hint} voids'"
-  expect refusal([site, hall, store, mild])
-    == "3: Hall faces unheated room Store, which {hint} unheated'"
-  expect refusal([site, hall, "temperature 20", lab, mild.replace("temperature heated", "#")])
-    == "3: Hall faces heated room Lab, which {hint} heated'"
+  for (lines, message) in [
+    ("{store}\n{hall}", "5: Hall {hint} heated'"),
+    ("{hall}\n{mild_without(:outdoors)}", "3: Hall faces outdoors, which {hint} outdoors'"),
+    ("{hall}\n{mild_without(:soil)}", "3: Hall faces soil, which {hint} soil'"),
+    (
+      "{hall}\n{mild}\nground -99 x 100..200 y 100..200",
+      "3: Hall faces void 1, which {hint} voids'",
+    ),
+    ("{hall}\n{store}\n{mild}", "3: Hall faces unheated room Store, which {hint} unheated'"),
+    (
+      "{hall}\ntemperature 20\n{lab}\n{mild_without(:heated)}",
+      "3: Hall faces heated room Lab, which {hint} heated'",
+    ),
+  ] {
+    expect refusal("{site}\n{lines}", :heat) == message
+  }
+}
+
+fn mild_without(environment: Environment) -> Text {
+  mild.replace("temperature {environment.name}", "#")
 }
 
 test "a U-value that's missing for one square centimeter is refused, with its place" {
-  expect refusal([
+  lines = [
     site,
     hall,
     mild.replace("soil 20", "soil 19.9"),
     "u floor soil 1 x 1..400 y 0..400 z 0..1",
     "u floor soil 1 x 0..400 y 1..400 z 0..1",
-  ]) == "3: Hall has no U-value at x 0..1 y 0..1 z 0. Add a line that begins 'u floor soil'"
+  ]
+  expect refusal(lines.join("\n"), :heat)
+    == "3: Hall has no U-value at x 0..1 y 0..1 z 0. Add a line that begins 'u floor soil'"
 }

@@ -1,14 +1,8 @@
-import ./layout { Layout }
-import ./parser
+import ./helpers { squeezed }
+import ./output { output_for }
 
 fn report_for(source: Str, choice: Choice = :whole_site) -> Text {
-  layout = Layout.of(parser.parse(source))
-  render(layout.plan, Survey.of(layout), choice)
-}
-
-// With one space between words.
-fn lines_for(source: Str, choice: Choice = :whole_site) -> List<Text> {
-  report_for(source, choice).lines().map(line => line.words().list().join(" "))
+  output_for(source, :heat, choice)
 }
 
 test "boxes give parts of a wall and a floor their own U-values" {
@@ -104,23 +98,26 @@ fn huts(temperatures: [Str], u: Str) -> Text {
 }
 
 test "rooms are sorted by their exact totals, and ties keep the plan's order" {
-  expect lines_for(huts(["-3", "5", "5.1", "0", "5"], u: "1"))[3..8]
+  expect squeezed(report_for(huts(["-3", "5", "5.1", "0", "5"], u: "1")))[3..8]
     == ["H2 - 5 - - 5", "H1 - 5 - - 5", "H4 - 5 - - 5", "H3 - - - - -", "H0 - -3 - - -3"]
 }
 
 test "halves round away from zero, and what rounds to zero is a dash" {
-  expect lines_for(huts(["2.5", "0.5", "0.4", "-0.4", "-0.5", "-2.5"], u: "1"))[3..9] == [
-    "H0 - 3 - - 3", "H1 - 1 - - 1", "H2 - - - - -", "H3 - - - - -", "H4 - -1 - - -1",
-    "H5 - -3 - - -3",
-  ]
+  expect squeezed(report_for(huts(["2.5", "0.5", "0.4", "-0.4", "-0.5", "-2.5"], u: "1")))[3..9]
+    == [
+      "H0 - 3 - - 3", "H1 - 1 - - 1", "H2 - - - - -", "H3 - - - - -", "H4 - -1 - - -1",
+      "H5 - -3 - - -3",
+    ]
 }
 
 test "totals are added up before they're rounded" {
-  expect lines_for(huts(["0.4", "0.4", "0.4", "0.4"], u: "1")).has("whole loss - 2 - - 2")
+  expect squeezed(report_for(huts(["0.4", "0.4", "0.4", "0.4"], u: "1")))
+    .has("whole loss - 2 - - 2")
 }
 
 test "a plan with no heated room loses nothing" {
-  lines = lines_for("thickness 30\nground 0\nroom unheated Shed\nbox x 0..99 y 0..99 z 0..99")
+  lines =
+    squeezed(report_for("thickness 30\nground 0\nroom unheated Shed\nbox x 0..99 y 0..99 z 0..99"))
   expect lines[2..4] == ["Heated rooms walls floor ceiling windows total", ""]
   expect lines.has("whole loss - - - - -")
 }
@@ -268,7 +265,7 @@ test "upgrades are compared before rounding, and those that treat nothing come l
 
 // The rows of the upgrades' table.
 fn upgrades_for(source: Str) -> List<Text> {
-  lines = lines_for(source)
+  lines = squeezed(report_for(source))
   heading = lines.find("Upgrades area cost saves per watt so far") else panic("there's no table")
   copy lines[heading + 1..lines.size - 2]
 }
@@ -310,7 +307,8 @@ test "the largest room's figures are exact, down to one square centimeter" {
     upgrade ceiling outdoors 0.001 price 1000000 Roof
     upgrade walls outdoors 0.001 price 1000000 Walls
     """
-  expect lines_for(plan)[3] == "All 6336000000000000000 - 1584000000000000000 - 7920000000000000000"
+  expect squeezed(report_for(plan))[3]
+    == "All 6336000000000000000 - 1584000000000000000 - 7920000000000000000"
   expect upgrades_for(plan) == [
     "Walls 1600000000000000.0000 1600000000000000000000 6335683200000000000 252.54 6335683200000000000",
     "Roof 400000000000000.0000 400000000000000000000 1583920800000000000 252.54 7919604000000000000",
@@ -364,7 +362,7 @@ test "chosen rooms add up to the whole loss, even if they warm a heated room tha
 }
 
 test "heat that's gained from a heated room that isn't chosen lowers the whole loss" {
-  lines = lines_for(floors(hall: 15, wing_1: 20, wing_2: 18), :only("Hall"))
+  lines = squeezed(report_for(floors(hall: 15, wing_1: 20, wing_2: 18), :only("Hall")))
   expect lines.has("Hall 600 40 -160 - 480")
   expect lines.has("other heated rooms - - -160 - -160")
   expect lines.has("whole loss 600 40 -160 - 480")
@@ -372,13 +370,13 @@ test "heat that's gained from a heated room that isn't chosen lowers the whole l
 
 test "other heated rooms get no row if what's passed to them comes to nothing" {
   (below, above) = each((20, 20), (15, 25))
-  lines = lines_for(floors(hall: below, wing_1: 20, wing_2: above), :only("Wing 1"))
+  lines = squeezed(report_for(floors(hall: below, wing_1: 20, wing_2: above), :only("Wing 1")))
   expect lines[10..12] == ["unheated rooms - - - - -", "whole loss 800 - - - 800"]
 }
 
 test "lining a loft belongs to the heated room beneath, and not to the attic" {
   plan = floors(hall: 20, wing_1: 20, wing_2: 10).replace("heated Wing 2", "unheated Attic")
-  expect lines_for(plan, :only("Wing")).has("Quilt 16.0000 160 240 0.67 240")
+  expect squeezed(report_for(plan, :only("Wing"))).has("Quilt 16.0000 160 240 0.67 240")
   expect not report_for(plan, :only("Attic")).contains("Upgrades")
 }
 

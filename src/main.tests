@@ -4,6 +4,7 @@ import random
 import tasks
 import server/scenarios { CommandResult, run_command, start_command }
 import ./heat_model { Verdict }
+import ./helpers { squeezed }
 import ./model { Findings, Point }
 import ./model_output { Placing }
 import ./plan { Column, Environment, Facing, Plan }
@@ -35,7 +36,7 @@ test "the worked example's heat loss" with scenarios {
 
 test "a U-shaped room faces itself, and loses no heat there" {
   output = output_for(hut + "box x 0..140 y 200..500 z 0..250\nbox x 160..300 y 200..500 z 0..250")
-  expect output.lines().map(line => line.words().list().join(" ")).last_items(14) == [
+  expect squeezed(output).last_items(14) == [
     "Hut (heated) walls floor ceiling windows total",
     "outdoors 39.5000 - 14.4000 - 53.9000",
     "soil - 14.4000 - - 14.4000",
@@ -535,9 +536,6 @@ fn check_output(plan: Plan, seed: u64) {
     == listing.lines()[1..].filter(line => line.trim_prefix("\"").starts_with(prefix))
 }
 
-// The lines, with one space between words.
-fn squeezed(output: Str) -> List<Text> { output.lines().map(line => line.words().list().join(" ")) }
-
 // The rows have each square that the model found, once, and describe it as the model does.
 fn check_listing(listing: Str, plan: Plan, findings: Findings, placing: Placing) {
   var listed = Set<(Point, Point)>()
@@ -942,11 +940,12 @@ test "a chosen room has the same watts as without --only, and they add up to the
   chosen = squeezed(output_for(source, :heat, :only(prefix)))
   rooms = chosen.filter(line => line.starts_with("R"))
   expect rooms == full.filter(line => line.starts_with(prefix))
-  expect [rooms.sum(line => total_watts(line))]
-    == chosen.filter(line => line.starts_with("whole loss")).map(line => total_watts(line))
+  expect [rooms.sum(line => last_figure(line))]
+    == chosen.filter(line => line.starts_with("whole loss")).map(line => last_figure(line))
 }
 
-fn total_watts(row: Str) -> Int {
+// A row's total, whether of watts or of whole square meters.
+fn last_figure(row: Str) -> Int {
   total = row.words().last() else panic("an empty row")
   if total == "-" { 0 } else { total.to_int() else panic("not a number") }
 }
@@ -997,7 +996,7 @@ test "all of a heated room's surface either loses heat, or is said not to be cou
 
 // What the rows with this label come to, or 0 if there's none.
 fn row_total(lines: [Text], label: Str) -> Int {
-  lines.filter(line => line.starts_with(label)).sum(line => total_watts(line))
+  lines.filter(line => line.starts_with(label)).sum(line => last_figure(line))
 }
 
 test "a slip after an upgrade's price is refused, with how to write it" with scenarios {

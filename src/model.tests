@@ -200,7 +200,7 @@ pub fn cells_behind(panel: Panel, step: Point) -> List<Point> {
   }
 }
 
-fn cells_of(box: Cuboid) -> List<Point> {
+pub fn cells_of(box: Cuboid) -> List<Point> {
   points([box.x.low, box.y.low, box.z.low], [box.x.high, box.y.high, box.z.high])
 }
 

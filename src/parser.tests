@@ -1,12 +1,7 @@
-import ./helpers { SmallCuboid }
+import ./helpers { SmallCuboid, refusal }
 import ./labels
 
 const heading = "thickness 30\nground 0\nroom heated Hall\n"
-
-fn refusal(source: [u8]) -> Text {
-  _ = parse(source) catch e { return "{e.line else 0}: {e.message}" }
-  "accepted"
-}
 
 fn span(low: Int, high: Int) -> Span { Span { low, high } }
 

@@ -1,5 +1,6 @@
-import ./helpers { SmallCuboid }
 import ./geometry { Span }
+import ./helpers { SmallCuboid }
+import ./model { cells_of }
 
 test "each cell of the boxes is in one part, and no other cell is in any" (
   boxes: List<SmallCuboid>,
@@ -14,15 +15,4 @@ test "each cell of the boxes is in one part, and no other cell is in any" (
   parts = parts_of(cuboids).cuboids
   expect parts.flat_map(part => cells_of(part)).sorted()
     == Set.of(cuboids.flat_map(cuboid => cells_of(cuboid))).keys().sorted()
-}
-
-fn cells_of(cuboid: Cuboid) -> List<(Int, Int, Int)> {
-  var cells = List<(Int, Int, Int)>()
-  for x in cuboid.x.low..cuboid.x.high {
-    for y in cuboid.y.low..cuboid.y.high {
-      for z in cuboid.z.low..cuboid.z.high { cells.push((x, y, z)) }
-    }
-  }
-
-  cells
 }
