@@ -1,5 +1,6 @@
 import ./helpers { squeezed }
 import ./output { output_for }
+import ./sample_plans { office, office_report }
 
 fn report_for(source: Str, choice: Choice = :whole_site) -> Text {
   output_for(source, :heat, choice)
@@ -123,46 +124,7 @@ test "a plan with no heated room loses nothing" {
 }
 
 test "upgrades are ranked by cost per watt, and overlapping ones save no watt twice" {
-  plan = """
-    thickness 30
-    ground -15
-    temperature heated 20
-    temperature outdoors -5
-    temperature soil 10
-    u walls outdoors 1.5
-    u ceiling outdoors 1.2
-    u floor soil 0.7
-    u windows outdoors 4.8
-    room heated Office
-    box x 0..500 y 0..400 z 0..250
-    window x 100..300 y 0 z 100..200
-    upgrade windows outdoors 1.4 price 500 Double glazing
-    upgrade walls outdoors 0.25 x 0..500 y 400..430 z 0..250 price 120 North cladding
-    upgrade ceiling outdoors 0.2 price 60 New roof
-    upgrade walls outdoors 0.5 price 20 Cavity fill
-    """
-  expect report_for(plan) == """
-    Heat loss in watts.
-
-    Heated rooms        walls  floor  ceiling   windows   total
-      Office             1613    140      600       240    2593
-
-    All heated rooms    walls  floor  ceiling   windows   total
-      outdoors           1613      -      600       240    2453
-      soil                  -    140        -         -     140
-      voids                 -      -        -         -       -
-      unheated rooms        -      -        -         -       -
-      whole loss         1613    140      600       240    2593
-
-    Upgrades             area   cost    saves  per watt  so far
-      Cavity fill     43.0000    860     1075      0.80    1075
-      New roof        20.0000   1200      500      2.40    1575
-      North cladding  12.5000   1500      391      3.84    1653
-      Double glazing   2.0000   1000      170      5.88    1823
-
-    No enclosed voids.
-
-    """
+  expect report_for(office) == office_report
 }
 
 test "an upgrade treats no wall that gains heat, or that loses it to a heated room" {
@@ -380,22 +342,8 @@ test "lining a loft belongs to the heated room beneath, and not to the attic" {
   expect not report_for(plan, :only("Attic")).contains("Upgrades")
 }
 
-// README.md's worked example, without its upgrades.
-const office = """
-  thickness 30
-  ground -15
-  temperature heated 20
-  temperature outdoors -5
-  temperature soil 10
-  u walls outdoors 1.5
-  u ceiling outdoors 1.2
-  u floor soil 0.7
-  u windows outdoors 4.8
-  room heated Office
-  box x 0..500 y 0..400 z 0..250
-  window x 100..300 y 0 z 100..200
-
-  """
+// README.md's worked example, without the upgrades at its end.
+const bare_office: Text = Text(office.cut_text("upgrade ").0)
 
 const cellar = """
   temperature unheated 5
@@ -408,7 +356,7 @@ test "a floor over a cellar and a ceiling under a loft each keep their own U-val
   attic = "room unheated Attic\nbox x 0..500 y 0..400 z 270..450\n"
   values = each("u floor rooms 2\nu ceiling rooms 0.2\n", "u ceiling rooms 0.2\nu floor rooms 2\n")
   loft = "upgrade ceiling rooms 0.1 price 30 Loft"
-  expect report_for(office + cellar + attic + values + loft) == """
+  expect report_for(bare_office + cellar + attic + values + loft) == """
     Heat loss in watts.
 
     Heated rooms        walls  floor  ceiling   windows   total
@@ -444,7 +392,7 @@ test "a box counts before the heated room's own side, and between heated rooms t
     upgrade floor rooms 0.4 x 0..250 y 0..400 z -30..10 price 24 200mm wool for rooms 1..2
     upgrade floor rooms 0.1 x 0..500 y 0..400 z 530..550 price 30 50 mm attic boards
     """
-  expect report_for(office + cellar + lines) == """
+  expect report_for(bare_office + cellar + lines) == """
     Heat loss in watts.
 
     Heated rooms                   walls  floor  ceiling   windows   total
@@ -469,7 +417,7 @@ test "a box counts before the heated room's own side, and between heated rooms t
 
 // The cube doesn't fit under the slab, so the floor above it is a junction.
 fn office_over_slab(east: Int) -> Text {
-  office.replace("ground -15", "ground -45")
+  bare_office.replace("ground -15", "ground -45")
     + "u floor outdoors 0.7\ncover x 0..{east} y 0..400 z -20\n"
 }
 

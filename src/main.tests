@@ -9,28 +9,23 @@ import ./model { Findings, Point }
 import ./model_output { Placing }
 import ./plan { Column, Environment, Facing, Plan }
 import ./random_plans { any_prefix, random_covered_plan, random_plan, recut, with_heat }
-
-const annex: [u8] = embed "../examples/annex.plan"
-const annex_report: [u8] = embed "../examples/annex.report"
-const office: [u8] = embed "../examples/office.plan"
-const office_report: [u8] = embed "../examples/office.report"
-
-const hut = "thickness 30\nground 0\nroom heated Hut\nbox x 0..300 y 0..200 z 0..250\n"
+import ./sample_plans {
+  annex, annex_report, around_shaft, hut, office, office_report, roof, unfinished,
+}
 
 fn with_tool(scene: fn()) {
-  scenarios.run(main, autostart: false, files: [("annex", annex.utf8_lossy())], scene)
+  scenarios.run(main, autostart: false, files: [("annex", annex)], scene)
 }
 
 test "the example's report" with scenarios {
   with_tool(() => {
-    expect run_command("annex") == CommandResult { stdout: annex_report.utf8_lossy() }
+    expect run_command("annex") == CommandResult { stdout: annex_report }
   })
 }
 
 test "the worked example's heat loss" with scenarios {
   with_tool(() => {
-    expect run_command("--heat -", input: office.utf8_lossy())
-      == CommandResult { stdout: office_report.utf8_lossy() }
+    expect run_command("--heat -", input: office) == CommandResult { stdout: office_report }
   })
 }
 
@@ -66,21 +61,6 @@ test "each void is listed from west to east, with the rooms that face it" {
     "  void 1 lies within x -800..-700 y 50..150 z -90..0, next to Shed",
     "  void 2 lies within x 100..200 y 50..150 z -400..0, next to Hut",
   ]
-}
-
-// An office and a lab that stand around a shaft, with nothing above or below it.
-fn around_shaft(ground: Int, z: Str = "0..280") -> Text {
-  """
-    thickness 30
-    ground {ground}
-    room heated Office
-    box x 0..300 y 0..600 z {z}
-    box x 300..420 y 0..230 z {z}
-    box x 300..420 y 370..600 z {z}
-    room heated Lab
-    box x 440..800 y 0..600 z {z}
-
-    """
 }
 
 const hall = "room heated Hall\nbox x 0..800 y 0..600 z 0..280\n"
@@ -137,8 +117,6 @@ test "a shaft in the lowest basement is pointed out as a well, and still counts 
     "  well 1 lies within x 300..440 y 230..370 z -340..0, next to Office, Lab, Hall",
   ]
 }
-
-const roof = "cover x 0..800 y 0..600 z 310\n"
 
 // The heated rooms' totals, and all that follows them.
 fn summary_for(plan: Str) -> Text {
@@ -376,25 +354,6 @@ test "the command line" with scenarios {
   })
 }
 
-// The box of the last `u` line stops a centimeter short of the end of the lab's window.
-const unfinished = """
-  thickness 30
-  ground -15
-  temperature heated 20
-  temperature outdoors -5
-  temperature soil 10
-  u walls outdoors 1.5
-  u ceiling outdoors 1.2
-  u floor soil 0.7
-  u windows outdoors 4.8 x 0..719 y 0..400 z 0..250
-  room heated Office
-  box x 0..500 y 0..400 z 0..250
-  window x 100..300 y 0 z 100..200
-  room heated Lab
-  box x 520..900 y 0..400 z 0..250
-  window x 620..720 y 0 z 100..200
-  """
-
 test "only --heat refuses a plan that's missing a U-value" with scenarios {
   with_tool(() => {
     expect run_command("--heat -", input: unfinished) == CommandResult {
@@ -474,7 +433,7 @@ test "the largest room has an exact area" {
 
 // Changes one byte of a valid plan, or cuts the plan off there.
 test "a damaged plan is surveyed or refused, with no panic or hang" (position: u16, new_byte: u8?) {
-  var input = copy annex
+  var input = copy annex.bytes
   index = Int(position) % input.size
   if new_byte is some(byte) { input[index] = byte } else { input.truncate(index) }
   output = tasks.isolated(limits: tasks.Limits { cpu: :total(1s), memory: 1 << 28 }, () => {
@@ -488,7 +447,7 @@ test "a damaged plan gets its heat loss or is refused, with no panic or hang" (
   position: u16,
   new_byte: u8?,
 ) {
-  var input = copy office
+  var input = copy office.bytes
   index = Int(position) % input.size
   if new_byte is some(byte) { input[index] = byte } else { input.truncate(index) }
   output = tasks.isolated(limits: tasks.Limits { cpu: :total(1s), memory: 1 << 28 }, () => {
@@ -1001,16 +960,16 @@ fn row_total(lines: [Text], label: Str) -> Int {
 
 test "a slip after an upgrade's price is refused, with how to write it" with scenarios {
   command = each("-", "--heat -", "--pieces -")
-  plan = office.utf8_lossy()
   with_tool(() => {
-    expect run_command(command, input: plan.replace("price 500", "price 1 200")) == CommandResult {
-      exit_code: 1,
-      stderr: "walls: line 18: '200' looks like part of the price, so it can't begin the name. "
-        + "Write a price with no spaces, as in 'price 1200', and a size with its unit, as in '200mm'\n",
-    }
+    expect run_command(command, input: office.replace("price 500", "price 1 200"))
+      == CommandResult {
+        exit_code: 1,
+        stderr: "walls: line 18: '200' looks like part of the price, so it can't begin the name. "
+          + "Write a price with no spaces, as in 'price 1200', and a size with its unit, as in '200mm'\n",
+      }
 
     box = "x 0..500 y 400..430 z 0..250"
-    late = plan.replace("{box} price 120 North cladding", "price 120 North cladding {box}")
+    late = office.replace("{box} price 120 North cladding", "price 120 North cladding {box}")
     expect run_command(command, input: late) == CommandResult {
       exit_code: 1,
       stderr: "walls: line 19: 'x 0..500' looks like part of a box, so it can't be in the name. "
