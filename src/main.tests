@@ -11,7 +11,7 @@ import ./plan { Column, Environment, Facing, Plan }
 import ./random_plans { any_prefix, random_covered_plan, random_plan, recut, with_heat }
 import ./sample_plans { annex, annex_report, around_shaft, hut, office, office_report, unfinished }
 
-fn with_tool(scene: fn()) {
+pub fn with_tool(scene: fn()) {
   scenarios.run(main, autostart: false, files: [("annex", annex)], scene)
 }
 
@@ -27,26 +27,6 @@ test "the worked example's heat loss" with scenarios {
   })
 }
 
-test "a U-shaped room faces itself, and loses no heat there" {
-  output = output_for(hut + "box x 0..140 y 200..500 z 0..250\nbox x 160..300 y 200..500 z 0..250")
-  expect squeezed(output).last_items(14) == [
-    "Hut (heated) walls floor ceiling windows total",
-    "outdoors 39.5000 - 14.4000 - 53.9000",
-    "soil - 14.4000 - - 14.4000",
-    "itself 15.0000 - - - 15.0000",
-    "junction 0.5000 - - - 0.5000",
-    "whole surface 55.0000 14.4000 14.4000 - 83.8000",
-    "",
-    "All heated rooms walls floor ceiling windows total",
-    "outdoors 39.5000 - 14.4000 - 53.9000",
-    "soil - 14.4000 - - 14.4000",
-    "voids - - - - -",
-    "unheated rooms - - - - -",
-    "",
-    "No enclosed voids.",
-  ]
-}
-
 test "a cover that isn't flat is refused with its line" with scenarios {
   with_tool(() => {
     expect run_command("-", input: around_shaft(ground: -15) + "cover x 0..800 y 0..600 z 280..310")
@@ -55,53 +35,6 @@ test "a cover that isn't flat is refused with its line" with scenarios {
         stderr: "walls: line 9: a cover is flat, so it has two ranges and one single number\n",
       }
   })
-}
-
-test "--pieces splits a face only where something changes" with scenarios {
-  lines = """
-    window x 100..200 y 0 z 100..250
-    ground 50 x 300..900 y -900..900
-    room unheated Shed, old
-    box x -120..-20 y 0..100 z 0..250
-    """
-
-  // The CSV writer quotes all of a row that has a minus sign in it.
-  expected = """
-    room,heating,side,faces,kind,x_from,x_to,y_from,y_to,z_from,z_to,square_meters
-    Hut,heated,west,"unheated room Shed, old",opaque,0,0,0,100,0,250,2.5000
-    Hut,heated,west,outdoors,opaque,0,0,100,200,0,250,2.5000
-    Hut,heated,east,soil,opaque,300,300,0,200,0,50,1.0000
-    Hut,heated,east,outdoors,opaque,300,300,0,200,50,250,4.0000
-    Hut,heated,south,outdoors,opaque,0,300,0,0,0,100,3.0000
-    Hut,heated,south,outdoors,opaque,0,100,0,0,100,250,1.5000
-    Hut,heated,south,outdoors,window,100,200,0,0,100,250,1.5000
-    Hut,heated,south,outdoors,opaque,200,300,0,0,100,250,1.5000
-    Hut,heated,north,outdoors,opaque,0,300,200,200,0,250,7.5000
-    Hut,heated,floor,soil,opaque,0,300,0,200,0,0,6.0000
-    Hut,heated,ceiling,outdoors,opaque,0,300,0,200,250,250,6.0000
-    "Shed, old","unheated","west","outdoors","opaque","-120","-120","0","100","0","250","2.5000"
-    "Shed, old","unheated","east","heated room Hut","opaque","-20","-20","0","100","0","250","2.5000"
-    "Shed, old","unheated","south","outdoors","opaque","-120","-20","0","0","0","250","2.5000"
-    "Shed, old","unheated","north","outdoors","opaque","-120","-20","100","100","0","250","2.5000"
-    "Shed, old","unheated","floor","soil","opaque","-120","-20","0","100","0","0","1.0000"
-    "Shed, old","unheated","ceiling","outdoors","opaque","-120","-20","0","100","250","250","1.0000"
-    """
-  with_tool(() => {
-    expect run_command("--pieces -", input: hut + lines)
-      == CommandResult { stdout: expected + "\n" }
-  })
-}
-
-test "a room's name can't run as a formula in a spreadsheet" {
-  rows = csv.rows(output_for(hut.replace("Hut", "=1+2"), :pieces), ',')
-  expect rows[1..].map(row => row[0]) == List.filled(6, "'=1+2")
-}
-
-test "a CSV with a name that isn't ASCII tells a spreadsheet that it's UTF-8" {
-  name = each("Büro", "Café 2", "教室")
-  listing = output_for(hut.replace("Hut", name), :pieces)
-  expect listing.starts_with("\u{feff}room,")
-  expect csv.rows(listing, ',')[1..].map(row => row[0]) == List<Text>.filled(6, name)
 }
 
 test "a refused plan gives no areas" with scenarios {
@@ -165,12 +98,6 @@ test "only --heat refuses a plan that's missing a U-value" with scenarios {
   })
 }
 
-test "the lines about heat don't change the CSV" {
-  bare = unfinished.lines()
-    .filter(line => not line.starts_with("temperature") and not line.starts_with("u "))
-  expect output_for(unfinished, :pieces) == output_for(bare.join("\n"), :pieces)
-}
-
 test "a bad U-value is refused with or without --heat" with scenarios {
   command = each("-", "--heat -", "--pieces -")
   with_tool(() => {
@@ -195,14 +122,6 @@ test "a reader that goes away ends the tool with 141" with scenarios {
     process.close_output()
     expect process.wait_for_exit(1m) == 141
   })
-}
-
-test "the largest room has an exact area" {
-  all = "-1000000000..1000000000"
-  output =
-    output_for("thickness 1000000000\nground 0\nroom heated All\nbox x {all} y {all} z {all}")
-  expect output.lines()
-    .any(line => line.starts_with("  whole surface") and line.ends_with(" 2400000000000000.0000"))
 }
 
 // Changes one byte of a valid plan, or cuts the plan off there.
@@ -639,39 +558,6 @@ test "a slip after an upgrade's price is refused, with how to write it" with sce
         + "Write the box before 'price'\n",
     }
   })
-}
-
-test "a room after a comment that ends in a lone CR isn't lost" {
-  plan = "thickness 30\r\nground -15\rroom heated A\nbox x 0..500 y 0..400 z 0..250\n"
-    + "# next door\rroom heated B\nbox x 500..800 y 0..400 z 0..250\n"
-  expect output_for(plan) == """
-    Areas in square meters. Walls, floor and ceiling are net of windows.
-
-    A (heated)          walls    floor  ceiling  windows    total
-      outdoors        35.0000        -  20.0000        -  55.0000
-      soil                  -  20.0000        -        -  20.0000
-      heated room B   10.0000        -        -        -  10.0000
-      whole surface   45.0000  20.0000  20.0000        -  85.0000
-
-    B (heated)          walls    floor  ceiling  windows    total
-      outdoors        25.0000        -  12.0000        -  37.0000
-      soil                  -  12.0000        -        -  12.0000
-      heated room A   10.0000        -        -        -  10.0000
-      whole surface   35.0000  12.0000  12.0000        -  59.0000
-
-    All heated rooms    walls    floor  ceiling  windows    total
-      outdoors        60.0000        -  32.0000        -  92.0000
-      soil                  -  32.0000        -        -  32.0000
-      voids                 -        -        -        -        -
-      unheated rooms        -        -        -        -        -
-
-    No enclosed voids.
-
-    """
-}
-
-test "a lone CR counts in line numbers, and CR LF counts once" {
-  expect output_for("# a\r# b\r\n\r\r\n\n\rdoor") fails Mistake { line: some(7), .. }
 }
 
 test "how a room is cut into boxes changes none of its figures" (seed: u64) {

@@ -1,5 +1,6 @@
 import ./helpers { SmallCuboid, refusal }
 import ./labels
+import ./output { output_for }
 
 const heading = "thickness 30\nground 0\nroom heated Hall\n"
 
@@ -259,4 +260,37 @@ test "a plan reads the same however each of its lines ends" (
 
   expect parse(mixed) == parse(plain)
   expect refusal(mixed + "door") == refusal(plain + "door")
+}
+
+test "a room after a comment that ends in a lone CR isn't lost" {
+  plan = "thickness 30\r\nground -15\rroom heated A\nbox x 0..500 y 0..400 z 0..250\n"
+    + "# next door\rroom heated B\nbox x 500..800 y 0..400 z 0..250\n"
+  expect output_for(plan) == """
+    Areas in square meters. Walls, floor and ceiling are net of windows.
+
+    A (heated)          walls    floor  ceiling  windows    total
+      outdoors        35.0000        -  20.0000        -  55.0000
+      soil                  -  20.0000        -        -  20.0000
+      heated room B   10.0000        -        -        -  10.0000
+      whole surface   45.0000  20.0000  20.0000        -  85.0000
+
+    B (heated)          walls    floor  ceiling  windows    total
+      outdoors        25.0000        -  12.0000        -  37.0000
+      soil                  -  12.0000        -        -  12.0000
+      heated room A   10.0000        -        -        -  10.0000
+      whole surface   35.0000  12.0000  12.0000        -  59.0000
+
+    All heated rooms    walls    floor  ceiling  windows    total
+      outdoors        60.0000        -  32.0000        -  92.0000
+      soil                  -  32.0000        -        -  32.0000
+      voids                 -        -        -        -        -
+      unheated rooms        -        -        -        -        -
+
+    No enclosed voids.
+
+    """
+}
+
+test "a lone CR counts in line numbers, and CR LF counts once" {
+  expect output_for("# a\r# b\r\n\r\r\n\n\rdoor") fails Mistake { line: some(7), .. }
 }
