@@ -7,6 +7,12 @@ import ./surroundings { Exposure }
 // Enlarges and moves a small plan, so that the model also covers real sizes and map coordinates.
 pub data Placing { scale: Int, origin: Point }
 
+pub const placings = [
+  Placing { scale: 1, origin: [0, 0, 0] },
+  Placing { scale: 37, origin: [-200, 600_000_001, -111] },
+  Placing { scale: 49_999_999, origin: [-700_000_000, 3, -500_000_000] },
+]
+
 fn Placing.at(self, axis: Int, place: Int) -> Int { @origin[axis] + @scale * place }
 
 fn Placing.range(self, axis: Int, span: Span) -> Text {
