@@ -3,6 +3,7 @@
 # upgrades that each box one building. The rooms are in many small buildings, and then in a few
 # large ones that each have many of those lines.
 set -e
+. "$(dirname "$0")/timing.sh"
 
 # Takes the number of buildings, and how many rooms high, wide and deep each is.
 write_plan() {
@@ -35,14 +36,8 @@ write_plan() {
   }' > campus
 }
 
-# Takes any more options. A busy machine gets three tries.
-heat_loss() {
-  for try in 1 2 3; do
-    if timeout 3 "$PROGRAM" --heat "$@" campus > report; then return; fi
-  done
-  echo "the campus failed or took more than three seconds, $try times"
-  exit 1
-}
+# Takes any more options.
+heat_loss() { run_within 3 'the campus' --heat "$@" campus; }
 
 # Takes the outer walls' loss, and what all the upgrades save together.
 expect_watts() {

@@ -2,6 +2,7 @@
 # Surveys 18,000 rooms in two seconds at most, with and without roofs. They are in 2,250 buildings
 # of eight rooms around a shaft, and each building has a level and a terrace of its own.
 set -e
+. "$(dirname "$0")/timing.sh"
 
 write_plan() {
   awk -v roofs="$1" 'BEGIN {
@@ -23,14 +24,8 @@ write_plan() {
   }' > campus
 }
 
-# Takes any options. A busy machine gets three tries.
-survey() {
-  for try in 1 2 3; do
-    if timeout 2 "$PROGRAM" "$@" campus > report; then return; fi
-  done
-  echo "the campus failed or took more than two seconds, $try times"
-  exit 1
-}
+# Takes any options.
+survey() { run_within 2 'the campus' "$@" campus; }
 
 # Each building has 162 square meters of outer wall, 54 around its shaft, and 160 overhead.
 write_plan 0

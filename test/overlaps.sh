@@ -1,6 +1,7 @@
 #!/bin/sh
 # Surveys rooms that have thousands of overlapping boxes, each in five seconds at most.
 set -e
+. "$(dirname "$0")/timing.sh"
 
 # Reads boxes, as six numbers to a line.
 write_plan() {
@@ -8,14 +9,8 @@ write_plan() {
     { printf "box x %d..%d y %d..%d z %d..%d\n", $1, $2, $3, $4, $5, $6 }' > plan
 }
 
-# Takes any options. A busy machine gets three tries.
-survey() {
-  for try in 1 2 3; do
-    if timeout 5 "$PROGRAM" "$@" plan > report; then return; fi
-  done
-  echo "$shape failed or took more than five seconds, $try times"
-  exit 1
-}
+# Takes any options.
+survey() { run_within 5 "$shape" "$@" plan; }
 
 # Takes the area of the walls, of the floor, and of the walls and the ceiling together.
 expect_areas() {
