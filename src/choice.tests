@@ -2,6 +2,7 @@ import csv
 import server/scenarios { CommandResult, run_command }
 import ./main { with_tool }
 import ./output { output_for }
+import ./plan { Mistake }
 import ./sample_plans { office, unfinished }
 
 const names: List<Text> = ["Lab 1", "Old Lab store", "Lab", "lab annex", "Labor ward", "Büro"]
@@ -15,6 +16,7 @@ test "a name has to begin with the text, exactly as it's written" {
   expect chosen_by("Lab ") == ["Lab 1"]
   expect chosen_by("lab") == ["lab annex"]
   expect chosen_by("Bü") == ["Büro"]
+  expect chosen_by("Bu\u{308}").is_empty()  // The same letter, typed as a u and an accent.
   expect chosen_by(each("LAB", " Lab", "Lab 12", "store", "Bu", "L*")).is_empty()
 }
 
@@ -185,4 +187,72 @@ test "--heat --only has no heated rooms and no upgrades if just an unheated room
     No enclosed voids.
 
     """
+}
+
+test "--heat --only counts a partition to a heated room that isn't chosen, but won't line it" {
+  plan = """
+    thickness 30
+    ground -15
+    temperature heated 20
+    temperature outdoors -5
+    temperature soil 10
+    u walls outdoors 1.5
+    u ceiling outdoors 1.2
+    u floor soil 0.7
+    u walls rooms 2
+    u floor rooms 1
+    room heated Lab 1
+    box x 0..500 y 0..400 z 0..250
+    room heated Lab 2
+    temperature 22
+    box x 0..500 y 0..400 z 280..530
+    room heated Archive
+    temperature 14
+    box x 520..820 y 0..400 z 0..250
+    upgrade walls rooms 0.4 price 30 Line the partition
+    upgrade ceiling outdoors 0.2 price 60 New roof
+    """
+  expect output_for(plan, :heat, :only("Lab")) == """
+    Heat loss in watts.
+    Only rooms that begin with 'Lab': 2 of 3.
+
+    Heated rooms            walls  floor  ceiling   windows   total
+      Lab 2                  1823     40      648         -    2511
+      Lab 1                  1433    140      -40         -    1533
+
+    All heated rooms        walls  floor  ceiling   windows   total
+      outdoors               3135      -      648         -    3783
+      soil                      -    140        -         -     140
+      voids                     -      -        -         -       -
+      unheated rooms            -      -        -         -       -
+      other heated rooms      120      -        -         -     120
+      whole loss             3255    140      648         -    4043
+
+    Upgrades                 area   cost    saves  per watt  so far
+      New roof            20.0000   1200      540      2.22     540
+
+    No enclosed voids.
+
+    """
+}
+
+test "--heat --only refuses a plan for what a room that isn't chosen is missing" {
+  plan = """
+    thickness 30
+    ground -15
+    temperature heated 20
+    temperature outdoors -5
+    temperature soil 10
+    u walls outdoors 1.5
+    u ceiling outdoors 1.2
+    u floor soil 0.7
+    u walls rooms 2
+    room heated Lab
+    box x 2000..2300 y 0..400 z 0..250
+    room heated Office
+    box x 0..500 y 0..400 z 0..250
+    room unheated Store
+    box x 520..820 y 0..400 z 0..250
+    """
+  expect output_for(plan, :heat, :only("Lab")) fails Mistake { line: some(12), .. }
 }

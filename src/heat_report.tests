@@ -470,3 +470,39 @@ test "only the chosen heated rooms' junctions are added up, and a tie goes to th
 
     """
 }
+
+test "rooms 1 cm too far apart both face outdoors, and a box that matches nothing is ignored" {
+  plan = """
+    thickness 30
+    ground -15
+    temperature heated 20
+    temperature outdoors -5
+    temperature soil 10
+    u walls outdoors 1.5
+    u ceiling outdoors 1.2
+    u floor soil 0.7
+    u floor outdoors 1
+    u walls outdoors 0.2 x 0..500 y 401..430 z 0..250
+    room heated Office
+    box x 0..500 y 0..400 z 0..250
+    room heated Upstairs
+    box x 0..500 y 0..400 z 281..531
+    """
+  expect report_for(plan) == """
+    Heat loss in watts.
+
+    Heated rooms      walls  floor  ceiling  windows  total
+      Upstairs         1688    500      600        -   2788
+      Office           1688    140      600        -   2428
+
+    All heated rooms  walls  floor  ceiling  windows  total
+      outdoors         3375    500     1200        -   5075
+      soil                -    140        -        -    140
+      voids               -      -        -        -      -
+      unheated rooms      -      -        -        -      -
+      whole loss       3375    640     1200        -   5215
+
+    No enclosed voids.
+
+    """
+}

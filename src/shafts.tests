@@ -336,3 +336,35 @@ test "a void that no room faces is counted, even if every room is chosen" {
     """
   expect notes_for(hut + tank, "Hut") == ["Elsewhere on the site: voids 1, wells 0."]
 }
+
+test "a roofed shaft that soil fills in part is both a void and a well" {
+  expect output_for(around_shaft(ground: 100) + roof) == """
+    Areas in square meters. Walls, floor and ceiling are net of windows.
+
+    Office (heated)         walls    floor  ceiling  windows     total
+      outdoors            25.9200        -  23.5200        -   49.4400
+      soil                18.2000  23.5200        -        -   41.7200
+      void 1               6.8400        -        -        -    6.8400
+      heated room Lab     12.8800        -        -        -   12.8800
+      whole surface       63.8400  23.5200  23.5200        -  110.8800
+
+    Lab (heated)            walls    floor  ceiling  windows     total
+      outdoors            23.7600        -  21.6000        -   45.3600
+      soil                14.6000  21.6000        -        -   36.2000
+      void 1               2.5200        -        -        -    2.5200
+      heated room Office  12.8800        -        -        -   12.8800
+      whole surface       53.7600  21.6000  21.6000        -   96.9600
+
+    All heated rooms        walls    floor  ceiling  windows     total
+      outdoors            49.6800        -  45.1200        -   94.8000
+      soil                32.8000  45.1200        -        -   77.9200
+      voids                9.3600        -        -        -    9.3600
+      unheated rooms            -        -        -        -         -
+
+    Enclosed voids, which may be forgotten shafts:
+      void 1 lies within x 300..440 y 230..370 z 100..310, next to Office, Lab
+    Wells, open above or below, which may be forgotten shafts:
+      well 1 lies within x 300..440 y 230..370 z -30..310, next to Office, Lab
+
+    """
+}
