@@ -5,8 +5,9 @@ import ./geometry { Area }
 import ./heat { Flow, Power, one_watt }
 import ./labels
 import ./matching { column_of }
+import ./page { heading }
 import ./plan { Plan, Room }
-import ./report { Loss, heading, loss_to }
+import ./report { Loss, loss_to }
 import ./survey { Piece, Survey, area_of_pieces }
 import ./totals { Areas }
 import ./upgrades { Job, Step, one_coin }
@@ -20,8 +21,8 @@ pub fn render(plan: Plan, survey: Survey, choice: Choice) -> Text {
     if not steps.is_empty() { rows += upgrade_rows(steps) }
   }
 
-  note = junction_note(plan.rooms, survey, choice)
-  report.page("Heat loss in watts.", rows, plan.rooms, survey, choice, note)
+  body = page.tables(rows) + junction_note(plan.rooms, survey, choice)
+  page.render("Heat loss in watts.", body, plan.rooms, survey, choice)
 }
 
 // A junction loses nothing, and a cover can turn a whole floor into one.

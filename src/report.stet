@@ -1,10 +1,10 @@
-// The report for people: areas by room and exposure, the heated rooms' totals, voids and wells.
-import unicode
+// The report of areas: a table for each room, by exposure, and one for all the heated rooms.
 import ./choice { Choice }
 import ./labels
+import ./page { heading }
 import ./plan { Room }
 import ./surroundings { Exposure }
-import ./survey { Piece, Survey, Well }
+import ./survey { Piece, Survey }
 import ./totals { Areas }
 
 pub fn render(rooms: [Room], survey: Survey, choice: Choice) -> Text {
@@ -26,29 +26,7 @@ pub fn render(rooms: [Room], survey: Survey, choice: Choice) -> Text {
   }
 
   title = "Areas in square meters. Walls, floor and ceiling are net of windows."
-  page(title, rows, rooms, survey, choice)
-}
-
-// The title, the rows in columns, any note on them, and then the voids and wells.
-pub fn page(
-  title: Str,
-  rows: [List<Text>],
-  rooms: [Room],
-  survey: Survey,
-  choice: Choice,
-  note: Str = "",
-) -> Text {
-  "{title}\n"
-    + choice_note(rooms, choice)
-    + unicode.format_table(rows, [:left, :right, :right, :right, :right, :right])
-    + "\n"
-    + note
-    + shaft_notes(rooms, survey, choice)
-}
-
-fn choice_note(rooms: [Room], choice: Choice) -> Text {
-  :only(prefix) = choice else return ""
-  "Only rooms that begin with '{prefix}': {rooms.count(room => choice.has(room))} of {rooms.size}.\n"
+  page.render(title, page.tables(rows), rooms, survey, choice)
 }
 
 // What a heated room can lose heat to.
@@ -105,109 +83,6 @@ fn heat_loss(loss: Loss, rooms: [Room], survey: Survey, choice: Choice) -> Areas
   }
 
   Areas.of(pieces)
-}
-
-// Each void and well is either listed or counted.
-fn shaft_notes(rooms: [Room], survey: Survey, choice: Choice) -> Text {
-  voids = listed_voids(rooms, survey, choice)
-  wells = listed_wells(rooms, survey.wells, choice)
-  notes = void_notes(rooms, survey, voids) + well_notes(rooms, survey.wells, wells)
-  (other_voids, other_wells) = (survey.voids.size - voids.size, survey.wells.size - wells.size)
-  if other_voids == 0 and other_wells == 0 { return notes }
-  notes + "Elsewhere on the site: voids {other_voids}, wells {other_wells}.\n"
-}
-
-// The positions of the voids that a chosen room faces. The whole site also has those that none
-// does.
-fn listed_voids(rooms: [Room], survey: Survey, choice: Choice) -> List<Size> {
-  claim is_selection(result, survey.voids.size)
-  claim every void in 0..survey.voids.size {
-    result.has(void) == (choice is :whole_site or is_faced(void, rooms, survey, choice))
-  }
-
-  var is_listed = List.filled(survey.voids.size, choice is :whole_site)
-  for number, room in rooms {
-    invariant every void in 0..survey.voids.size {
-      is_listed[void] == (choice is :whole_site or is_faced(void, rooms[..number], survey, choice))
-    }
-
-    if not choice.has(room) { continue }
-    for piece in survey.pieces[number] {
-      if piece.exposure is :void(void) { is_listed[void] = true }
-    }
-  }
-
-  positions(survey.voids.size).filter(void => is_listed[void])
-}
-
-// One of these rooms is chosen, and has a piece that faces the void.
-spec fn is_faced(void: Int, rooms: [Room], survey: Survey, choice: Choice) -> Bool {
-  any number, room in rooms {
-    choice.has(room)
-      and survey.pieces.get(number) is some(own)
-      and any piece in own { piece.exposure is :void(faced) and faced == void }
-  }
-}
-
-// The positions of the wells that are next to a chosen room.
-fn listed_wells(rooms: [Room], wells: [Well], choice: Choice) -> List<Size> {
-  require wells.all(well => well.rooms.all(room => room < rooms.size))
-  claim is_selection(result, wells.size)
-  claim every at, well in wells {
-    result.has(at) == any room in well.rooms { choice.has(rooms[room]) }
-  }
-
-  positions(wells.size).filter(at => wells[at].rooms.any(room => choice.has(rooms[room])))
-}
-
-// No position is out of range or repeated, so those that are left out number `count - listed.size`.
-spec fn is_selection(listed: [Size], count: Int) -> Bool {
-  every i, at in listed {
-    at < count and every j in 0..i { listed[j] < at }
-  }
-}
-
-fn positions(count: Size) -> List<Size> { List.filled_by(count, at => Size(at)) }
-
-// Says where each listed void is, and which rooms face it.
-fn void_notes(rooms: [Room], survey: Survey, listed: [Size]) -> Text {
-  if survey.voids.is_empty() { return "No enclosed voids.\n" }
-  if listed.is_empty() { return "" }
-
-  var names = List.filled(survey.voids.size, Set<Text>())
-  for number, room in rooms {
-    for piece in survey.pieces[number] {
-      if piece.exposure is :void(void) { names[void].add(room.name) }
-    }
-  }
-
-  var notes = "Enclosed voids, which may be forgotten shafts:\n"
-  for void in listed {
-    notes += "  {labels.void(void)} lies within {labels.cuboid(survey.voids[void])}"
-    if not names[void].is_empty() { notes += ", next to {names[void].keys().join(", ")}" }
-    notes += "\n"
-  }
-
-  notes
-}
-
-// Says where each listed well is, and which rooms are next to it.
-fn well_notes(rooms: [Room], wells: [Well], listed: [Size]) -> Text {
-  if listed.is_empty() { return "" }
-
-  var notes = "Wells, open above or below, which may be forgotten shafts:\n"
-  for at in listed {
-    well = wells[at]
-    names = well.rooms.map(room => rooms[room].name).join(", ")
-    notes += "  well {at + 1} lies within {labels.cuboid(well.bounds)}, next to {names}\n"
-  }
-
-  notes
-}
-
-// A blank row, and then the names of the columns.
-pub fn heading(title: Text) -> List<List<Text>> {
-  [[], [title, "walls", "floor", "ceiling", "windows", "total"]]
 }
 
 fn cells(label: Str, areas: Areas) -> List<Text> {
