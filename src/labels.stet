@@ -33,6 +33,8 @@ pub fn exposure(faced: Exposure, from: Size, rooms: [Room]) -> Text {
 
 pub fn void(position: Size) -> Text { "void {position + 1}" }
 
+pub fn well(position: Size) -> Text { "well {position + 1}" }
+
 // As a plan would give it.
 pub fn cuboid(box: Cuboid) -> Text { "x {range(box.x)} y {range(box.y)} z {range(box.z)}" }
 

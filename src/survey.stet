@@ -15,13 +15,13 @@ import ./windows { Windows, is_glazed }
 // `gap` is how far it is to what the piece faces, or none at a junction.
 pub data Piece { face: Face, exposure: Exposure, gap: Int?, is_window: Bool }
 
-// `rooms` are the positions of those next to it, in rising order.
-pub data Well { bounds: Cuboid, rooms: List<Size> }
+// A void or a well. `rooms` are the positions of those next to it, in rising order.
+pub data Shaft { bounds: Cuboid, rooms: List<Size> }
 
 pub data Survey {
   pieces: List<List<Piece>>,  // for each room
-  voids: List<Cuboid>,        // the bounds of each
-  wells: List<Well>,          // those that are next to a room
+  voids: List<Shaft>,         // even those that no room faces
+  wells: List<Shaft>,         // those that are next to a room
 }
 
 pub spec fn area_of_pieces(pieces: [Piece]) -> Int {
@@ -92,11 +92,26 @@ spec fn is_faced_back(
   }
 }
 
+// There's a void for each of the bounds, and it names just the rooms that have a piece facing it.
+pub spec fn are_voids_of(voids: [Shaft], bounds: [Cuboid], pieces: [List<Piece>]) -> Bool {
+  voids.size == bounds.size and every number, void in voids {
+    void.bounds == bounds[number] and every room: Size {
+      void.rooms.has(room) == (room < pieces.size and faces_void(pieces[room], number))
+    }
+  }
+}
+
+spec fn faces_void(pieces: [Piece], number: Int) -> Bool {
+  any piece in pieces { piece.exposure is :void(faced) and faced == number }
+}
+
 // A patch that looks into a sealed void says so, and that void is listed.
-pub spec fn Piece.shows_voids(self, voids: [Cuboid], map: Surroundings) -> Bool {
+pub spec fn Piece.shows_voids(self, voids: [Shaft], map: Surroundings) -> Bool {
   every patch: Patch {
     if @face.has(patch) and map.gap(patch) is some(gap) and map.course.is_in_void(patch.cell(gap)) {
-      @exposure is :void(number) and number < voids.size and voids[number].has(patch.cell(gap))
+      @exposure is :void(number)
+        and number < voids.size
+        and voids[number].bounds.has(patch.cell(gap))
     }
   }
 }
@@ -123,7 +138,7 @@ pub spec fn sees(pieces: [List<Piece>], room: Int, cell: Cell) -> Bool {
 }
 
 // One of the wells has the cell within its bounds, and names the room.
-pub spec fn is_listed(wells: [Well], room: Int, cell: Cell) -> Bool {
+pub spec fn is_listed(wells: [Shaft], room: Int, cell: Cell) -> Bool {
   any well in wells {
     well.bounds.has(cell) and well.rooms.any(named => named == room)
   }
@@ -139,7 +154,7 @@ pub spec fn Survey.points_out_shafts(self, map: Surroundings, unbuilt: Course) -
             and unbuilt.is_in_well(patch.cell(gap)) {
           piece.exposure is :void(number)
               and number < @voids.size
-              and @voids[number].has(patch.cell(gap))
+              and @voids[number].bounds.has(patch.cell(gap))
             or is_listed(@wells, room, patch.cell(gap))
         }
       }
@@ -174,7 +189,7 @@ pub fn Survey.of(layout: Layout) -> Survey {
   claim is_mutual(result.pieces, Surroundings.of(layout))
 
   // A sealed void is never counted as outdoors, and is always pointed out.
-  claim result.voids == Surroundings.of(layout).voids
+  claim are_voids_of(result.voids, Surroundings.of(layout).voids, result.pieces)
   claim every pieces in result.pieces {
     every piece in pieces {
       piece.shows_voids(result.voids, Surroundings.of(layout))
@@ -194,13 +209,10 @@ pub fn Survey.of(layout: Layout) -> Survey {
 
   proof surveys_are_mutual(pieces, layout.plan.rooms, surroundings)
   if not rooms_agree(pieces) { panic("two rooms disagree on the area between them") }
+  voids = voids_with_rooms(surroundings.voids, pieces)
   wells = faced_wells(surroundings.wells, pieces)
-  proof shafts_are_pointed_out(
-    Survey { pieces, voids: surroundings.voids, wells },
-    layout,
-    surroundings,
-  )
-  Survey { pieces, voids: surroundings.voids, wells }
+  proof shafts_are_pointed_out(Survey { pieces, voids, wells }, layout, surroundings)
+  Survey { pieces, voids, wells }
 }
 
 // Covers never change which room a patch faces, or whether it's a window. Nor does the ground. The
@@ -222,8 +234,26 @@ pub proof fn covers_change_no_shared_area(bare: Layout, covered: Layout, room: S
   }
 }
 
+fn voids_with_rooms(bounds: [Cuboid], pieces: [List<Piece>]) -> List<Shaft> {
+  claim are_voids_of(result, bounds, pieces)
+
+  var voids = bounds.map(cuboid => Shaft { bounds: cuboid, rooms: [] })
+  for room, own in pieces {
+    invariant are_voids_of(voids, bounds, pieces[..room])
+
+    for done, piece in own {
+      invariant are_voids_of(voids, bounds, pieces[..room] + [own[..done]])
+
+      :void(number) = piece.exposure else continue
+      if voids[number].rooms.last() != room { voids[number].rooms.push(room) }
+    }
+  }
+
+  voids
+}
+
 // The wells inside which some room faces outdoors or soil.
-fn faced_wells(wells: [List<Cuboid>], pieces: [List<Piece>]) -> List<Well> {
+fn faced_wells(wells: [List<Cuboid>], pieces: [List<Piece>]) -> List<Shaft> {
   claim every room in 0..pieces.size {
     every cell: Cell {
       if sees(pieces, room, cell) and wells.any(well => is_in(cell, well)) {
@@ -244,7 +274,7 @@ fn faced_wells(wells: [List<Cuboid>], pieces: [List<Piece>]) -> List<Well> {
 
   seen = sights(pieces)
   layers = Index(seen.map(sight => sight.layer))
-  var faced = List<Well>()
+  var faced = List<Shaft>()
   for done, well in wells {
     invariant every room in 0..pieces.size {
       every cell: Cell {
@@ -255,7 +285,7 @@ fn faced_wells(wells: [List<Cuboid>], pieces: [List<Piece>]) -> List<Well> {
     }
 
     rooms = rooms_facing(well, seen, layers)
-    if not rooms.is_empty() { faced.push(Well { bounds: hull(well), rooms }) }
+    if not rooms.is_empty() { faced.push(Shaft { bounds: hull(well), rooms }) }
   }
 
   faced

@@ -84,7 +84,7 @@ test "a shaft that rooms close on all six sides is one void, above the ground or
     "room heated Hall\nbox x -400..400 y -400..400 z 0..300",
     "room unheated Cellar\nbox x -400..400 y -400..400 z -600..-330",
   ])
-  expect survey.voids.map(void => labels.cuboid(void)) == ["x -15..65 y -15..65 z -330..0"]
+  expect survey.voids.map(void => labels.cuboid(void.bounds)) == ["x -15..65 y -15..65 z -330..0"]
   expect survey.area(0, :east, :void(0)) == 50 * 270
   expect survey.area(4, :floor, :void(0)) == 80 * 80
 }
@@ -96,7 +96,8 @@ test "a pit's bounds reach its bottom, whatever else is on the site" {
     "room heated Hut\nbox x 0..400 y 0..400 z 0..280",
     each("", "room unheated Mine\nbox x 9000..9400 y 0..400 z -900..-600"),
   ])
-  expect survey.voids.map(void => labels.cuboid(void)) == ["x 100..300 y 100..300 z {depth}..0"]
+  expect survey.voids.map(void => labels.cuboid(void.bounds))
+    == ["x 100..300 y 100..300 z {depth}..0"]
 }
 
 fn Survey.window_area(self, room: Size, exposure: Exposure) -> Area {
@@ -160,7 +161,7 @@ fn checked_survey(plan: Plan) -> Survey {
   }
 
   expect found.size == expected.size
-  expect survey.voids == outcome.voids
+  expect survey.voids.map(void => void.bounds) == outcome.voids
   expect survey.wells.map(well => (well.bounds, well.rooms)) == outcome.wells
   survey
 }
@@ -194,7 +195,8 @@ test "a cover divides a void, and a part that's no wider than the thickness is w
   (place, voids) = each((131, ["x 100..131", "x 131..162"]), (130, ["x 130..162"]))
   pit = "ground -100 x 100..162 y 100..300"
   survey = survey_of([site, hall, pit, "cover x {place} y 0..400 z -200..0"])
-  expect survey.voids.map(void => labels.cuboid(void)) == voids.map(x => "{x} y 100..300 z -100..0")
+  expect survey.voids.map(void => labels.cuboid(void.bounds))
+    == voids.map(x => "{x} y 100..300 z -100..0")
 }
 
 // For each room: its whole surface, its windows, and what it shares with each room.

@@ -49,7 +49,7 @@ spec fn shared_cell(a: Cuboid, b: Cuboid) -> Cell {
 proof fn shafts_are_pointed_out(survey: Survey, layout: Layout, map: Surroundings) {
   require map.has_rooms(layout.plan.rooms), map.has_air(), map.has_wells(layout)
   require every room, own in survey.pieces { is_survey_of(own, room, layout.plan.rooms, map) }
-  require survey.voids == map.voids
+  require are_voids_of(survey.voids, map.voids, survey.pieces)
   require every room in 0..survey.pieces.size {
     every cell: Cell {
       if sees(survey.pieces, room, cell) and map.wells.any(well => is_in(cell, well)) {
