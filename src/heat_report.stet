@@ -6,8 +6,7 @@ import ./heat { Flow, Power, one_watt }
 import ./labels
 import ./matching { column_of }
 import ./page { heading }
-import ./plan { Plan, Room }
-import ./report { Loss, loss_to }
+import ./plan { Facing, Plan, Room }
 import ./survey { Piece, Survey, area_of_pieces }
 import ./totals { Areas }
 import ./upgrades { Job, Step, one_coin }
@@ -114,8 +113,8 @@ fn total_rows(rooms: [Room], flows: [List<Flow>], choice: Choice) -> List<List<T
   var parts = [Watts {}; 4], whole = Watts {}, passed_on = Watts {}
   for own in flows {
     for flow in own {
-      if loss_to(flow.piece.exposure, rooms) is some(loss) {
-        parts[Int(loss)].add(flow)
+      if totals.heated_row_of(flow.piece.exposure, rooms) is some(facing) {
+        parts[Int(facing)].add(flow)
         whole.add(flow)
       } else if flow.piece.exposure is :room(other) and not choice.has(rooms[other]) {
         passed_on.add(flow)
@@ -123,7 +122,8 @@ fn total_rows(rooms: [Room], flows: [List<Flow>], choice: Choice) -> List<List<T
     }
   }
 
-  var rows = heading("All heated rooms") + Loss.all.map(loss => cells(loss.label, parts[Int(loss)]))
+  var rows = heading("All heated rooms")
+    + Facing.all.map(facing => cells(labels.heated_row(facing), parts[Int(facing)]))
   if passed_on.total() != 0 {
     rows.push(cells("other heated rooms", passed_on))
     for column, power in passed_on.columns { whole.columns[column] += power }

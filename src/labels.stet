@@ -1,6 +1,6 @@
 // How areas, places and exposures are written.
 import ./geometry { Area, Cuboid, Span }
-import ./plan { Room }
+import ./plan { Facing, Room }
 import ./surface { Face }
 import ./surroundings { Exposure }
 
@@ -29,6 +29,11 @@ pub fn exposure(faced: Exposure, from: Size, rooms: [Room]) -> Text {
     :room(other) => "{heating(rooms[other])} room {rooms[other].name}"
     :junction => "junction"
   }
+}
+
+// A row of the table of all heated rooms.
+pub fn heated_row(facing: Facing) -> Text {
+  if facing == :rooms { "unheated rooms" } else { facing.name }
 }
 
 pub fn void(position: Size) -> Text { "void {position + 1}" }

@@ -1,6 +1,9 @@
 // Adds pieces up into the rows of the report.
+import ./choice { Choice }
 import ./geometry { Area }
-import ./survey { Piece, area_of_pieces }
+import ./matching { facing_of }
+import ./plan { Facing, Room }
+import ./survey { Piece, Survey, area_of_pieces }
 import ./surroundings { Exposure }
 
 // Walls, floor and ceiling are net of their windows.
@@ -80,4 +83,54 @@ fn rank(exposure: Exposure) -> (Int, Int) {
     :room(number) => (3, number)
     :junction => (4, 0)
   }
+}
+
+// The table of all heated rooms has a row for each `Facing`, but leaves out what faces a heated
+// room.
+pub fn heated_row_of(exposure: Exposure, rooms: [Room]) -> Facing? {
+  if exposure is :room(other) and rooms[other].is_heated { none } else { facing_of(exposure) }
+}
+
+// The pieces of the first `count` rooms that belong in this row of the heated rooms' totals.
+spec fn heated_pieces(
+  row: Facing,
+  rooms: [Room],
+  survey: Survey,
+  choice: Choice,
+  count: Int,
+) -> [Piece] {
+  range_list(0, count).flat_map(number => {
+    if rooms.get(number) is some(room)
+        and room.is_heated
+        and choice.has(room)
+        and survey.pieces.get(number) is some(own) {
+      own.filter(piece => is_in_row(row, piece.exposure, rooms))
+    } else {
+      []
+    }
+  })
+}
+
+spec fn is_in_row(row: Facing, exposure: Exposure, rooms: [Room]) -> Bool {
+  match row {
+    :outdoors => exposure is :outdoors
+    :soil => exposure is :soil
+    :voids => exposure is :void(_)
+    :rooms => exposure is :room(other) and rooms.get(other) is some(room) and not room.is_heated
+  }
+}
+
+// One row of the table of all heated rooms.
+pub fn heated_areas(row: Facing, rooms: [Room], survey: Survey, choice: Choice) -> Areas {
+  claim result.tallies(heated_pieces(row, rooms, survey, choice, rooms.size))
+
+  var pieces = List<Piece>()
+  for number, room in rooms {
+    invariant pieces == heated_pieces(row, rooms, survey, choice, number)
+
+    if not room.is_heated or not choice.has(room) { continue }
+    pieces += survey.pieces[number].filter(piece => heated_row_of(piece.exposure, rooms) == row)
+  }
+
+  Areas.of(pieces)
 }
