@@ -2,10 +2,11 @@
 part proofs/heat
 
 import parallel
+import ./columns { column_of }
 import ./geometry { Spot }
 import ./labels
 import ./layout { Layout }
-import ./matching { Square, column_of, facing_of, matches, square_of }
+import ./matching { Square, facing_of, matches, square_of }
 import ./plan { Environment, Mistake, Plan, Room, Target, Temperature, UValue }
 import ./surface { Face, Patch }
 import ./surroundings { Exposure, Surroundings }

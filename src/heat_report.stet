@@ -1,14 +1,14 @@
 // The report for --heat: each heated room's loss, what they all lose to, and the upgrades.
 import big { Integer }
 import ./choice { Choice }
+import ./columns { Columns }
 import ./geometry { Area }
 import ./heat { Flow, Power, one_watt }
 import ./labels
-import ./matching { column_of }
-import ./page { heading }
+import ./page
 import ./plan { Facing, Plan, Room }
 import ./survey { Piece, Survey, area_of_pieces }
-import ./totals { Areas }
+import ./totals
 import ./upgrades { Job, Step, one_coin }
 
 pub fn render(plan: Plan, survey: Survey, choice: Choice) -> Text {
@@ -74,7 +74,7 @@ fn junctions(rooms: [Room], pieces: [List<Piece>], choice: Choice) -> Junctions?
     invariant every area in areas[..number] { area <= found.most }
 
     if not room.is_heated or not choice.has(room) { continue }
-    area = Areas.of(pieces[number].filter(piece => piece.exposure is :junction)).total()
+    area = totals.areas_of(pieces[number].filter(piece => piece.exposure is :junction)).total()
     found.total += area
     if area > found.most { found = Junctions { ..found, room: number, most: area } }
   }
@@ -98,38 +98,37 @@ fn chosen_flows(take flows: List<List<Flow>>, rooms: [Room], choice: Choice) -> 
 
 // The largest total comes first.
 fn room_rows(rooms: [Room], flows: [List<Flow>], choice: Choice) -> List<List<Text>> {
-  var losses = List<(Text, Watts)>()
+  var losses = List<(Text, Columns)>()
   for number, room in rooms {
-    if room.is_heated and choice.has(room) { losses.push((room.name, Watts.of(flows[number]))) }
+    if room.is_heated and choice.has(room) { losses.push((room.name, watts_of(flows[number]))) }
   }
 
   losses.sort_by(((_, watts)) => -watts.total())
-  heading("Heated rooms") + losses.map(((name, watts)) => cells(name, watts))
+  watts_table("Heated rooms", losses)
 }
 
 // What chosen heated rooms pass to each other cancels. What they pass to other heated rooms
 // needn't, and then they only add up to the whole loss if it has that too.
 fn total_rows(rooms: [Room], flows: [List<Flow>], choice: Choice) -> List<List<Text>> {
-  var parts = [Watts {}; 4], whole = Watts {}, passed_on = Watts {}
+  var by_facing = [Columns {}; 4], passed_on = Columns {}
   for own in flows {
     for flow in own {
       if totals.heated_row_of(flow.piece.exposure, rooms) is some(facing) {
-        parts[Int(facing)].add(flow)
-        whole.add(flow)
+        by_facing[Int(facing)].add(flow.piece, flow.loss())
       } else if flow.piece.exposure is :room(other) and not choice.has(rooms[other]) {
-        passed_on.add(flow)
+        passed_on.add(flow.piece, flow.loss())
       }
     }
   }
 
-  var rows = heading("All heated rooms")
-    + Facing.all.map(facing => cells(labels.heated_row(facing), parts[Int(facing)]))
-  if passed_on.total() != 0 {
-    rows.push(cells("other heated rooms", passed_on))
-    for column, power in passed_on.columns { whole.columns[column] += power }
-  }
+  var losses = Facing.all.map(facing => (labels.heated_row(facing), by_facing[Int(facing)]))
+  if passed_on.total() != 0 { losses.push(("other heated rooms", passed_on)) }
+  whole_loss = Columns.sum_of(losses.map(((_, watts)) => watts))
+  watts_table("All heated rooms", losses + [("whole loss", whole_loss)])
+}
 
-  rows + [cells("whole loss", whole)]
+fn watts_table(title: Str, losses: [(Text, Columns)]) -> List<List<Text>> {
+  page.heading(title) + losses.map(((label, watts)) => page.row(label, watts, watts_cell))
 }
 
 fn upgrade_rows(steps: [Step]) -> List<List<Text>> {
@@ -138,11 +137,11 @@ fn upgrade_rows(steps: [Step]) -> List<List<Text>> {
     job = step.job
     rows.push([
       "  {job.upgrade.name}",
-      if job.area == 0 { "-" } else { labels.square_meters(job.area) },
-      whole(job.cost(), one_coin),
-      whole(job.saves, one_watt),
+      page.area_cell(job.area),
+      rounded(job.cost(), one_coin),
+      watts_cell(job.saves),
       cost_per_watt(job),
-      whole(step.so_far, one_watt),
+      watts_cell(step.so_far),
     ])
   }
 
@@ -158,29 +157,16 @@ fn cost_per_watt(job: Job) -> Text {
   "{digits[..digits.size - 2]}.{digits[digits.size - 2..]}"
 }
 
-// One row's loss in each `Column`.
-data Watts { columns: [Power; 4] = [0; 4] }
-
-fn Watts.of(flows: [Flow]) -> Watts {
-  var watts = Watts {}
-  for flow in flows { watts.add(flow) }
+fn watts_of(flows: [Flow]) -> Columns {
+  var watts = Columns {}
+  for flow in flows { watts.add(flow.piece, flow.loss()) }
   watts
 }
 
-fn Watts.add(edit self, flow: Flow) {
-  @columns[Int(column_of(flow.piece.face.side, flow.piece.is_window))] += flow.loss()
-}
+fn watts_cell(power: Power) -> Text { rounded(power, one_watt) }
 
-fn Watts.total(self) -> Power { @columns.sum() }
-
-fn cells(label: Str, watts: Watts) -> List<Text> {
-  ["  {label}"]
-    + watts.columns.map(power => whole(power, one_watt))
-    + [whole(watts.total(), one_watt)]
-}
-
-// Rounds halves away from zero.
-fn whole(amount: i128, unit: Int) -> Text {
+// To a whole number of units, with halves away from zero.
+fn rounded(amount: i128, unit: Int) -> Text {
   count = (amount.abs() + unit / 2) / unit
   if count == 0 { "-" } else if amount < 0 { "-{count}" } else { "{count}" }
 }

@@ -1,7 +1,8 @@
 // Finds the part of a piece that a `u` line or an upgrade is about.
+import ./columns { column_of }
 import ./geometry { Cuboid, Rect, Span }
-import ./plan { Column, Facing, Target }
-import ./surface { Face, Patch, Side }
+import ./plan { Facing, Target }
+import ./surface { Face, Patch }
 import ./surroundings { Exposure }
 import ./survey { Piece }
 
@@ -39,13 +40,6 @@ pub spec fn matches_side(target: Target, patch: Patch, is_window: Bool) -> Bool 
 
   box = target.box else return is_in_column
   is_in_column and (box.has(patch.cell(-1)) or box.has(patch.cell(0)))
-}
-
-pub table column_of(side: Side, is_window: Bool) -> Column {
-  _                                  | true  => :windows
-  :floor                             | false => :floor
-  :ceiling                           | false => :ceiling
-  :west or :east or :south or :north | false => :walls
 }
 
 pub fn facing_of(exposure: Exposure) -> Facing? {

@@ -1,6 +1,9 @@
 // The page that the report of areas and the report of --heat share.
 import unicode
 import ./choice { Choice }
+import ./columns { Columns }
+import ./geometry { Area }
+import ./labels
 import ./plan { Room }
 import ./shafts
 import ./survey { Survey }
@@ -23,4 +26,14 @@ pub fn tables(rows: [List<Text>]) -> Text {
 // A blank row, and then the names of the columns.
 pub fn heading(title: Text) -> List<List<Text>> {
   [[], [title, "walls", "floor", "ceiling", "windows", "total"]]
+}
+
+// A row for those columns. `cell` writes one figure.
+pub fn row(label: Str, figures: Columns, cell: fn(i128) -> Text) -> List<Text> {
+  in_order = [figures.walls, figures.floor, figures.ceiling, figures.windows, figures.total()]
+  ["  {label}"] + in_order.map(figure => cell(figure))
+}
+
+pub fn area_cell(area: Area) -> Text {
+  if area == 0 { "-" } else { labels.square_meters(area) }
 }

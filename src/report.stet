@@ -1,10 +1,11 @@
 // The report of areas: a table for each room, by exposure, and one for all the heated rooms.
 import ./choice { Choice }
+import ./columns { Columns }
 import ./labels
 import ./page { heading }
 import ./plan { Facing, Room }
 import ./survey { Survey }
-import ./totals { Areas }
+import ./totals
 
 pub fn render(rooms: [Room], survey: Survey, choice: Choice) -> Text {
   var rows = List<List<Text>>()
@@ -16,7 +17,7 @@ pub fn render(rooms: [Room], survey: Survey, choice: Choice) -> Text {
       rows.push(cells(labels.exposure(row.exposure, number, rooms), row.areas))
     }
 
-    rows.push(cells("whole surface", Areas.of(pieces)))
+    rows.push(cells("whole surface", totals.areas_of(pieces)))
   }
 
   rows += heading("All heated rooms")
@@ -28,7 +29,4 @@ pub fn render(rooms: [Room], survey: Survey, choice: Choice) -> Text {
   page.render(title, page.tables(rows), rooms, survey, choice)
 }
 
-fn cells(label: Str, areas: Areas) -> List<Text> {
-  columns = [areas.walls, areas.floor, areas.ceiling, areas.windows, areas.total()]
-  ["  {label}"] + columns.map(area => if area == 0 { "-" } else { labels.square_meters(area) })
-}
+fn cells(label: Str, areas: Columns) -> List<Text> { page.row(label, areas, page.area_cell) }

@@ -1,54 +1,34 @@
 // Adds pieces up into the rows of the report.
 import ./choice { Choice }
-import ./geometry { Area }
+import ./columns { Columns }
 import ./matching { facing_of }
 import ./plan { Facing, Room }
 import ./survey { Piece, Survey, area_of_pieces }
 import ./surroundings { Exposure }
 
-// Walls, floor and ceiling are net of their windows.
-pub data Areas { walls: Area = 0, floor: Area = 0, ceiling: Area = 0, windows: Area = 0 }
-
-pub spec fn Areas.exact_total(self) -> Int { @walls + @floor + @ceiling + @windows }
-
-pub fn Areas.total(self) -> Area {
-  claim result == @exact_total()
-
-  @walls + @floor + @ceiling + @windows
-}
-
 // Each column has the area of the pieces of its kind, and nothing else.
-pub spec fn Areas.tallies(self, pieces: [Piece]) -> Bool {
-  @windows == area_of_pieces(pieces.filter(piece => piece.is_window))
-    and @walls
+spec fn tallies(areas: Columns, pieces: [Piece]) -> Bool {
+  areas.windows == area_of_pieces(pieces.filter(piece => piece.is_window))
+    and areas.walls
       == area_of_pieces(pieces.filter(piece => not piece.is_window and piece.face.side.axis != :z))
-    and @floor
+    and areas.floor
       == area_of_pieces(pieces.filter(piece => not piece.is_window and piece.face.side == :floor))
-    and @ceiling
+    and areas.ceiling
       == area_of_pieces(pieces.filter(piece => not piece.is_window and piece.face.side == :ceiling))
 }
 
-pub fn Areas.of(pieces: [Piece]) -> Areas {
-  claim result.tallies(pieces)
+pub fn areas_of(pieces: [Piece]) -> Columns {
+  claim tallies(result, pieces)
 
   // Each piece is in just one column.
   claim result.exact_total() == area_of_pieces(pieces)
 
-  var areas = Areas {}
-  for piece in pieces {
-    area = piece.face.rect.area()
-    match piece.face.side {
-      _ if piece.is_window => areas.windows += area
-      :floor => areas.floor += area
-      :ceiling => areas.ceiling += area
-      :west | :east | :south | :north => areas.walls += area
-    }
-  }
-
+  var areas = Columns {}
+  for piece in pieces { areas.add(piece, piece.face.rect.area()) }
   areas
 }
 
-pub data Row { exposure: Exposure, areas: Areas }
+pub data Row { exposure: Exposure, areas: Columns }
 
 // One row for each exposure.
 pub fn by_exposure(pieces: [Piece]) -> List<Row> {
@@ -56,7 +36,7 @@ pub fn by_exposure(pieces: [Piece]) -> List<Row> {
 
   // A row has the pieces that face what it names, and each piece has exactly one row.
   claim every row in result {
-    row.areas.tallies(pieces.filter(piece => piece.exposure == row.exposure))
+    tallies(row.areas, pieces.filter(piece => piece.exposure == row.exposure))
   }
 
   claim every piece in pieces { result.any(row => row.exposure == piece.exposure) }
@@ -71,7 +51,7 @@ pub fn by_exposure(pieces: [Piece]) -> List<Row> {
     groups,
     piece => piece.face.rect.exact_area(),
   )
-  rows = groups.entry_list().map(group => Row { exposure: group.key, areas: Areas.of(group.value) })
+  rows = groups.entry_list().map(group => Row { exposure: group.key, areas: areas_of(group.value) })
   rows.sorted_by(row => rank(row.exposure))
 }
 
@@ -121,8 +101,8 @@ spec fn is_in_row(row: Facing, exposure: Exposure, rooms: [Room]) -> Bool {
 }
 
 // One row of the table of all heated rooms.
-pub fn heated_areas(row: Facing, rooms: [Room], survey: Survey, choice: Choice) -> Areas {
-  claim result.tallies(heated_pieces(row, rooms, survey, choice, rooms.size))
+pub fn heated_areas(row: Facing, rooms: [Room], survey: Survey, choice: Choice) -> Columns {
+  claim tallies(result, heated_pieces(row, rooms, survey, choice, rooms.size))
 
   var pieces = List<Piece>()
   for number, room in rooms {
@@ -132,5 +112,5 @@ pub fn heated_areas(row: Facing, rooms: [Room], survey: Survey, choice: Choice) 
     pieces += survey.pieces[number].filter(piece => heated_row_of(piece.exposure, rooms) == row)
   }
 
-  Areas.of(pieces)
+  areas_of(pieces)
 }

@@ -12,7 +12,10 @@ test "a half-buried room with a window and a skylight" {
     window x 0..50 y 0..50 z 300
     """)
   expect by_exposure(Survey.of(Layout.of(plan)).pieces[0]) == [
-    Row { exposure: :outdoors, areas: Areas { walls: 350_000, ceiling: 197_500, windows: 12_500 } },
-    Row { exposure: :soil, areas: Areas { walls: 180_000, floor: 200_000 } },
+    Row {
+      exposure: :outdoors,
+      areas: Columns { walls: 350_000, ceiling: 197_500, windows: 12_500 },
+    },
+    Row { exposure: :soil, areas: Columns { walls: 180_000, floor: 200_000 } },
   ]
 }
