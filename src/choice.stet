@@ -20,6 +20,9 @@ pub fn Choice.has(self, room: Room) -> Bool {
   }
 }
 
+// These are the rooms that count in the totals, and that --heat reports on.
+pub fn Choice.has_heated(self, room: Room) -> Bool { room.is_heated and @has(room) }
+
 pub fn Choice.check(self, rooms: [Room]) {
   claim fails
     == (self is :only(prefix) and (prefix.is_empty() or every room in rooms { not @has(room) }))

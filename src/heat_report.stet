@@ -73,7 +73,7 @@ fn junctions(rooms: [Room], pieces: [List<Piece>], choice: Choice) -> Junctions?
 
     invariant every area in areas[..number] { area <= found.most }
 
-    if not room.is_heated or not choice.has(room) { continue }
+    if not choice.has_heated(room) { continue }
     area = totals.areas_of(pieces[number].filter(piece => piece.exposure is :junction)).total()
     found.total += area
     if area > found.most { found = Junctions { ..found, room: number, most: area } }
@@ -100,7 +100,7 @@ fn chosen_flows(take flows: List<List<Flow>>, rooms: [Room], choice: Choice) -> 
 fn room_rows(rooms: [Room], flows: [List<Flow>], choice: Choice) -> List<List<Text>> {
   var losses = List<(Text, Columns)>()
   for number, room in rooms {
-    if room.is_heated and choice.has(room) { losses.push((room.name, watts_of(flows[number]))) }
+    if choice.has_heated(room) { losses.push((room.name, watts_of(flows[number]))) }
   }
 
   losses.sort_by(((_, watts)) => -watts.total())

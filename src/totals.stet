@@ -108,7 +108,7 @@ pub fn heated_areas(row: Facing, rooms: [Room], survey: Survey, choice: Choice) 
   for number, room in rooms {
     invariant pieces == heated_pieces(row, rooms, survey, choice, number)
 
-    if not room.is_heated or not choice.has(room) { continue }
+    if not choice.has_heated(room) { continue }
     pieces += survey.pieces[number].filter(piece => heated_row_of(piece.exposure, rooms) == row)
   }
 
