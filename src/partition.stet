@@ -1,8 +1,8 @@
 // Cuts a room into parts that don't overlap. A slope or a curve can be thousands of boxes that all
 // overlap, and each later search would find most of them.
 import ./geometry { Cell, Cuboid, are_separate, hull, is_in }
+import ./halving { halve }
 import ./index { Index }
-import ./space
 
 // The same cells as the boxes have. Boxes that don't overlap are kept as they are.
 pub fn parts_of(take cuboids: List<Cuboid>) -> Index {
@@ -33,9 +33,9 @@ fn covered(region: Cuboid, boxes: [Cuboid]) -> List<Cuboid> {
   // Cutting around a large box keeps it whole, where the ends of those that it hides would shred
   // it. Cutting around small ones would take them off one at a time.
   (first, second) = if largest.volume() * large_share >= bounds.volume() {
-    space.halve(bounds, [largest])
+    halve(bounds, [largest])
   } else {
-    space.halve(bounds, near)
+    halve(bounds, near)
   }
 
   covered(first, near) + covered(second, near)

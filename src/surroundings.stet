@@ -4,6 +4,7 @@ part proofs/surroundings
 
 import parallel
 import ./geometry { Axis, Cell, Cuboid, Panel, Rect, Span, hull, is_in }
+import ./halving { halve }
 import ./index { Index }
 import ./layout { Layout }
 import ./plan { Plan, Room, Terrace }
@@ -326,6 +327,6 @@ fn ground_columns(region: Cuboid, ground: Int, terraces: [Terrace]) -> List<Cubo
     return [Cuboid { ..region, z }]
   }
 
-  (first, second) = space.halve(region, near.map(terrace => terrace.rect.extruded(:z, region.z)))
+  (first, second) = halve(region, near.map(terrace => terrace.rect.extruded(:z, region.z)))
   ground_columns(first, ground, near) + ground_columns(second, ground, near)
 }
