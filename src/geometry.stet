@@ -97,7 +97,7 @@ pub fn Cuboid.along(self, axis: Axis) -> Span {
 }
 
 // The cuboid's outline, as seen along the axis.
-pub fn Cuboid.across(self, axis: Axis) -> Rect {
+pub fn Cuboid.outline(self, axis: Axis) -> Rect {
   match axis {
     :x => Rect { u: @y, v: @z }
     :y => Rect { u: @x, v: @z }
@@ -107,7 +107,7 @@ pub fn Cuboid.across(self, axis: Axis) -> Rect {
 
 // The cuboid that has this outline, and this span along the axis.
 pub fn Rect.extruded(self, axis: Axis, span: Span) -> Cuboid {
-  claim result.across(axis) == self and result.along(axis) == span
+  claim result.outline(axis) == self and result.along(axis) == span
 
   match axis {
     :x => Cuboid { x: span, y: @u, z: @v }
@@ -151,7 +151,7 @@ pub fn Cuboid.lowest_cell(self) -> Cuboid {
   Cuboid { x: @x.lowest_cell(), y: @y.lowest_cell(), z: @z.lowest_cell() }
 }
 
-pub fn Cuboid.volume(self) -> i128 { @across(:z).area() * (@z.high - @z.low) }
+pub fn Cuboid.volume(self) -> i128 { @outline(:z).area() * (@z.high - @z.low) }
 
 // Moves the low end of each span down, and the high end up.
 pub fn Cuboid.grown(self, down: Size, up: Size) -> Cuboid {

@@ -15,7 +15,7 @@ pub fn halve(
 
   (axis, at) = choose_cut(region, blocks)
   span = region.along(axis)
-  outline = region.across(axis)
+  outline = region.outline(axis)
   (
     outline.extruded(axis, geometry.Span { ..span, high: at }),
     outline.extruded(axis, geometry.Span { ..span, low: at }),

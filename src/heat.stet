@@ -235,15 +235,21 @@ fn drop_to(exposure: Exposure, room: Size, inside: Temperature, plan: Plan) -> I
     drop_at(exposure, room, plan) is none
   }
 
-  (environment, own): (Environment, Temperature?) = match exposure {
-    :outdoors => (:outdoors, none)
-    :soil => (:soil, none)
-    :void(_) => (:voids, none)
-    :room(other) => (environment_of(plan.rooms[other]), plan.rooms[other].temperature)
+  environment: Environment = match exposure {
+    :outdoors => :outdoors
+    :soil => :soil
+    :void(_) => :voids
+    :room(other) => environment_of(plan.rooms[other])
     :junction => return 0
   }
 
-  if (own else plan.temperatures.get(environment)) is some(outside) { return inside - outside }
+  outside = if exposure is :room(other) {
+    temperature_of(plan.rooms[other], plan)
+  } else {
+    plan.temperatures.get(environment)
+  }
+
+  if outside is some(temperature) { return inside - temperature }
   faced = labels.exposure(exposure, room, plan.rooms)
   refuse(
     plan.rooms[room],

@@ -68,7 +68,7 @@ pub fn matched_part(target: Target, piece: Piece) -> Rect? {
   }
 
   box = target.box else return piece.face.rect
-  piece.face.rect.overlap(box.across(piece.face.side.axis))
+  piece.face.rect.overlap(box.outline(piece.face.side.axis))
 }
 
 // A target that matches from another column is about the floor above or the ceiling beneath.

@@ -9,7 +9,7 @@ fn tiles_of(covers: [Rect]) -> List<Rect> {
 }
 
 test "merging keeps each spot, and forgets how the shape was cut" (shapes: List<SmallCuboid>) {
-  covers = shapes.map(shape => shape.cuboid().across(:z))
+  covers = shapes.map(shape => shape.cuboid().outline(:z))
   strips = merged(tiles_of(covers))
   for u in -1..10 {
     for v in -1..10 {

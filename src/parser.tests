@@ -24,7 +24,7 @@ test "reads each kind of line" {
     thickness: 30,
     ground: -15,
     terraces: [Terrace { rect: Rect { u: span(-5, 5), v: span(0, 9) }, level: 100 }],
-    covers: [Panel { axis: :z, plane: 310, rect: cuboid.across(:z) }],
+    covers: [Panel { axis: :z, plane: 310, rect: cuboid.outline(:z) }],
     rooms: [
       Room {
         name: "Store #2",

@@ -118,7 +118,7 @@ pub fn recut(take plan: Plan, edit rng: Rng) -> Plan {
       shared = span_in(edit rng, span)
       early_end = [shared.low, shared.high][rng.below(2)]
       for part in [Span.between(span.low, early_end), Span.between(shared.low, span.high)] {
-        cuboid = whole.across(axis).extruded(axis, part else continue)
+        cuboid = whole.outline(axis).extruded(axis, part else continue)
         room.boxes.push(RoomBox { cuboid, line: 0 })
       }
     }

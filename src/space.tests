@@ -33,7 +33,7 @@ test "a space that's no wider than the thickness is solid" {
 fn sealed_by_sheet(side: Side, distance: Int, thickness: Thickness) -> List<Cuboid> {
   others = slabs().filter(slab => slab != slabs()[Int(side)])
   plane = if side.is_high { 100 + distance } else { -distance }
-  sheet = Panel { axis: side.axis, plane, rect: cube(-20, 120).across(side.axis) }
+  sheet = Panel { axis: side.axis, plane, rect: cube(-20, 120).outline(side.axis) }
   explore(Clearance.of(cube(-200, 200), others, [sheet], thickness)).enclosed
     .map(void => hull(void))
 }
@@ -46,7 +46,7 @@ test "a sheet on any side seals a space, across a gap up to the thickness" {
 }
 
 test "a sheet has no thickness, so the probe touches it from both sides" {
-  sheet = Panel { axis: each(Axis.all), plane: 50, rect: cube(0, 100).across(:z) }
+  sheet = Panel { axis: each(Axis.all), plane: 50, rect: cube(0, 100).outline(:z) }
   outside = explore(Clearance.of(cube(-200, 200), [], [sheet], each(1, 30))).outside
   expect uncovered(cube(-200, 200), outside).is_empty()
 }

@@ -3,13 +3,13 @@ import ./geometry { Axis, Cell, Cuboid, Rect, Span, Spot, are_separate, is_in }
 import ./index { Index }
 import ./tiling
 
-pub table Side | axis: Axis | is_high: Bool {
-  west         | :x         | false
-  east         | :x         | true
-  south        | :y         | false
-  north        | :y         | true
-  floor        | :z         | false
-  ceiling      | :z         | true
+pub table Side | axis: Axis | is_high: Bool | opposite: Side {
+  west         | :x         | false         | :east
+  east         | :x         | true          | :west
+  south        | :y         | false         | :north
+  north        | :y         | true          | :south
+  floor        | :z         | false         | :ceiling
+  ceiling      | :z         | true          | :floor
 }
 
 // A flat part of a room's surface, at `plane` on its side's axis.
@@ -72,7 +72,7 @@ pub fn Face.of(cuboid: Cuboid, side: Side) -> Face {
   Face {
     side,
     plane: if side.is_high { span.high } else { span.low },
-    rect: cuboid.across(side.axis),
+    rect: cuboid.outline(side.axis),
   }
 }
 
@@ -84,23 +84,21 @@ pub fn Face.beyond(self, depth: Int) -> Cuboid {
   @rect.extruded(@side.axis, Span { low, high: low + depth })
 }
 
+// The plane that's straight out from the face, on the other side of a gap.
+pub fn Face.plane_beyond(self, gap: Int) -> Int {
+  if @side.is_high { @plane + gap } else { @plane - gap }
+}
+
 // One layer of cells straight out from the face, with `gap` cells in between.
 pub fn Face.layer(self, gap: Int) -> Cuboid {
   claim every cell: Cell { result.has(cell) == @looks_at(cell, gap) }
 
-  Face { ..self, plane: if @side.is_high { @plane + gap } else { @plane - gap } }.beyond(1)
+  Face { ..self, plane: @plane_beyond(gap) }.beyond(1)
 }
 
 // The face that looks back at this one, from the other side of a gap.
 pub fn Face.across(self, gap: Int) -> Face {
-  match @side {
-    :west => Face { ..self, side: :east, plane: @plane - gap }
-    :east => Face { ..self, side: :west, plane: @plane + gap }
-    :south => Face { ..self, side: :north, plane: @plane - gap }
-    :north => Face { ..self, side: :south, plane: @plane + gap }
-    :floor => Face { ..self, side: :ceiling, plane: @plane - gap }
-    :ceiling => Face { ..self, side: :floor, plane: @plane + gap }
-  }
+  Face { ..self, side: @side.opposite, plane: @plane_beyond(gap) }
 }
 
 // How far out from the face a cuboid begins, given that it reaches beyond the face.
@@ -152,11 +150,11 @@ fn own_faces(boxes: Index, position: Size) -> List<Face> {
     prove every patch: Patch {
       if face.has(patch) {
         is_in(patch.cell(0), boxes.cuboids)
-          == openings.any(other => boxes.cuboids[other].across(side.axis).has(patch.spot))
+          == openings.any(other => boxes.cuboids[other].outline(side.axis).has(patch.spot))
       }
     }
 
-    covers = openings.map(other => boxes.cuboids[other].across(side.axis))
+    covers = openings.map(other => boxes.cuboids[other].outline(side.axis))
 
     surface += bare_parts(face, covers)
   }

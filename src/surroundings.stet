@@ -54,7 +54,7 @@ pub spec fn Surroundings.room_faced_by(self, patch: Patch) -> Size? {
 pub data Neighbor { zone: Size, cuboid: Cuboid, exposure: Exposure, gap: Int }
 
 pub spec fn Neighbor.is_opposite(self, patch: Patch) -> Bool {
-  @cuboid.across(patch.side.axis).has(patch.spot)
+  @cuboid.outline(patch.side.axis).has(patch.spot)
 }
 
 // The first of the neighbors that's opposite the patch is the nearest thing to it.
@@ -151,7 +151,7 @@ pub spec fn takes_in(site: Cuboid, rooms: [Cuboid], plan: Plan) -> Bool {
       }
     })
     and every cover in plan.covers {
-      (depth, outline) = (site.along(cover.axis), site.across(cover.axis))
+      (depth, outline) = (site.along(cover.axis), site.outline(cover.axis))
       depth.low + margin <= cover.plane <= depth.high - margin
         and outline.u.low + margin <= cover.rect.u.low
         and cover.rect.u.high + margin <= outline.u.high
@@ -316,7 +316,7 @@ fn ground_columns(region: Cuboid, ground: Int, terraces: [Terrace]) -> List<Cubo
     is_in(cell, result) == (region.has(cell) and cell.z < level_at(cell, ground, terraces))
   }
 
-  outline = region.across(:z)
+  outline = region.outline(:z)
   if terraces.find_last_where(terrace => terrace.rect.contains(outline)) is some(at) {
     return ground_columns(region, terraces[at].level, terraces[at + 1..])
   }

@@ -379,7 +379,7 @@ fn classify(room: Size, face: Face, surroundings: Surroundings, glazing: Windows
   claim every piece in result { piece.is_right(room, glazing.rooms, surroundings) }
 
   neighbors = surroundings.neighbors(face)
-  outlines = neighbors.map(neighbor => neighbor.cuboid.across(face.side.axis))
+  outlines = neighbors.map(neighbor => neighbor.cuboid.outline(face.side.axis))
   var pieces = List<Piece>()
   tiles = tiling.split(face.rect, outlines)
   for done, tile in tiles {

@@ -68,11 +68,7 @@ pub fn Windows.listed(self, room: Size, face: Face, gap: Int) -> List<Rect> {
     }
   }
 
-  plane = if face.side.is_high { face.plane + gap } else { face.plane - gap }
-  place = (room, face.side.axis, plane)
-  panes: List<Rect> = @panes.get(place) else []
-
-  panes
+  @panes.get((room, face.side.axis, face.plane_beyond(gap))) else []
 }
 
 pub data Part { rect: Rect, is_window: Bool }

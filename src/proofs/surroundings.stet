@@ -4,7 +4,7 @@ part of surroundings
 // The cuboid has some of the cells that lie out from the face, up to this depth.
 spec fn is_within_reach(cuboid: Cuboid, face: Face, depth: Int) -> Bool {
   span = cuboid.along(face.side.axis)
-  cuboid.across(face.side.axis).meets(face.rect)
+  cuboid.outline(face.side.axis).meets(face.rect)
     and if face.side.is_high {
       face.plane < span.high and span.low < face.plane + depth
     } else {
@@ -54,7 +54,7 @@ proof fn first_is_nearest(map: Surroundings, face: Face, found: [Neighbor], patc
       if cuboid.has(patch.cell(step)) {
         is_within_reach(cuboid, face, map.thickness + 1)
           and gap_between(face, cuboid) <= step
-          and cuboid.across(patch.side.axis).has(patch.spot)
+          and cuboid.outline(patch.side.axis).has(patch.spot)
       }
     }
   }
