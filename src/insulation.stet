@@ -4,9 +4,10 @@ import ./heat { Flow, Power }
 import ./plan { UValue }
 import ./tiling
 
-data Part { rect: Rect, u: UValue }
+// Where the flow has one U-value, after the upgrades so far.
+data InsulatedRect { rect: Rect, u: UValue }
 
-pub type Insulation { parts: List<Part>, drop: Int } where drop > 0
+pub type Insulation { parts: List<InsulatedRect>, drop: Int } where drop > 0
 
 // What's still lost.
 pub spec fn Insulation.loss(self) -> Int {
@@ -27,9 +28,9 @@ pub spec fn saving(flow: Flow, cover: Rect, u: Int) -> Int {
   shared_area(flow.piece.face.rect, cover) * max(flow.u - u, 0) * flow.drop
 }
 
-spec fn load(parts: [Part]) -> Int { parts.sum(part => part.rect.exact_area() * part.u) }
+spec fn load(parts: [InsulatedRect]) -> Int { parts.sum(part => part.rect.exact_area() * part.u) }
 
-spec fn excess(parts: [Part], cover: Rect, u: Int) -> Int {
+spec fn excess(parts: [InsulatedRect], cover: Rect, u: Int) -> Int {
   parts.sum(part => shared_area(part.rect, cover) * max(part.u - u, 0))
 }
 
@@ -40,7 +41,7 @@ pub fn Insulation.new(flow: Flow) -> Insulation {
     every u: UValue { result.saving(cover, u) == saving(flow, cover, u) }
   }
 
-  Insulation { parts: [Part { rect: flow.piece.face.rect, u: flow.u }], drop: flow.drop }
+  Insulation { parts: [InsulatedRect { rect: flow.piece.face.rect, u: flow.u }], drop: flow.drop }
 }
 
 // Lowers the U-value to `u` under `cover`, wherever it's higher, and returns what that saves.
@@ -52,7 +53,7 @@ pub fn Insulation.improve(edit self, cover: Rect, u: UValue) -> Power {
     every other_u: UValue { @saving(other, other_u) <= (old self).saving(other, other_u) }
   }
 
-  var parts = List<Part>(), saved: i128 = 0
+  var parts = List<InsulatedRect>(), saved: i128 = 0
   for done, part in @parts {
     invariant saved == excess(@parts[..done], cover, u)
     invariant saved == load(@parts[..done]) - load(parts)
@@ -76,7 +77,7 @@ pub fn Insulation.improve(edit self, cover: Rect, u: UValue) -> Power {
 }
 
 // The part, cut up so that the hole in it has a lower U-value.
-fn lowered(part: Part, hole: Rect, u: UValue) -> List<Part> {
+fn lowered(part: InsulatedRect, hole: Rect, u: UValue) -> List<InsulatedRect> {
   require part.rect.contains(hole), u < part.u
   claim load(result) == load([part]) - hole.exact_area() * (part.u - u)
   claim every other: Rect {
@@ -85,6 +86,6 @@ fn lowered(part: Part, hole: Rect, u: UValue) -> List<Part> {
     }
   }
 
-  around = tiling.frame(part.rect, hole).map(rect => Part { rect, u: part.u })
-  [Part { rect: hole, u }] + around
+  around = tiling.frame(part.rect, hole).map(rect => InsulatedRect { rect, u: part.u })
+  [InsulatedRect { rect: hole, u }] + around
 }

@@ -12,7 +12,7 @@ import ./tiling
 pub type Layout {
   pub readonly plan: Plan,
   pub readonly surfaces: List<List<Face>>,  // for each room
-  pub readonly parts: Index,                // of all the rooms
+  pub readonly parts: Index,                // of all the rooms, as partition.stet cuts them
   pub readonly owners: List<Size>,          // for each of those parts, its room
 }
   claim @surfaces.size == @plan.rooms.size

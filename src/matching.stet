@@ -71,7 +71,7 @@ pub fn matched_part(target: Target, piece: Piece) -> Rect? {
   piece.face.rect.overlap(box.outline(piece.face.side.axis))
 }
 
-// A target that matches from another column is about the floor above or the ceiling beneath.
+// The target names the column that the piece itself is in, and not just that of the side opposite.
 pub fn is_own_column(target: Target, piece: Piece) -> Bool {
   target.column == column_of(piece.face.side, piece.is_window)
 }

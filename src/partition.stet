@@ -1,5 +1,6 @@
 // Cuts a room into parts that don't overlap. A slope or a curve can be thousands of boxes that all
-// overlap, and each later search would find most of them.
+// overlap, and each later search would find most of them. From here on, a room's "boxes" are what
+// the plan lists, and its "parts" are what they're cut into.
 import ./geometry { Cell, Cuboid, are_separate, hull, is_in }
 import ./halving { halve }
 import ./index { Index }

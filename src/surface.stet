@@ -1,4 +1,4 @@
-// The faces of a room that's made of several boxes.
+// The faces of a room that's made of several parts.
 import ./geometry { Axis, Cell, Cuboid, Rect, Span, Spot, are_separate, is_in }
 import ./index { Index }
 import ./tiling
@@ -55,15 +55,16 @@ pub spec fn Patch.across(self, gap: Int) -> Patch {
   }
 }
 
-// A room's surface is wherever one of its cells is next to one that isn't.
-pub spec fn Patch.bounds(self, boxes: [Cuboid]) -> Bool {
-  is_in(@cell(-1), boxes) and not is_in(@cell(0), boxes)
+// A room's surface is wherever one of its cells is next to one that isn't. Its shape can be
+// its boxes or its parts, which have the same cells.
+pub spec fn Patch.bounds(self, shape: [Cuboid]) -> Bool {
+  is_in(@cell(-1), shape) and not is_in(@cell(0), shape)
 }
 
-// The faces have each patch of the boxes' surface once, and nothing else.
-pub spec fn is_surface_of(faces: [Face], boxes: [Cuboid]) -> Bool {
+// The faces have each patch of the shape's surface once, and nothing else.
+pub spec fn is_surface_of(faces: [Face], shape: [Cuboid]) -> Bool {
   every patch: Patch {
-    faces.count(face => face.has(patch)) == if patch.bounds(boxes) { 1 } else { 0 }
+    faces.count(face => face.has(patch)) == if patch.bounds(shape) { 1 } else { 0 }
   }
 }
 
@@ -107,73 +108,73 @@ pub fn Face.gap_to(self, cuboid: Cuboid) -> Int {
   max(if @side.is_high { span.low - @plane } else { @plane - span.high }, 0)
 }
 
-// The surface of the boxes' union. Neither the boxes nor the faces overlap.
-pub fn faces(boxes: Index) -> List<Face> {
-  proved require are_separate(boxes.cuboids)
-  claim is_surface_of(result, boxes.cuboids)
+// The surface of a room. Neither its parts nor the faces overlap.
+pub fn faces(parts: Index) -> List<Face> {
+  proved require are_separate(parts.cuboids)
+  claim is_surface_of(result, parts.cuboids)
 
   var surface = List<Face>()
-  for position in 0..boxes.cuboids.size {
+  for position in 0..parts.cuboids.size {
     invariant every patch: Patch {
       surface.count(face => face.has(patch))
-        == Int(is_in(patch.cell(-1), boxes.cuboids[..position]) and patch.bounds(boxes.cuboids))
+        == Int(is_in(patch.cell(-1), parts.cuboids[..position]) and patch.bounds(parts.cuboids))
     }
 
-    surface += own_faces(boxes, position)
+    surface += own_faces(parts, position)
   }
 
   surface
 }
 
-// A patch of the surface belongs to the box that's behind it.
-spec fn belongs_to(patch: Patch, boxes: [Cuboid], position: Size) -> Bool {
-  position < boxes.size and boxes[position].has(patch.cell(-1)) and not is_in(patch.cell(0), boxes)
+// A patch of the surface belongs to the part that's behind it.
+spec fn belongs_to(patch: Patch, parts: [Cuboid], position: Size) -> Bool {
+  position < parts.size and parts[position].has(patch.cell(-1)) and not is_in(patch.cell(0), parts)
 }
 
-fn own_faces(boxes: Index, position: Size) -> List<Face> {
+fn own_faces(parts: Index, position: Size) -> List<Face> {
   claim every patch: Patch {
-    result.count(face => face.has(patch)) == Int(belongs_to(patch, boxes.cuboids, position))
+    result.count(face => face.has(patch)) == Int(belongs_to(patch, parts.cuboids, position))
   }
 
-  cuboid = boxes.cuboids[position]
+  part = parts.cuboids[position]
   var surface = List<Face>()
   for at, side in Side.all {
     invariant every patch: Patch {
       surface.count(face => face.has(patch))
-        == Int(Int(patch.side) < at and belongs_to(patch, boxes.cuboids, position))
+        == Int(Int(patch.side) < at and belongs_to(patch, parts.cuboids, position))
     }
 
-    face = Face.of(cuboid, side)
+    face = Face.of(part, side)
 
     // There's no surface where the room carries on.
-    openings = boxes.meeting(face.beyond(1))
+    adjoining = parts.meeting(face.beyond(1))
     prove every patch: Patch {
       if face.has(patch) {
-        is_in(patch.cell(0), boxes.cuboids)
-          == openings.any(other => boxes.cuboids[other].outline(side.axis).has(patch.spot))
+        is_in(patch.cell(0), parts.cuboids)
+          == adjoining.any(other => parts.cuboids[other].outline(side.axis).has(patch.spot))
       }
     }
 
-    covers = openings.map(other => boxes.cuboids[other].outline(side.axis))
+    openings = adjoining.map(other => parts.cuboids[other].outline(side.axis))
 
-    surface += bare_parts(face, covers)
+    surface += without_openings(face, openings)
   }
 
   surface
 }
 
-// The parts of a face that none of the covers lies over.
-fn bare_parts(face: Face, covers: [Rect]) -> List<Face> {
+// What's left of a face without the openings.
+fn without_openings(face: Face, openings: [Rect]) -> List<Face> {
   claim every patch: Patch {
-    result.count(part => part.has(patch))
-      == Int(face.has(patch) and not covers.any(cover => cover.has(patch.spot)))
+    result.count(left => left.has(patch))
+      == Int(face.has(patch) and not openings.any(opening => opening.has(patch.spot)))
   }
 
-  tiles = tiling.split(face.rect, covers)
+  tiles = tiling.split(face.rect, openings)
   prove every tile in tiles {
     every spot: Spot {
       if tile.rect.has(spot) {
-        (tile.cover is none) == not covers.any(cover => cover.has(spot))
+        (tile.cover is none) == not openings.any(opening => opening.has(spot))
       }
     }
   }
@@ -181,7 +182,7 @@ fn bare_parts(face: Face, covers: [Rect]) -> List<Face> {
   bare = tiles.filter(tile => tile.cover is none)
   prove every spot: Spot {
     bare.count(tile => tile.rect.has(spot))
-      == Int(face.rect.has(spot) and not covers.any(cover => cover.has(spot)))
+      == Int(face.rect.has(spot) and not openings.any(opening => opening.has(spot)))
   }
 
   bare.map(tile => Face { ..face, rect: tile.rect })

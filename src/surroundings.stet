@@ -138,16 +138,16 @@ pub spec fn Surroundings.has_wells(self, layout: Layout) -> Bool {
   }
 }
 
-// The site has room for two probes all around each room and cover, and reaches above and below the
-// ground.
-pub spec fn takes_in(site: Cuboid, rooms: [Cuboid], plan: Plan) -> Bool {
+// The site has room for two probes all around each cover and each part of a room, and reaches above
+// and below the ground.
+pub spec fn takes_in(site: Cuboid, parts: [Cuboid], plan: Plan) -> Bool {
   margin = 2 * (plan.thickness + 1)
   site.z.low < plan.ground < site.z.high
     and (every terrace in plan.terraces { site.z.low < terrace.level < site.z.high })
-    and (every room in rooms {
+    and (every part in parts {
       every axis: Axis {
-        site.along(axis).low + margin <= room.along(axis).low
-          and room.along(axis).high + margin <= site.along(axis).high
+        site.along(axis).low + margin <= part.along(axis).low
+          and part.along(axis).high + margin <= site.along(axis).high
       }
     })
     and every cover in plan.covers {
@@ -171,14 +171,14 @@ pub fn Surroundings.of(layout: Layout) -> Surroundings {
   claim result.has_wells(layout)
 
   plan = layout.plan
-  rooms = layout.parts.cuboids
-  site = site_around(rooms, plan)
+  parts = layout.parts.cuboids
+  site = site_around(parts, plan)
 
   // Soil only fills what's open to the outside, so a basement's walls and voids stay what they are.
-  unbuilt = Clearance.of(site, rooms, plan.covers, plan.thickness)
+  unbuilt = Clearance.of(site, parts, plan.covers, plan.thickness)
   soil = below_ground(space.explore(unbuilt).only_outside(), plan)
   (air, found_wells) = parallel.both_complete(
-    () => space.explore(Clearance.of(site, rooms + soil, plan.covers, plan.thickness)),
+    () => space.explore(Clearance.of(site, parts + soil, plan.covers, plan.thickness)),
     () => wells.find(unbuilt),
   )
 
@@ -187,7 +187,7 @@ pub fn Surroundings.of(layout: Layout) -> Surroundings {
     voids: air.enclosed.map(void => hull(void)),
     wells: found_wells,
     course: proof_only(
-      Course { site, obstacles: rooms + soil, sheets: plan.covers, thickness: plan.thickness }
+      Course { site, obstacles: parts + soil, sheets: plan.covers, thickness: plan.thickness }
     ),
     zones: Index(zones.map(zone => zone.cuboid)),
     exposures: zones.map(zone => zone.exposure),
@@ -209,8 +209,8 @@ spec fn first_at(zones: [Zone], cell: Cell) -> Exposure? {
 // Voids come before the outdoors, so that they win the corners where the two overlap.
 fn zones_of(layout: Layout, soil: [Cuboid], air: Spaces) -> List<Zone> {
   claim every cell: Cell {
-    if layout.parts.cuboids.find_where(box => box.has(cell)) is some(box) {
-      first_at(result, cell) == :room(layout.owners[box])
+    if layout.parts.cuboids.find_where(part => part.has(cell)) is some(at) {
+      first_at(result, cell) == :room(layout.owners[at])
     } else if is_in(cell, soil) {
       first_at(result, cell) == :soil
     } else if any void in air.enclosed { is_in(cell, void) } {
@@ -224,9 +224,9 @@ fn zones_of(layout: Layout, soil: [Cuboid], air: Spaces) -> List<Zone> {
     }
   }
 
-  boxes = layout.parts.cuboids
-  rooms =
-    List.filled_by(boxes.size, at => Zone { cuboid: boxes[at], exposure: :room(layout.owners[at]) })
+  parts = layout.parts.cuboids
+  indoors =
+    List.filled_by(parts.size, at => Zone { cuboid: parts[at], exposure: :room(layout.owners[at]) })
   var voids = List<Zone>()
   for number, void in air.enclosed {
     invariant every zone in voids {
@@ -241,7 +241,7 @@ fn zones_of(layout: Layout, soil: [Cuboid], air: Spaces) -> List<Zone> {
     voids += filled(void, :void(number))
   }
 
-  rooms + filled(soil, :soil) + voids + filled(air.outside, :outdoors)
+  indoors + filled(soil, :soil) + voids + filled(air.outside, :outdoors)
 }
 
 fn filled(cuboids: [Cuboid], exposure: Exposure) -> List<Zone> {
@@ -273,11 +273,11 @@ pub fn Surroundings.neighbors(self, face: Face) -> List<Neighbor> {
 
 // Reaches from under the deepest pit up to the sky, and leaves room for a whole probe past the
 // farthest cell that a face can see.
-fn site_around(rooms: [Cuboid], plan: Plan) -> Cuboid {
-  claim takes_in(result, rooms, plan)
+fn site_around(parts: [Cuboid], plan: Plan) -> Cuboid {
+  claim takes_in(result, parts, plan)
 
   margin = 2 * (plan.thickness + 1)
-  site = hull(rooms + plan.covers.map(cover => around_cover(cover))).grown(margin, margin)
+  site = hull(parts + plan.covers.map(cover => around_cover(cover))).grown(margin, margin)
   var z = site.z.hull(around_level(plan.ground))
   for terrace in plan.terraces { z = z.hull(around_level(terrace.level)) }
   Cuboid { ..site, z }

@@ -59,10 +59,10 @@ pub fn UValues.of(lines: [ULine]) -> UValues {
   }
 }
 
-// `u` is none where no line matches.
-pub data Part { rect: Rect, u: UValue? }
+// Where a piece has one U-value. `u` is none where no line matches.
+pub data RatedRect { rect: Rect, u: UValue? }
 
-pub fn UValues.split(self, piece: Piece, rooms: [Room]) -> List<Part> {
+pub fn UValues.split(self, piece: Piece, rooms: [Room]) -> List<RatedRect> {
   claim every part in result { piece.face.rect.contains(part.rect) }
   claim every spot: Spot {
     result.count(part => part.rect.has(spot)) == Int(piece.face.rect.has(spot))
@@ -91,7 +91,7 @@ pub fn UValues.split(self, piece: Piece, rooms: [Room]) -> List<Part> {
 
   tiles.map(tile => {
     u = if tile.cover is some(at) { @boxed[hits[at].position].u } else { elsewhere }
-    Part { rect: tile.rect, u }
+    RatedRect { rect: tile.rect, u }
   })
 }
 

@@ -71,10 +71,11 @@ pub fn Windows.listed(self, room: Size, face: Face, gap: Int) -> List<Rect> {
   @panes.get((room, face.side.axis, face.plane_beyond(gap))) else []
 }
 
-pub data Part { rect: Rect, is_window: Bool }
+// Where a wall is either all window, or has none.
+pub data WallRect { rect: Rect, is_window: Bool }
 
 // Cuts a wall into the parts that are window and the parts that aren't.
-pub fn cut_out(wall: Rect, panes: [Rect]) -> List<Part> {
+pub fn cut_out(wall: Rect, panes: [Rect]) -> List<WallRect> {
   claim result.sum(part => part.rect.exact_area()) == wall.exact_area()
 
   // Each spot of the wall is counted once, however many panes lie over it.
@@ -89,5 +90,6 @@ pub fn cut_out(wall: Rect, panes: [Rect]) -> List<Part> {
     }
   }
 
-  tiling.split(wall, panes).map(tile => Part { rect: tile.rect, is_window: tile.cover is not none })
+  tiling.split(wall, panes)
+    .map(tile => WallRect { rect: tile.rect, is_window: tile.cover is not none })
 }
