@@ -16,37 +16,37 @@ pub spec fn Insulation.loss(self) -> Int {
   load(@parts) * @drop
 }
 
-// What it would save to lower the U-value to `u` under `cover`.
-pub spec fn Insulation.saving(self, cover: Rect, u: Int) -> Int {
+// What it would save to lower the U-value to `u` within `treated`.
+pub spec fn Insulation.saving(self, treated: Rect, u: Int) -> Int {
   claim result >= 0
 
-  excess(@parts, cover, u) * @drop
+  excess(@parts, treated, u) * @drop
 }
 
 // The same, before any upgrade.
-pub spec fn saving(flow: Flow, cover: Rect, u: Int) -> Int {
-  shared_area(flow.piece.face.rect, cover) * max(flow.u - u, 0) * flow.drop
+pub spec fn saving(flow: Flow, treated: Rect, u: Int) -> Int {
+  shared_area(flow.piece.face.rect, treated) * max(flow.u - u, 0) * flow.drop
 }
 
 spec fn load(parts: [InsulatedRect]) -> Int { parts.sum(part => part.rect.exact_area() * part.u) }
 
-spec fn excess(parts: [InsulatedRect], cover: Rect, u: Int) -> Int {
-  parts.sum(part => shared_area(part.rect, cover) * max(part.u - u, 0))
+spec fn excess(parts: [InsulatedRect], treated: Rect, u: Int) -> Int {
+  parts.sum(part => shared_area(part.rect, treated) * max(part.u - u, 0))
 }
 
 pub fn Insulation.new(flow: Flow) -> Insulation {
   require flow.drop > 0
   claim result.loss() == flow.exact_loss()
-  claim every cover: Rect {
-    every u: UValue { result.saving(cover, u) == saving(flow, cover, u) }
+  claim every treated: Rect {
+    every u: UValue { result.saving(treated, u) == saving(flow, treated, u) }
   }
 
   Insulation { parts: [InsulatedRect { rect: flow.piece.face.rect, u: flow.u }], drop: flow.drop }
 }
 
-// Lowers the U-value to `u` under `cover`, wherever it's higher, and returns what that saves.
-pub fn Insulation.improve(edit self, cover: Rect, u: UValue) -> Power {
-  claim result == (old self).saving(cover, u) and result == (old self).loss() - @loss()
+// Lowers the U-value to `u` within `treated`, wherever it's higher, and returns what that saves.
+pub fn Insulation.improve(edit self, treated: Rect, u: UValue) -> Power {
+  claim result == (old self).saving(treated, u) and result == (old self).loss() - @loss()
 
   // It never leaves more for another upgrade to save.
   claim every other: Rect {
@@ -55,7 +55,7 @@ pub fn Insulation.improve(edit self, cover: Rect, u: UValue) -> Power {
 
   var parts = List<InsulatedRect>(), saved: i128 = 0
   for done, part in @parts {
-    invariant saved == excess(@parts[..done], cover, u)
+    invariant saved == excess(@parts[..done], treated, u)
     invariant saved == load(@parts[..done]) - load(parts)
     invariant every other: Rect {
       every other_u: UValue {
@@ -63,8 +63,8 @@ pub fn Insulation.improve(edit self, cover: Rect, u: UValue) -> Power {
       }
     }
 
-    proof geometry.overlap_is_shared(part.rect, cover)
-    if part.u > u and part.rect.overlap(cover) is some(hole) {
+    proof geometry.overlap_is_shared(part.rect, treated)
+    if part.u > u and part.rect.overlap(treated) is some(hole) {
       saved += hole.area() * (part.u - u)
       parts += lowered(part, hole, u)
     } else {

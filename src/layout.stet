@@ -129,5 +129,5 @@ fn check_windows(room: Room, faces: [Face]) {
 
 fn is_on_surface(panel: Panel, faces: [Face]) -> Bool {
   in_plane = faces.filter(face => face.side.axis == panel.axis and face.plane == panel.plane)
-  tiling.split(panel.rect, in_plane.map(face => face.rect)).all(tile => tile.cover is not none)
+  tiling.split(panel.rect, in_plane.map(face => face.rect)).all(tile => tile.overlay is not none)
 }

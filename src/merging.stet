@@ -1,7 +1,7 @@
 // Joins the rectangles that the survey cut apart where nothing changes.
 import ./geometry { Rect, Span }
 
-// Covers the same spots as `rects`, which mustn't overlap, with strips that are as wide as they can
+// Fills the same spots as `rects`, which mustn't overlap, with strips that are as wide as they can
 // be, and then as tall. The result depends only on those spots, and not on how they were cut.
 pub fn merged(rects: [Rect]) -> List<Rect> {
   var levels = rects.flat_map(rect => [rect.v.low, rect.v.high]).sorted()

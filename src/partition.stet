@@ -12,14 +12,14 @@ pub fn parts_of(take cuboids: List<Cuboid>) -> Index {
 
   boxes = Index(cuboids)
   if boxes.first_overlap() is none { return boxes }
-  Index(covered(hull(boxes.cuboids), boxes.cuboids))
+  Index(occupied(hull(boxes.cuboids), boxes.cuboids))
 }
 
 // A box is large if it fills at least one in this many of a region's cells.
 const large_share = 32
 
 // The cells of `region` that are in any of the boxes. It halves the region until one box fills it.
-fn covered(region: Cuboid, boxes: [Cuboid]) -> List<Cuboid> {
+fn occupied(region: Cuboid, boxes: [Cuboid]) -> List<Cuboid> {
   claim every cell: Cell {
     is_in(cell, result) == (region.has(cell) and is_in(cell, boxes))
   }
@@ -39,5 +39,5 @@ fn covered(region: Cuboid, boxes: [Cuboid]) -> List<Cuboid> {
     halve(bounds, near)
   }
 
-  covered(first, near) + covered(second, near)
+  occupied(first, near) + occupied(second, near)
 }

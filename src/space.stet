@@ -1,9 +1,9 @@
 // Finds the open spaces between obstacles.
 //
 // Rooms are measured inside, so a flood of single cells would leak through every wall. Instead we
-// slide a probe around: a cube that's 1 cm too wide for the thickest wall. What it can't cover is
+// slide a probe around: a cube that's 1 cm too wide for the thickest wall. What it can't take up is
 // solid, and two spaces are separate if it can't slide from one to the other. A probe's position
-// is its lowest cell. Besides obstacles there are sheets, which have no thickness. The probe can
+// is its lowest cell. Besides obstacles there are covers, which have no thickness. The probe can
 // touch one, but can't lie across it, and so can't slide through it either.
 part proofs/space
 
@@ -15,7 +15,7 @@ import ./index { Index }
 import ./plan { Thickness }
 import ./surface { Face }
 
-// Each space is the cells that the probe can cover there, as cuboids that may overlap. Two spaces
+// Each space is the cells that the probe can take up there, as cuboids that may overlap. Two spaces
 // may overlap too, at a corner that the probe can reach from both sides but can't pass.
 pub data Spaces {
   outside: List<Cuboid>,
@@ -38,18 +38,18 @@ fn without(cuboid: Cuboid, others: Index) -> List<Cuboid> {
     is_in(cell, result) == (cuboid.has(cell) and not is_in(cell, others.cuboids))
   }
 
-  uncovered(cuboid, others.meeting(cuboid).map(position => others.cuboids[position]))
+  unblocked(cuboid, others.meeting(cuboid).map(position => others.cuboids[position]))
 }
 
 // Where the probe may be. The sky is the site's highest corner.
-pub spec data Course { site: Cuboid, obstacles: List<Cuboid>, sheets: List<Panel>, thickness: Int }
+pub spec data Course { site: Cuboid, obstacles: List<Cuboid>, covers: List<Panel>, thickness: Int }
 
 pub spec fn Course.sky(self) -> Cell {
   Cell { x: @site.x.high - 1, y: @site.y.high - 1, z: @site.z.high - 1 }
 }
 
-// The probe at this position covers the cell.
-pub spec fn Course.covers(self, position: Cell, cell: Cell) -> Bool {
+// The probe at this position takes up the cell.
+pub spec fn Course.takes_up(self, position: Cell, cell: Cell) -> Bool {
   0 <= cell.x - position.x <= @thickness
     and 0 <= cell.y - position.y <= @thickness
     and 0 <= cell.z - position.z <= @thickness
@@ -58,7 +58,7 @@ pub spec fn Course.covers(self, position: Cell, cell: Cell) -> Bool {
 pub spec fn Course.fits(self, position: Cell) -> Bool {
   @site.has(position)
     and (every obstacle in @obstacles { not is_hit(obstacle, position, @thickness) })
-    and every sheet in @sheets { not is_crossed(sheet, position, @thickness) }
+    and every cover in @covers { not is_crossed(cover, position, @thickness) }
 }
 
 pub spec fn is_hit(obstacle: Cuboid, position: Cell, thickness: Int) -> Bool {
@@ -67,12 +67,12 @@ pub spec fn is_hit(obstacle: Cuboid, position: Cell, thickness: Int) -> Bool {
     and obstacle.z.low - thickness <= position.z < obstacle.z.high
 }
 
-// The probe has cells on both sides of some square centimeter of the sheet.
-pub spec fn is_crossed(sheet: Panel, position: Cell, thickness: Int) -> Bool {
-  (depth, u, v) = position.seen_along(sheet.axis)
-  depth < sheet.plane <= depth + thickness
-    and sheet.rect.u.low - thickness <= u < sheet.rect.u.high
-    and sheet.rect.v.low - thickness <= v < sheet.rect.v.high
+// The probe has cells on both sides of some square centimeter of the cover.
+pub spec fn is_crossed(cover: Panel, position: Cell, thickness: Int) -> Bool {
+  (depth, u, v) = position.seen_along(cover.axis)
+  depth < cover.plane <= depth + thickness
+    and cover.rect.u.low - thickness <= u < cover.rect.u.high
+    and cover.rect.v.low - thickness <= v < cover.rect.v.high
 }
 
 // `to` is 1 cm east of, north of or above `from`.
@@ -102,13 +102,13 @@ pub spec fn Course.is_sealed_off(self, position: Cell) -> Bool {
 
 pub spec fn Course.is_in_void(self, cell: Cell) -> Bool {
   any position: Cell {
-    @fits(position) and @covers(position, cell) and @is_sealed_off(position)
+    @fits(position) and @takes_up(position, cell) and @is_sealed_off(position)
   }
 }
 
 pub spec fn Course.is_in_open(self, cell: Cell) -> Bool {
   any position: Cell {
-    @fits(position) and @covers(position, cell) and not @is_sealed_off(position)
+    @fits(position) and @takes_up(position, cell) and not @is_sealed_off(position)
   }
 }
 
@@ -144,7 +144,7 @@ pub spec fn Course.is_trapped(self, position: Cell) -> Bool {
 }
 
 pub spec fn Course.is_in_well(self, cell: Cell) -> Bool {
-  any position: Cell { @is_trapped(position) and @covers(position, cell) }
+  any position: Cell { @is_trapped(position) and @takes_up(position, cell) }
 }
 
 // The positions in the site at which the probe fits.
@@ -161,29 +161,29 @@ pub type Clearance {
 pub fn Clearance.of(
   site: Cuboid,
   obstacles: [Cuboid],
-  sheets: [Panel],
+  covers: [Panel],
   thickness: Thickness,
 ) -> Clearance {
-  require thickness > 0 or sheets.is_empty()  // A probe of one cell would slip through them.
-  claim result.course == Course { site, obstacles, sheets, thickness }
+  require thickness > 0 or covers.is_empty()  // A probe of one cell would slip through them.
+  claim result.course == Course { site, obstacles, covers, thickness }
 
   blocked = obstacles.map(obstacle => obstacle.grown(thickness, 0))
-    + sheets.map(sheet => positions_across(sheet, thickness))
+    + covers.map(cover => positions_across(cover, thickness))
   Clearance {
-    course: proof_only(Course { site, obstacles, sheets, thickness }),
+    course: proof_only(Course { site, obstacles, covers, thickness }),
     site,
     thickness,
-    parts: Index(uncovered(site, blocked).sorted_by(part => part.lowest_corner())),
+    parts: Index(unblocked(site, blocked).sorted_by(part => part.lowest_corner())),
   }
 }
 
-// Where the probe would lie across the sheet.
-fn positions_across(sheet: Panel, thickness: Thickness) -> Cuboid {
+// Where the probe would lie across the cover.
+fn positions_across(cover: Panel, thickness: Thickness) -> Cuboid {
   require thickness > 0
 
-  Rect { u: sheet.rect.u.grown(thickness, 0), v: sheet.rect.v.grown(thickness, 0) }.extruded(
-    sheet.axis,
-    Span { low: sheet.plane - thickness, high: sheet.plane },
+  Rect { u: cover.rect.u.grown(thickness, 0), v: cover.rect.v.grown(thickness, 0) }.extruded(
+    cover.axis,
+    Span { low: cover.plane - thickness, high: cover.plane },
   )
 }
 
@@ -217,14 +217,14 @@ pub fn explore(clearance: Clearance) -> Spaces {
       )
     }
 
-    covered = group.map(part => part.grown(0, thickness))
-    prove every cell: Cell { is_in(cell, covered) == is_swept(cell, group, thickness) }
+    taken_up = group.map(part => part.grown(0, thickness))
+    prove every cell: Cell { is_in(cell, taken_up) == is_swept(cell, group, thickness) }
     prove group.any(part => reaches_sky(part, site)) == is_in(course.sky(), group)
     proof space_is_open_or_void(group, course)
     if group.any(part => reaches_sky(part, site)) {
-      outside = covered
+      outside = taken_up
     } else {
-      enclosed.push(covered)
+      enclosed.push(taken_up)
     }
   }
 
@@ -320,7 +320,7 @@ const min_blocks_for_two_cores = 1000
 
 // The cells of `region` that are in none of `blocks`. It halves the region until each part is all
 // clear or all blocked, so its work depends on the number of blocks and not on their sizes.
-fn uncovered(region: Cuboid, blocks: [Cuboid]) -> List<Cuboid> {
+fn unblocked(region: Cuboid, blocks: [Cuboid]) -> List<Cuboid> {
   claim every cell: Cell {
     result.any(part => part.has(cell))
       == (region.has(cell) and not blocks.any(block => block.has(cell)))
@@ -333,9 +333,9 @@ fn uncovered(region: Cuboid, blocks: [Cuboid]) -> List<Cuboid> {
   if near.any(block => block.contains(region)) { return [] }
   (first, second) = halve(region, near)
   if near.size < min_blocks_for_two_cores {
-    return uncovered(first, near) + uncovered(second, near)
+    return unblocked(first, near) + unblocked(second, near)
   }
 
-  (low, high) = parallel.both_complete(() => uncovered(first, near), () => uncovered(second, near))
+  (low, high) = parallel.both_complete(() => unblocked(first, near), () => unblocked(second, near))
   low + high
 }

@@ -29,24 +29,24 @@ test "a space that's no wider than the thickness is solid" {
   expect explore(Clearance.of(cube(-400, 400), slabs(), [], 140)).enclosed.is_empty()
 }
 
-// The bounds of the spaces that a sheet closes off, in place of the slab on that side.
-fn sealed_by_sheet(side: Side, distance: Int, thickness: Thickness) -> List<Cuboid> {
+// The bounds of the spaces that a cover closes off, in place of the slab on that side.
+fn sealed_by_cover(side: Side, distance: Int, thickness: Thickness) -> List<Cuboid> {
   others = slabs().filter(slab => slab != slabs()[Int(side)])
   plane = if side.is_high { 100 + distance } else { -distance }
-  sheet = Panel { axis: side.axis, plane, rect: cube(-20, 120).outline(side.axis) }
-  explore(Clearance.of(cube(-200, 200), others, [sheet], thickness)).enclosed
+  cover = Panel { axis: side.axis, plane, rect: cube(-20, 120).outline(side.axis) }
+  explore(Clearance.of(cube(-200, 200), others, [cover], thickness)).enclosed
     .map(void => hull(void))
 }
 
-test "a sheet on any side seals a space, across a gap up to the thickness" {
+test "a cover on any side seals a space, across a gap up to the thickness" {
   side = each(Side.all)
-  expect sealed_by_sheet(side, 20, thickness: 30) == [cube(-20, 120)]
-  expect sealed_by_sheet(side, 30, thickness: 30).size == 1
-  expect sealed_by_sheet(side, 31, thickness: 30).is_empty()
+  expect sealed_by_cover(side, 20, thickness: 30) == [cube(-20, 120)]
+  expect sealed_by_cover(side, 30, thickness: 30).size == 1
+  expect sealed_by_cover(side, 31, thickness: 30).is_empty()
 }
 
-test "a sheet has no thickness, so the probe touches it from both sides" {
-  sheet = Panel { axis: each(Axis.all), plane: 50, rect: cube(0, 100).outline(:z) }
-  outside = explore(Clearance.of(cube(-200, 200), [], [sheet], each(1, 30))).outside
-  expect uncovered(cube(-200, 200), outside).is_empty()
+test "a cover has no thickness, so the probe touches it from both sides" {
+  cover = Panel { axis: each(Axis.all), plane: 50, rect: cube(0, 100).outline(:z) }
+  outside = explore(Clearance.of(cube(-200, 200), [], [cover], each(1, 30))).outside
+  expect unblocked(cube(-200, 200), outside).is_empty()
 }

@@ -174,12 +174,12 @@ fn without_openings(face: Face, openings: [Rect]) -> List<Face> {
   prove every tile in tiles {
     every spot: Spot {
       if tile.rect.has(spot) {
-        (tile.cover is none) == not openings.any(opening => opening.has(spot))
+        (tile.overlay is none) == not openings.any(opening => opening.has(spot))
       }
     }
   }
 
-  bare = tiles.filter(tile => tile.cover is none)
+  bare = tiles.filter(tile => tile.overlay is none)
   prove every spot: Spot {
     bare.count(tile => tile.rect.has(spot))
       == Int(face.rect.has(spot) and not openings.any(opening => opening.has(spot)))

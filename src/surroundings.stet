@@ -162,7 +162,7 @@ pub spec fn takes_in(site: Cuboid, parts: [Cuboid], plan: Plan) -> Bool {
 
 pub fn Surroundings.of(layout: Layout) -> Surroundings {
   claim result.thickness == layout.plan.thickness and result.course.thickness == result.thickness
-  claim result.course.sheets == layout.plan.covers
+  claim result.course.covers == layout.plan.covers
   claim takes_in(result.course.site, layout.parts.cuboids, layout.plan)
   claim result.has_rooms(layout.plan.rooms)
   claim result.has_soil(layout)
@@ -187,7 +187,7 @@ pub fn Surroundings.of(layout: Layout) -> Surroundings {
     voids: air.enclosed.map(void => hull(void)),
     wells: found_wells,
     course: proof_only(
-      Course { site, obstacles: parts + soil, sheets: plan.covers, thickness: plan.thickness }
+      Course { site, obstacles: parts + soil, covers: plan.covers, thickness: plan.thickness }
     ),
     zones: Index(zones.map(zone => zone.cuboid)),
     exposures: zones.map(zone => zone.exposure),

@@ -180,7 +180,7 @@ pub fn Survey.of(layout: Layout) -> Survey {
     area_of_pieces(result.pieces[room]) == area_of_faces(faces)
   }
 
-  // They cover just that surface, and each is right about what it faces and about being a window.
+  // They have just that surface, and each is right about what it faces and about being a window.
   claim every room, pieces in result.pieces {
     is_survey_of(pieces, room, layout.plan.rooms, Surroundings.of(layout))
   }
@@ -393,19 +393,19 @@ fn classify(room: Size, face: Face, surroundings: Surroundings, glazing: Windows
     }
 
     var exposure = Exposure.junction, panes = glazing.listed(room, face, 0)
-    if tile.cover is some(at) {
+    if tile.overlay is some(at) {
       exposure = neighbors[at].exposure
 
       // A window goes through its wall, so it counts whichever room lists it.
       if exposure is :room(other) { panes += glazing.listed(other, face, neighbors[at].gap) }
     }
 
-    gap = tile.cover.map(at => neighbors[at].gap)
+    gap = tile.overlay.map(at => neighbors[at].gap)
     spec part = Face { ..face, rect: tile.rect }
 
     prove every patch: Patch {
       if part.has(patch) {
-        neighbors.find_where(neighbor => neighbor.is_opposite(patch)) == tile.cover
+        neighbors.find_where(neighbor => neighbor.is_opposite(patch)) == tile.overlay
       }
     }
 

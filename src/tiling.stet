@@ -1,12 +1,14 @@
-// Splits a rectangle by what covers it. Every split of a face goes through here: by the room's
-// other boxes, by its neighbors and by its windows.
+// Splits a rectangle by the others that lie over it, which are its overlays. Every split of a face
+// goes through here: by the room's other parts, by its neighbors, by its windows and by the boxes
+// of `u` lines. Upgrades cut theirs with `frame`.
 import ./geometry { Rect, Span, Spot, shared_area, shared_length }
 
-// `cover` is the position of the first cover that lies over the tile, or none if the tile is bare.
-pub data Tile { rect: Rect, cover: Size? }
+// `overlay` is the position of the first overlay that lies over the tile, or none if the tile is
+// bare.
+pub data Tile { rect: Rect, overlay: Size? }
 
-// Cuts `whole` into tiles. Where covers overlap, the earliest one wins.
-pub fn split(whole: Rect, covers: [Rect]) -> List<Tile> {
+// Cuts `whole` into tiles. Where overlays overlap, the earliest one wins.
+pub fn split(whole: Rect, overlays: [Rect]) -> List<Tile> {
   // The tiles' areas add up to the whole.
   claim result.sum(tile => tile.rect.exact_area()) == whole.exact_area()
 
@@ -15,11 +17,11 @@ pub fn split(whole: Rect, covers: [Rect]) -> List<Tile> {
     result.count(tile => tile.rect.has(spot)) == if whole.has(spot) { 1 } else { 0 }
   }
 
-  claim every tile in result { has_first_cover(tile, covers) }
+  claim every tile in result { has_first_overlay(tile, overlays) }
   claim every tile in result { whole.contains(tile.rect) }
 
   var tiles = List<Tile>(), bare: List<Rect> = [whole]
-  for at, cover in covers {
+  for at, overlay in overlays {
     invariant tiles.sum(tile => tile.rect.exact_area()) + bare.sum(rect => rect.exact_area())
       == whole.exact_area()
     invariant every spot: Spot {
@@ -27,44 +29,49 @@ pub fn split(whole: Rect, covers: [Rect]) -> List<Tile> {
         == if whole.has(spot) { 1 } else { 0 }
     }
 
-    invariant every tile in tiles { has_first_cover(tile, covers) and whole.contains(tile.rect) }
-    invariant every rect in bare { is_clear_of(rect, covers[..at]) and whole.contains(rect) }
+    invariant every tile in tiles {
+      has_first_overlay(tile, overlays) and whole.contains(tile.rect)
+    }
+
+    invariant every rect in bare { is_clear_of(rect, overlays[..at]) and whole.contains(rect) }
 
     if bare.is_empty() { break }
-    (under, beside) = divide(bare, cover)
-    tiles.append(under.map(rect => Tile { rect, cover: at }))
+    (under, beside) = divide(bare, overlay)
+    tiles.append(under.map(rect => Tile { rect, overlay: at }))
     bare = beside
   }
 
-  tiles + bare.map(rect => Tile { rect, cover: none })
+  tiles + bare.map(rect => Tile { rect, overlay: none })
 }
 
-// The tile lies wholly under the cover that it names, and under no earlier one.
-pub spec fn has_first_cover(tile: Tile, covers: [Rect]) -> Bool {
-  if tile.cover is some(at) {
-    at < covers.size and covers[at].contains(tile.rect) and is_clear_of(tile.rect, covers[..at])
+// The tile lies wholly under the overlay that it names, and under no earlier one.
+pub spec fn has_first_overlay(tile: Tile, overlays: [Rect]) -> Bool {
+  if tile.overlay is some(at) {
+    at < overlays.size
+      and overlays[at].contains(tile.rect)
+      and is_clear_of(tile.rect, overlays[..at])
   } else {
-    is_clear_of(tile.rect, covers)
+    is_clear_of(tile.rect, overlays)
   }
 }
 
-pub spec fn is_clear_of(rect: Rect, covers: [Rect]) -> Bool {
-  every cover in covers { not rect.meets(cover) }
+pub spec fn is_clear_of(rect: Rect, overlays: [Rect]) -> Bool {
+  every overlay in overlays { not rect.meets(overlay) }
 }
 
-// Returns the parts of `rects` that are under `cover`, and the parts that aren't.
-fn divide(rects: [Rect], cover: Rect) -> (List<Rect>, List<Rect>) {
+// Returns the parts of `rects` that are under `overlay`, and the parts that aren't.
+fn divide(rects: [Rect], overlay: Rect) -> (List<Rect>, List<Rect>) {
   claim area_of(result.0) + area_of(result.1) == area_of(rects)
   claim every spot: Spot {
     depth(result.0, spot) + depth(result.1, spot) == depth(rects, spot)
   }
 
   claim every part in result.0 {
-    cover.contains(part) and any rect in rects { rect.contains(part) }
+    overlay.contains(part) and any rect in rects { rect.contains(part) }
   }
 
   claim every part in result.1 {
-    not part.meets(cover) and any rect in rects { rect.contains(part) }
+    not part.meets(overlay) and any rect in rects { rect.contains(part) }
   }
 
   var under = List<Rect>(), beside = List<Rect>()
@@ -74,7 +81,7 @@ fn divide(rects: [Rect], cover: Rect) -> (List<Rect>, List<Rect>) {
       depth(under, spot) + depth(beside, spot) == depth(rects[..at], spot)
     }
 
-    if rect.overlap(cover) is some(hole) {
+    if rect.overlap(overlay) is some(hole) {
       under.push(hole)
       beside.append(frame(rect, hole))
     } else {

@@ -77,20 +77,20 @@ pub fn UValues.split(self, piece: Piece, rooms: [Room]) -> List<RatedRect> {
   }
 
   hits = @boxed_hits(piece, rooms)
-  covers = hits.map(hit => hit.rect)
+  overlays = hits.map(hit => hit.rect)
   elsewhere = @unboxed_value(piece, rooms)
-  tiles = tiling.split(piece.face.rect, covers)
+  tiles = tiling.split(piece.face.rect, overlays)
   prove every tile in tiles {
     every patch: Patch {
       if piece.face.has(patch) and tile.rect.has(patch.spot) {
         best_match(@boxed, square_of(piece, patch), rooms)
-          == tile.cover.map(at => hits[at].position)
+          == tile.overlay.map(at => hits[at].position)
       }
     }
   }
 
   tiles.map(tile => {
-    u = if tile.cover is some(at) { @boxed[hits[at].position].u } else { elsewhere }
+    u = if tile.overlay is some(at) { @boxed[hits[at].position].u } else { elsewhere }
     RatedRect { rect: tile.rect, u }
   })
 }

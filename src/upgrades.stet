@@ -157,8 +157,10 @@ fn Leaks.carry_out(self, jobs: [Job]) -> List<Step> {
 // No upgrade could save more than it would have at first.
 spec fn is_no_worse(insulation: [Insulation], flows: [Flow]) -> Bool {
   insulation.size == flows.size and every at, flow in flows {
-    every cover: Rect {
-      every u: UValue { insulation[at].saving(cover, u) <= saving(flow, cover, u) }
+    every treated: Rect {
+      every u: UValue {
+        insulation[at].saving(treated, u) <= saving(flow, treated, u)
+      }
     }
   }
 }

@@ -26,7 +26,7 @@ pub fn find(clearance: Clearance) -> List<List<Cuboid>> {
   prove every cell: Cell {
     wells.any(well => is_in(cell, well)) == clearance.course.is_in_well(cell)
   } by {
-    space.sweep_is_what_is_covered(cell, trapped.cuboids, clearance.course)
+    space.sweep_is_what_is_taken_up(cell, trapped.cuboids, clearance.course)
   }
 
   wells.sorted_by(well => hull(well).lowest_corner())

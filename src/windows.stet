@@ -91,5 +91,5 @@ pub fn cut_out(wall: Rect, panes: [Rect]) -> List<WallRect> {
   }
 
   tiling.split(wall, panes)
-    .map(tile => WallRect { rect: tile.rect, is_window: tile.cover is not none })
+    .map(tile => WallRect { rect: tile.rect, is_window: tile.overlay is not none })
 }

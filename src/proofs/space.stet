@@ -84,7 +84,7 @@ spec fn is_space(group: [Cuboid], course: Course) -> Bool {
     }
 }
 
-// The probe covers the cell from one of these positions.
+// The probe takes up the cell from one of these positions.
 pub spec fn is_swept(cell: Cell, group: [Cuboid], thickness: Int) -> Bool {
   any part in group {
     part.x.low <= cell.x < part.x.high + thickness
@@ -175,10 +175,10 @@ proof fn group_is_space(group: [Cuboid], free: [Cuboid], course: Course) {
   }
 }
 
-pub proof fn sweep_is_what_is_covered(cell: Cell, group: [Cuboid], course: Course) {
+pub proof fn sweep_is_what_is_taken_up(cell: Cell, group: [Cuboid], course: Course) {
   require course.thickness >= 0
   claim is_swept(cell, group, course.thickness)
-    == any position: Cell { is_in(position, group) and course.covers(position, cell) }
+    == any position: Cell { is_in(position, group) and course.takes_up(position, cell) }
 
   prove every part in group {
     part.has(nearest_in(part, cell)) and is_in(nearest_in(part, cell), group)
@@ -199,9 +199,9 @@ proof fn space_is_open_or_void(group: List<Cuboid>, course: Course) {
 
   prove every cell: Cell {
     is_swept(cell, group, course.thickness)
-      == any position: Cell { is_in(position, group) and course.covers(position, cell) }
+      == any position: Cell { is_in(position, group) and course.takes_up(position, cell) }
   } by {
-    sweep_is_what_is_covered(cell, group, course)
+    sweep_is_what_is_taken_up(cell, group, course)
   }
 }
 
@@ -233,7 +233,7 @@ proof fn spaces_have_every_void(groups: [List<Cuboid>], course: Course) {
 // More obstacles open no way out, so a void stays one as long as they keep out of it.
 pub proof fn voids_stay_sealed(before: Course, after: Course) {
   require after.site == before.site, after.thickness == before.thickness, before.thickness >= 0
-  require after.sheets == before.sheets
+  require after.covers == before.covers
   require every obstacle in before.obstacles { after.obstacles.has(obstacle) }
   require every cell: Cell {
     if before.is_in_void(cell) { not is_in(cell, after.obstacles) }
@@ -252,7 +252,7 @@ pub proof fn voids_stay_sealed(before: Course, after: Course) {
   } by {
     prove every obstacle in after.obstacles { not is_hit(obstacle, position, after.thickness) } by {
       cell = nearest_in(obstacle, position)
-      prove not before.covers(position, cell)  // Or the obstacle would reach into the void.
+      prove not before.takes_up(position, cell)  // Or the obstacle would reach into the void.
     }
   }
 }

@@ -120,8 +120,8 @@ proof fn wall_is_out_of_reach(patch: Patch, gap: Int, step: Int, course: Course)
 
   // The probe is wider than the wall, so it would reach into one of the rooms.
   prove every position: Cell {
-    if course.covers(position, patch.cell(step)) {
-      course.covers(position, patch.cell(-1)) or course.covers(position, patch.cell(gap))
+    if course.takes_up(position, patch.cell(step)) {
+      course.takes_up(position, patch.cell(-1)) or course.takes_up(position, patch.cell(gap))
     }
   }
 }
