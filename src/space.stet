@@ -9,7 +9,7 @@ part proofs/space
 
 import graph
 import parallel
-import ./geometry { Axis, Cell, Cuboid, Panel, Rect, Span, is_in }
+import ./geometry { Axis, Cell, Cuboid, Panel, Rect, Span, are_separate, is_in }
 import ./halving { halve }
 import ./index { Index }
 import ./plan { Thickness }
@@ -156,7 +156,7 @@ pub type Clearance {
 }
   claim @course.site == @site and @course.thickness == @thickness
   claim every position: Cell { is_in(position, @parts.cuboids) == @course.fits(position) }
-  claim are_disjoint(@parts.cuboids)
+  claim are_separate(@parts.cuboids)
 
 pub fn Clearance.of(
   site: Cuboid,
@@ -326,7 +326,7 @@ fn unblocked(region: Cuboid, blocks: [Cuboid]) -> List<Cuboid> {
       == (region.has(cell) and not blocks.any(block => block.has(cell)))
   }
 
-  claim are_disjoint(result) and every part in result { region.contains(part) }
+  claim are_separate(result) and every part in result { region.contains(part) }
 
   near = blocks.filter(block => block.meets(region))
   if near.is_empty() { return [region] }

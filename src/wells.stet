@@ -5,7 +5,7 @@
 part proofs/wells
 
 import parallel
-import ./geometry { Cell, Cuboid, Span, hull, is_in }
+import ./geometry { Cell, Cuboid, Span, are_separate, hull, is_in }
 import ./index { Index }
 import ./space { Clearance, Course }
 import ./surface { Face }

@@ -59,12 +59,6 @@ spec fn has_links_before(sets: graph.UnionFind, parts: [Cuboid], count: Int) -> 
   }
 }
 
-pub spec fn are_disjoint(parts: [Cuboid]) -> Bool {
-  every part in parts {
-    every other in parts { part == other or not part.meets(other) }
-  }
-}
-
 // The probe fits at each of these positions, and can slide to all the others and nowhere else.
 spec fn is_space(group: [Cuboid], course: Course) -> Bool {
   group.size <= Size.max_items()
@@ -125,7 +119,7 @@ pub spec fn nearest_in(part: Cuboid, cell: Cell) -> Cell {
 }
 
 proof fn closed_region_cuts_no_link(region: [Cuboid], free: [Cuboid], course: Course) {
-  require course.is_closed(region), are_disjoint(free)
+  require course.is_closed(region), are_separate(free)
   require every position: Cell { is_in(position, free) == course.fits(position) }
   claim cuts_no_link(region, free)
 
@@ -144,7 +138,7 @@ proof fn closed_region_cuts_no_link(region: [Cuboid], free: [Cuboid], course: Co
 }
 
 proof fn group_is_space(group: [Cuboid], free: [Cuboid], course: Course) {
-  require group.size <= Size.max_items(), is_group_of(group, free), are_disjoint(free)
+  require group.size <= Size.max_items(), is_group_of(group, free), are_separate(free)
   require every position: Cell { is_in(position, free) == course.fits(position) }
   claim is_space(group, course)
 

@@ -137,7 +137,7 @@ proof fn slides_level_to_corner(part: Cuboid, position: Cell, region: [Cuboid], 
 }
 
 proof fn pen_holds_parts(region: [Cuboid], parts: [Cuboid], course: Course) {
-  require course.is_pen(region), space.are_disjoint(parts)
+  require course.is_pen(region), are_separate(parts)
   require every position: Cell { is_in(position, parts) == course.fits(position) }
   claim pens_parts(region, parts, course.site)
 
@@ -169,7 +169,7 @@ proof fn pen_holds_parts(region: [Cuboid], parts: [Cuboid], course: Course) {
 }
 
 proof fn pens_are_marked(parts: [Cuboid], levels: [List<Span>], course: Course) {
-  require space.are_disjoint(parts), keeps_pens(levels, parts, course.site)
+  require are_separate(parts), keeps_pens(levels, parts, course.site)
   require every position: Cell { is_in(position, parts) == course.fits(position) }
   claim every position: Cell {
     if course.is_trapped(position) { is_marked(position, parts, levels, parts.size) }
@@ -195,7 +195,7 @@ proof fn marks_make_a_pen(
   levels: [List<Span>],
   course: Course,
 ) {
-  require space.are_disjoint(parts), marks_only_inner_parts(levels, parts, course.site)
+  require are_separate(parts), marks_only_inner_parts(levels, parts, course.site)
   require every at in 0..parts.size { is_settled(at, levels, parts) }
   require every position: Cell { is_in(position, parts) == course.fits(position) }
   require every position: Cell {
