@@ -24,7 +24,6 @@ None.
 ## Other rules that a user would notice
 ### Reading a plan
 - A line ends in LF, CR LF or a CR by itself, and each counts once in line numbers.
-- Every length in a plan is within 1,000,000,000 cm of zero.
 - Decimals count as they're written, so a temperature of `20.50` is refused. So are `.5`, `20.` and
   a price of `60.0`.
 - Room names have to differ by more than case, and can't hold control characters. The same goes for
@@ -39,8 +38,6 @@ None.
 - If a plan's thickness is 0, its first cover is the line at fault.
 
 ### Voids and wells
-- A pocket that's no wider than the thickness in some direction is wall, and isn't listed as a void
-  or a well. A cover that runs through a narrow shaft can leave only such pockets.
 - Where a void and the outdoors both reach into the corner of a wall, that corner counts as void.
   Soil gives way there too, if rooms and covers alone close the void off.
 - Voids are numbered from west to east. A void's bounds run to the rooms' inside faces, so they
@@ -53,8 +50,6 @@ None.
 - A shaft can be listed both as a void and as a well, if soil fills its lower part.
 
 ### The output
-- The heated rooms' totals leave out junctions, even where they're windows, and what faces a heated
-  room, apart from the row `other heated rooms` of `--heat --only`.
 - In the CSV, a name gets a ' in front if a spreadsheet would run it as a formula, or change it as a
   number. So `=A1`, `007`, `1.10`, `1-2`, `1/2` and `TRUE` get one, but `101` and `DEC 1` don't.
   What could begin a formula after a comma or a semicolon gets one there, in the column `faces` too,

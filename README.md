@@ -1,36 +1,75 @@
 # Walls That Lose Heat
 
-`walls` works out which parts of every room's walls, floor and ceiling face outdoors, soil or
-another room. It prints exact areas for heating estimates, and points out enclosed voids and wells
-that may be forgotten shafts. Given temperatures and U-values, it also works out the heat loss, and
-which insulation to buy first.
+`walls` is a command for a maintenance team that's planning insulation. You describe a site's rooms
+as boxes in a text file, which is called a plan. It works out exactly how much of each room's walls,
+floor and ceiling faces outdoors, soil or another room, and points out spaces that may be forgotten
+shafts. If you add temperatures and U-values, it also works out the heat loss, and which insulation
+to buy first.
 
-    stet release -o out/walls                 # builds it
-    out/walls examples/annex.plan             # areas by room and exposure
-    out/walls --pieces examples/annex.plan    # every piece and its place, as CSV
-    out/walls --heat examples/office.plan     # heat loss in watts, and the upgrades ranked
-    out/walls --only Lab examples/annex.plan  # just the rooms whose names begin with Lab
+## A first run
+This plan is [examples/cabin.plan](examples/cabin.plan). Its lengths are in centimeters.
 
-Give `-` to read the plan from standard input. It exits with 1 for a mistake in the plan, 2 for a
-bad command line or a file that can't be read, and 3 if it couldn't write its output. `--heat` can't
-be used with `--pieces`.
-
-## A plan
-Lengths are whole centimeters. x runs east, y north and z up. Measure each room **inside**, so that
-the gaps between rooms are their walls.
-
-    # A line that starts with # is a comment.
+    # A heated office with one window, and an unheated store behind a 20 cm wall.
     thickness 30
     ground -15
-    ground 100 x -500..1500 y 720..1500
 
     room heated Office
-      box x 0..380 y 400..700 z 0..280
-      box x 380..500 y 520..700 z 0..280
-      window x 0 y 500..600 z 100..200
+      box x 0..500 y 0..400 z 0..250
+      window x 100..300 y 0 z 100..200
 
     room unheated Store
-      box x 520..900 y 400..700 z 0..280
+      box x 520..720 y 0..400 z 0..250
+
+From the project's folder, build the command once, and then run it on the plan:
+
+    stet release -o out/walls
+    out/walls examples/cabin.plan
+
+It prints this report:
+
+    Areas in square meters. Walls, floor and ceiling are net of windows.
+
+    Office (heated)          walls    floor  ceiling  windows    total
+      outdoors             33.0000        -  20.0000   2.0000  55.0000
+      soil                       -  20.0000        -        -  20.0000
+      unheated room Store  10.0000        -        -        -  10.0000
+      whole surface        43.0000  20.0000  20.0000   2.0000  85.0000
+
+    Store (unheated)         walls    floor  ceiling  windows    total
+      outdoors             20.0000        -   8.0000        -  28.0000
+      soil                       -   8.0000        -        -   8.0000
+      heated room Office   10.0000        -        -        -  10.0000
+      whole surface        30.0000   8.0000   8.0000        -  46.0000
+
+    All heated rooms         walls    floor  ceiling  windows    total
+      outdoors             33.0000        -  20.0000   2.0000  55.0000
+      soil                       -  20.0000        -        -  20.0000
+      voids                      -        -        -        -        -
+      unheated rooms       10.0000        -        -        -  10.0000
+
+    No enclosed voids.
+
+So the office has 33 m² of wall that faces outdoors, besides its 2 m² window, and it shares 10 m² of
+wall with the store. Before you rely on figures for a real site, read the [limits](#limits), and the
+summary of [what's proved and what's tested](#whats-proved-and-whats-tested).
+
+## The command
+Three options change what it prints. `--only` goes with either of the others, but `--heat` can't be
+used with `--pieces`.
+
+    out/walls --pieces examples/annex.plan    # every piece of surface and its place, as CSV
+    out/walls --heat examples/office.plan     # the heat loss in watts, and the upgrades ranked
+    out/walls --only Lab examples/annex.plan  # just the rooms whose names begin with Lab
+
+Give `-` in place of a file to read the plan from standard input. The command exits with 0 if all
+went well, even if it found a shaft. It exits with 1 for a mistake in the plan, 2 for a bad command
+line or a file that can't be read, and 3 if it couldn't write its output.
+
+## Writing a plan
+Lengths are whole centimeters, and x runs east, y north and z up. Measure each room **inside**, so
+that the gaps between rooms are their walls. A line that starts with `#` is a comment.
+[examples/annex.plan](examples/annex.plan) is a larger plan, with a slope, an attic and a shaft, and
+[examples/annex.report](examples/annex.report) is its report.
 
 | Line | Meaning |
 |-|-|
@@ -39,26 +78,18 @@ the gaps between rooms are their walls.
 | `ground Z x A..B y C..D` | Another level for part of the site. Where these overlap, the last one wins. |
 | `cover x … y … z …` | A roof, base slab, plinth or outer wall: two ranges and one number, on any axis. It may stand anywhere in the plan, and belongs to no room. The thickness has to be more than 0. |
 | `room heated NAME`, `room unheated NAME` | Starts a room. The name is the rest of the line. |
-| `box x A..B y C..D z E..F` | A part of that room. Its boxes have to be joined, and may overlap. Two rooms may touch, but not overlap. |
+| `box x A..B y C..D z E..F` | One box of that room. Its boxes have to be joined, and may overlap. Two rooms may touch, but not overlap. |
 | `window x … y … z …` | Two ranges, and one number for the inside face that it's on. It may be a skylight. A window between two rooms can be listed by either or both. |
 
 ## The report
-Each room gets a table like this one, from [examples/annex.report](examples/annex.report). The totals
-for all heated rooms follow, and then the place of each void and well, and the rooms next to it.
+Each room gets a table, with a row for each thing that it faces. Areas are in square meters, and
+walls, floor and ceiling are net of windows. Each part of a surface goes to the nearest thing that's
+straight out from it, within the thickness. That can be `outdoors`, `soil`, a void or another room.
+It can also be `itself`, across a partition inside one room, or `junction`, where it meets only the
+end of another wall or floor.
 
-    Office (heated)          walls    floor  ceiling  windows     total
-      outdoors             17.4000        -        -        -   17.4000
-      soil                  5.0000  13.5600        -        -   18.5600
-      void 1                6.7200        -        -        -    6.7200
-      heated room Lab       9.6400        -        -   1.0000   10.6400
-      unheated room Store   5.0400        -        -        -    5.0400
-      unheated room Attic        -        -  13.5600        -   13.5600
-      whole surface        43.8000  13.5600  13.5600   1.0000   71.9200
-
-Areas are in square meters, and walls, floor and ceiling are net of windows. Each part of a face
-goes to the nearest thing that's straight out from it, within the thickness. Besides the rows above,
-that can be `itself`, across a partition inside one room, or `junction`, where it meets only the end
-of another wall or floor.
+The totals for all heated rooms follow. They leave out junctions, even where those are windows, and
+whatever faces a heated room. Last comes the place of each void and well, with the rooms next to it.
 
 ## Voids and wells
 Air is wherever a cube 1 cm wider than the thickness fits, so gaps up to the thickness count as
@@ -72,10 +103,7 @@ outdoors or soil inside it, and it changes no area, CSV line or exit code.
     Wells, open above or below, which may be forgotten shafts:
       well 1 lies within x 300..440 y 230..370 z -30..310, next to Office, Lab
 
-The bounds take in all of the cube, so they reach the thickness past an open end. There are two
-limits:
-- A plan can't tell a courtyard from a shaft, so **both are listed**.
-- A shaft that's open to the side at every height **isn't listed**.
+The bounds take in all of the cube, so they reach the thickness past an open end.
 
 If a shaft is closed in the real building, add covers to close it in the plan, and it becomes a
 void. Each has to come within the thickness of the rooms, soil or covers around it. For a building
@@ -92,16 +120,11 @@ A **cover** is a sheet with no thickness, which the cube can touch but can't cro
 one: a surface looks through it, to the nearest thing within the thickness. So a ceiling under a
 roof cover still faces outdoors. Covers may overlap, and may pass through rooms, windows and soil.
 
-Covers have a limit: **one can turn a whole floor or ceiling into a junction, which loses no heat.**
-That happens where it leaves the cube no room on either side of it, as a slab at `z -20` does
-between a floor at `z 0` and `ground -45`. The plan can't tell what such a floor faces, so `--heat`
-leaves it out, and says how much it left out.
-
 ## Heat loss
 A heated room's surface loses area × U × (its temperature − the one it faces) watts, which is
-negative for a gain. **Draughts and junctions aren't counted,** so a real building loses more.
-Nothing is lost where a room faces `itself`. If the heated rooms have any junctions, a line above
-the voids and wells adds them up, windows included. In a tie, it names the earlier room.
+negative for a gain. Nothing is lost where a room faces `itself`, and junctions aren't counted. If
+the heated rooms have any, a line above the voids and wells adds them up, windows included. In a
+tie, it names the earlier room.
 
     Not counted: 20.0000 square meters of junction. Office has the most, 20.0000.
 
@@ -160,7 +183,7 @@ This is [examples/office.plan](examples/office.plan):
     upgrade ceiling outdoors 0.2 price 60 New roof
     upgrade walls outdoors 0.5 price 20 Cavity fill
 
-`--heat` prints:
+`out/walls --heat examples/office.plan` prints:
 
     Heat loss in watts.
 
@@ -199,13 +222,13 @@ zero, so a printed row or column may seem not to add up. What rounds to zero pri
 It works with the report, `--pieces` and `--heat`. `Lab` also chooses `Labor ward`, and `'Lab '`
 doesn't.
 
-    out/walls --heat --only Lab campus.plan
+    out/walls --only Lab examples/annex.plan
 
-The whole plan is still checked, and refused for a mistake anywhere. After that, a TEXT that's empty
-or chooses no room exits with 2. The report and `--heat` gain a second line, which counts heated and
-unheated rooms:
+The whole plan is still checked, and refused for a mistake anywhere, or for what `--heat` finds
+missing in any heated room. After that, a TEXT that's empty or chooses no room exits with 2. The
+report and `--heat` gain a second line, which counts heated and unheated rooms:
 
-    Only rooms that begin with 'Lab': 2 of 4.
+    Only rooms that begin with 'Lab': 1 of 4.
 
 - **Only chosen rooms** get a table, a row or CSV lines. Their figures are the same as without
   `--only`, and they still name the neighbors that they face.
@@ -213,15 +236,62 @@ unheated rooms:
   that aren't chosen needn't cancel. If it doesn't, it gets a row `other heated rooms` and counts in
   the whole loss, so that the rooms still add up to that.
 - **Not counted** adds up just the chosen heated rooms' junctions.
-- **Upgrades** treat just the chosen rooms' surfaces, and are costed and ranked on that. Those that
-  treat none are left out.
+- **Upgrades** treat just the chosen heated rooms' surfaces, and are costed and ranked on that. So
+  lining a loft belongs to the heated room beneath. Those that treat none are left out.
 - **Voids and wells** next to a chosen room are listed, with their usual numbers and neighbors. A
-  last line counts any others, as in `Elsewhere on the site: voids 2, wells 0.` "No enclosed voids."
-  is always about the whole site.
+  last line counts any others, even a void that no room faces, as in
+  `Elsewhere on the site: voids 2, wells 0.` "No enclosed voids." is always about the whole site.
+
+## Limits
+The command knows only what the plan says. These cases can give figures that you didn't expect, and
+most of them give no warning.
+
+**Walls and the ground**
+- A sunken yard's `ground` has to reach the wall's inside face, or the wall stays buried. The strip
+  of ground under the wall would keep the site's level.
+- Rooms that are 1 cm farther apart than the thickness can both face outdoors there, with no
+  warning.
+- A cover can turn a whole floor or ceiling into a junction, which loses no heat. That happens where
+  it leaves the cube no room on either side of it, as a slab at `z -20` does between a floor at
+  `z 0` and `ground -45`. The plan can't tell what such a floor faces, so `--heat` leaves it out,
+  and says how much it left out.
+
+**Shafts**
+- A pocket that's no wider than the thickness in some direction counts as wall, and isn't listed as
+  a void or a well. A cover that runs through a narrow shaft can leave only such pockets.
+- One thickness serves the whole site, so a thick floor hides narrower shafts.
+- A shaft that's open to the side at every height isn't listed.
+- A plan can't tell a courtyard from a shaft, so both are listed.
+
+**Heat**
+- Draughts and junctions aren't counted, so a real building loses more.
+- A `u` line whose box matches nothing is ignored.
+
+**Names and numbers**
+- A room's name takes the rest of its line, even a `#` or a box.
+- `--only` tells apart two ways of typing the same letter, such as ü, which can be one character or
+  a u and an accent.
+- Every length in a plan has to be within 1,000,000,000 cm of zero.
 
 ## What's proved, and what's tested
-Proved for every plan that's accepted, starting from its rooms, windows, covers and ground levels as
-they were read:
+What's **proved** has been shown by the compiler to hold for every plan that gets a report. What's
+**tested** has been tried on examples and on random plans, so a rare mistake could remain.
+
+- **The areas are proved.** Every square centimeter of a room's surface is counted once, under the
+  thing that it faces. Two rooms agree on the area between them, and a window is subtracted once.
+- **Shafts are proved to be found,** within the limits above. A sealed void is never counted as
+  outdoors, and a walled-in shaft that a room faces is found as a void or a well.
+- **The heat loss is proved in part.** Each place is proved to get the plan's temperatures and
+  U-value, and a missing one is never taken as zero. Adding up the watts is only tested. So are each
+  upgrade's cost, saving and place in the ranking.
+- **Reading the plan and printing the results are only tested,** and so is the command's speed.
+- **Nothing checks that the plan matches the building.** A wrong measurement gives a wrong area.
+
+The rest of this section gives the details.
+
+### Proved about areas and shafts
+These hold for every plan that's accepted, starting from its rooms, windows, covers and ground
+levels as they were read.
 - **Pieces add up to the surface.** A room's surface is wherever a cubic centimeter inside its boxes
   is next to one that isn't. Each square centimeter of it is in exactly one of the room's pieces,
   and the pieces have nothing else.
@@ -233,6 +303,7 @@ they were read:
   between rooms, soil and covers. It's outdoors only if the cube can slide there from the sky, and a
   void if the cube can't. A piece that looks into a void names one, whose bounds take in the place
   that it looks at. All of a void is within listed bounds, even if no room faces it.
+  Each void names just the rooms that face it.
 - **A walled-in shaft is pointed out.** Wherever a room looks into a space where rooms and covers
   trap the cube, the piece names a void, or a listed well names the room. The place that the room
   looks at is within that void's or well's bounds. Each well names at least one room, and only rooms
@@ -250,8 +321,8 @@ they were read:
   row of "All heated rooms" adds up the heated rooms' pieces that face what it names. With `--only`,
   it takes just the chosen rooms.
 
-Proved for `--heat`, starting from those pieces, and the temperatures, U-values and upgrades as they
-were read:
+### Proved about `--heat`
+These start from those pieces, and from the temperatures, U-values and upgrades as they were read.
 - **Nothing missing is taken as zero.** The plan is refused exactly when a heated room lacks its own
   temperature, one that it faces, or a U-value for a square centimeter where they differ.
 - **Each place has the plan's figures.** Each square centimeter of a heated room where the
@@ -270,18 +341,17 @@ were read:
   just the square centimeters that it matches, if today's U-value is higher. One for a floor or
   ceiling has to match the heated room's own side. Finding the surfaces to try is only tested.
 
-Proved for `--only`, starting from the whole site's pieces, voids, wells and losses:
+### Proved about `--only`
+These start from the whole site's pieces, voids, wells and losses.
 - **The right rooms are chosen:** those whose names begin with the text, byte for byte. The text is
   refused exactly when it's empty or chooses none.
 - **A chosen room keeps its losses,** place by place, and every other room's are dropped.
 - **A void or well is picked for the list** exactly when it's next to a chosen room, and only once.
   Printing those, and the count of the rest, is only tested.
 
-Where the proofs stop:
-- They know only what the plan says. A shaft that's sealed in the real building but open in the
-  plan, like those in the table above, isn't a void.
-- They see only spaces that the cube fits in. A shaft that's no wider than the thickness counts as
-  wall, and isn't listed as a void or a well.
+### Where the proofs stop
+- They know only what the plan says, and see only spaces that the cube fits in. A shaft that's
+  sealed in the real building but open in the plan isn't a void.
 - They begin after the plan's text is read, and end with the figures of each row. Laying those out
   as text, under the right room and heading, is only tested. So are joining the pieces into the
   CSV's lines, and adding the losses up into the watts that `--heat` prints.
@@ -291,14 +361,16 @@ Where the proofs stop:
   is off the site when it gets to the box's side. That a larger box would change nothing is only
   tested.
 
-Checked on every run, before anything is printed:
+### Checked on every run
+The command checks these before it prints anything.
 - Two rooms have the same totals for the area between them, and for how much of it is window.
 - With `--heat`, the total that one heated room loses to another is the total that that one gains.
 
-Only tested, mostly by comparing random plans with a slow model that looks at one cubic centimeter
-at a time:
+### Only tested
+Most of these are tested on random plans, against a slow model that looks at one cubic centimeter at
+a time.
 - That each void is listed once, from west to east, with bounds that are no larger than it is, and
-  with the rooms next to it.
+  that its rooms are named once each, in the plan's order.
 - Which trapped places make one well, that each is listed once and in order, with the smallest
   bounds, and that its rooms are in the plan's order.
 - The report's text, with its labels, the order of its rows and columns, and its square meters. The
@@ -318,3 +390,18 @@ at a time:
   18,000 rooms, 2,000 boxed `u` lines and 2,000 boxed upgrades have to take three seconds at most.
   `--only` is held to the same limits. A hipped roof of 1,500 overlapping boxes, and a dome of
   13,834, have to take five seconds at most.
+
+## The code
+src/output.stet takes a plan's text through four stages, and src/main.stet is the command around it.
+
+| Stage | Begins in | What it does |
+|-|-|-|
+| Reading | parser.stet | It turns the text into a `Plan`, whose rooms are made of **boxes**. |
+| Checking | layout.stet | It cuts each room into **parts** that don't overlap, finds its **faces**, and refuses a plan that can't be built. |
+| Surveying | survey.stet | It slides the cube, which the code calls the **probe**, to find the air. Then it cuts the faces into **pieces** that each face one thing. |
+| Printing | report.stet, listing.stet and heat_report.stet | These write the areas, the CSV and the heat loss. For the last, heat.stet first cuts the pieces into **flows** that each have one U-value. |
+
+A module's tests are in the .tests file of its name, and model_comparison.tests compares the whole
+output with the slow models. The scripts in test/ run the built command on large plans. To check a
+change, run `stet prove --thorough`, and then `stet test --thorough --scripts`.
+[NOTES.md](NOTES.md) has the rules that must always hold, and the smaller ones that aren't here.

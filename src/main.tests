@@ -18,6 +18,22 @@ test "the worked example's heat loss" with scenarios {
   })
 }
 
+const readme: Str = embed "../README.md"
+const cabin: Str = embed "../examples/cabin.plan"
+
+fn indented(text: Str) -> Text {
+  text.lines().map(line => if line.is_empty() { "\n" } else { "    {line}\n" }).join("")
+}
+
+test "README.md shows its plans, and what they print, as they are" with scenarios {
+  (plan, command) = each((cabin, "-"), (office, "--heat -"))
+  with_tool(() => {
+    result = run_command(command, input: plan)
+    expect result.exit_code == 0
+    expect readme.contains(indented(plan)) and readme.contains(indented(result.stdout))
+  })
+}
+
 test "a cover that isn't flat is refused with its line" with scenarios {
   with_tool(() => {
     expect run_command("-", input: around_shaft(ground: -15) + "cover x 0..800 y 0..600 z 280..310")
