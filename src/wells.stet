@@ -56,7 +56,12 @@ fn trapped_positions(clearance: Clearance) -> List<Cuboid> {
       is_in(position, trapped) == is_marked(position, parts, levels, at)
     }
 
-    trapped += levels[at].map(z => Cuboid { ..part, z })
+    marked = levels[at].map(z => Cuboid { ..part, z })
+    prove every position: Cell {
+      is_in(position, marked) == (part.has(position) and has_level(levels[at], position.z))
+    }
+
+    trapped += marked
   }
 
   proof marks_make_a_pen(trapped, parts, levels, clearance.course)
