@@ -239,8 +239,6 @@ fn voids_with_rooms(bounds: [Cuboid], pieces: [List<Piece>]) -> List<Shaft> {
 
   var voids = bounds.map(cuboid => Shaft { bounds: cuboid, rooms: [] })
   for room, own in pieces {
-    invariant are_voids_of(voids, bounds, pieces[..room])
-
     for done, piece in own {
       invariant are_voids_of(voids, bounds, pieces[..room] + [own[..done]])
 
