@@ -6,9 +6,9 @@ None.
 ## Rules that must always hold
 1. A room's classified pieces add up to its whole surface: no part is left out or counted twice.
 2. Two rooms always agree on the area between them, and on how much of it is window.
-3. No shaft is hidden. A space that rooms, soil and covers seal is a void, which is never counted as
-   outdoors, and is always pointed out. A shaft that rooms and covers wall in all around is pointed
-   out whenever a room faces it, as a void or a well. With `--only`, each is listed or counted.
+3. A space that rooms, soil and covers seal is a void, which is never counted as outdoors, and is
+   always pointed out. A shaft that rooms and covers wall in all around is pointed out whenever a
+   room faces it, as a void or a well. With `--only`, each of those is either listed or counted.
 4. A window is subtracted from its wall only once, however often it's listed and by whichever room.
 5. Figures are exact, however large. Areas are never rounded, and watts and costs only to print.
 6. A plan that can't be built is refused with the line at fault, and gives no areas.
@@ -18,8 +18,8 @@ None.
    the whole loss. With `--only`, the chosen rooms do.
 10. No watt is saved twice: "so far" never falls, and never exceeds the sum of those upgrades' own
     savings.
-11. `--heat` leaves nothing out in silence. It never takes a missing temperature or U-value as zero,
-    and always says how much junction its heated rooms have, if any.
+11. `--heat` never takes a missing temperature or U-value as zero, and always says how much junction
+    its heated rooms have, if any.
 
 ## Other rules that a user would notice
 ### Reading a plan
